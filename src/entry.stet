@@ -1,0 +1,22 @@
+// One row of a driver's duty log.
+import time
+import ./span { Span }
+
+pub type Status = driving | on_duty | sleeper | off_duty
+pub type Motion = moving | stopped
+
+pub data Row {
+  driver: Text,
+  truck: Text,
+  shift: Text,
+  span: Span,
+  status: Status,
+  is_aboard: Bool,
+  motion: Motion,           // what this driver's log says that the truck was doing
+  utc_offset: time.Offset,  // as the start was written
+  file: Text,
+  line: Int,
+}
+
+// Timelines and findings refer to the same row many times, so they share it.
+pub type Entry = Frozen<Row>

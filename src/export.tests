@@ -1,0 +1,96 @@
+const header = "driver,truck,shift,start,end,status,aboard,motion\n"
+const row = "Ann,T1,day,1970-01-01T01:00Z,1970-01-01T02:00Z,driving,yes,moving\n"
+
+fn mistakes_in(text: Str) -> List<Text> {
+  parse("a.csv", text).mistakes.map(mistake => "{mistake.line}: {mistake.message}")
+}
+
+fn mistakes_with(old_text: Str, new_text: Str) -> List<Text> {
+  mistakes_in(header + row.replace(old_text, new_text))
+}
+
+test "a row becomes an entry" {
+  export = parse("a.csv", header + row)
+  expect export.mistakes.is_empty()
+  expect export.entries.map(entry => entry.value) == [
+    Row {
+      driver: "Ann",
+      truck: "T1",
+      shift: "day",
+      span: Span { start: 60, end: 120 },
+      status: :driving,
+      is_aboard: true,
+      motion: :moving,
+      utc_offset: 0,
+      file: "a.csv",
+      line: 2,
+    },
+  ]
+}
+
+test "a spreadsheet's habits are accepted" {
+  export = parse(
+    "a.csv",
+    "\u{feff}Motion, Aboard,Status,End,Start,Shift,Truck,Driver,Remarks\r\n"
+      + ",,,,,,,,\r\n"
+      + "Stopped, No ,Off_Duty,1970-01-01 02:00:00Z,1969-12-31T19:00-06:00,day,T1,\"Lee, Ann \",\r\n",
+  )
+  expect export.mistakes.is_empty()
+  expect export.entries.map(entry => entry.value) == [
+    Row {
+      driver: "Lee, Ann",
+      truck: "T1",
+      shift: "day",
+      span: Span { start: 60, end: 120 },
+      status: :off_duty,
+      is_aboard: false,
+      motion: :stopped,
+      utc_offset: -360,
+      file: "a.csv",
+      line: 3,
+    },
+  ]
+}
+
+test "the first and last minutes of the calendar can be read" {
+  text = row
+    .replace("1970-01-01T01:00", "0000-01-01T00:00")
+    .replace("1970-01-01T02:00", "9999-12-31T23:59")
+  expect parse("a.csv", header + text).entries.map(entry => entry.span)
+    == [Span { start: -1_036_120_320, end: 4_223_371_679 }]
+}
+
+test "each kind of invalid row is named" {
+  expect mistakes_with("Ann", " ") == ["2: driver is blank"]
+  expect mistakes_with("01:00Z", each("01:00", "25:00Z", "01:0é"))
+    == ["2: start must be a time with its offset, as in 2027-01-06T08:30-06:00"]
+  expect mistakes_with("02:00Z", each("02:00:30Z", "02:00:00.5Z"))
+    == ["2: end must be a whole minute"]
+  expect mistakes_with("02:00Z", each("01:00Z", "00:59Z")) == ["2: end must be after start"]
+  expect mistakes_with("driving", "napping")
+    == ["2: status must be driving, on_duty, sleeper or off_duty"]
+  expect mistakes_with("yes", "maybe") == ["2: aboard must be yes or no"]
+  expect mistakes_with("yes", "no") == ["2: aboard must be yes when status is driving"]
+  expect mistakes_with("driving,yes", "sleeper,no")
+    == ["2: aboard must be yes when status is sleeper"]
+  expect mistakes_with("moving", "flying") == ["2: motion must be moving or stopped"]
+}
+
+test "reading goes on after an invalid row" {
+  expect mistakes_in(header + row.replace("T1", "") + row + row.replace("day", ""))
+    == ["2: truck is blank", "4: shift is blank"]
+}
+
+test "a file that isn't an export is refused" {
+  expect mistakes_in("driver,truck,shift,start,end,status\n")
+    == ["1: the header lacks aboard, motion"]
+  expect mistakes_in("").size == 1
+  expect mistakes_in(header + "\"Ann") == ["2: a quote isn't closed"]
+  expect mistakes_in(header + "Ann,T1\n").size == 1
+}
+
+test "a damaged row is read or refused, and never dropped" (position: u16, damage: Text) {
+  at = Int(position) % row.size
+  export = parse("a.csv", header + row[..at] + damage + row[at + 1..])
+  expect export.entries.size + export.mistakes.size >= 1
+}
