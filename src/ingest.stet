@@ -1,21 +1,38 @@
-// Reads a folder of exports.
+// Reads a folder of exports at once. Each has its own task, which sends its entries to the one task
+// that owns the fleet.
 import io
+import tasks
+import server/mailbox
+import ./entry { Entry }
 import ./export
+import ./fleet { Fleet }
+
+// A large fleet has more logs than a process may have open.
+const max_open_files = 64
+
+// The owner's reply is the number of entries that it filed.
+shared port Inbox = mailbox.Mailbox<List<Entry>, Size>
 
 pub data Source { file: Text, entry_count: Size }
 
 // Each reason names a file, and a line if it has one.
 pub data Refused { reasons: List<Text> }
 
+type Outcome = filed(Source) | refused(Refused)
+
 // Fails unless every export can be read in full, since a report on part of them would mislead.
-pub fn read_folder(folder: Path) -> List<Source> {
+pub fn read_folder(folder: Path) -> (List<Source>, Fleet) {
   names = io.list_names(folder) catch e { fail Refused { reasons: [e.unquoted()] } }
+  (fleet, outcomes) = with Inbox = mailbox.new() {
+    tasks.all(() => own_fleet(), () => read_exports(folder, names.filter(name => is_export(name))))
+  }
+
   var sources = List<Source>(), reasons = List<Text>()
-  for file in names.filter(name => is_export(name)) {
-    sources.push(read_export(folder, file) catch refused {
-      reasons.extend(refused.reasons)
-      continue
-    })
+  for outcome in outcomes {
+    match outcome {
+      :filed(source) => sources.push(source)
+      :refused(refused) => reasons.extend(refused.reasons)
+    }
   }
 
   if not reasons.is_empty() { fail Refused { reasons } }
@@ -23,12 +40,35 @@ pub fn read_folder(folder: Path) -> List<Source> {
     fail Refused { reasons: ["the folder has no .csv file with an entry in it"] }
   }
 
-  sources
+  (sources, fleet)
 }
 
 // Hidden files are skipped, since editors and file systems leave them beside the real ones.
 fn is_export(name: Str) -> Bool {
   name.lower_ascii().ends_with(".csv") and not name.starts_with(".")
+}
+
+// Returns once the inbox is closed.
+fn own_fleet() -> Fleet {
+  var fleet = Fleet.new()
+  mailbox.serve(Inbox, entries => {
+    fleet.add(entries)
+    entries.size
+  })
+
+  fleet
+}
+
+// A refusal is kept as a value, so that it doesn't cancel the other readers and hide their
+// mistakes.
+fn read_exports(folder: Path, files: [Text]) -> List<Outcome> {
+  outcomes = tasks.map(files, max_tasks: max_open_files, file => {
+    source = read_export(folder, file) catch refused { return Outcome.refused(refused) }
+    Outcome.filed(source)
+  })
+
+  Inbox.close()
+  outcomes
 }
 
 fn read_export(folder: Path, file: Str) -> Source {
@@ -40,5 +80,9 @@ fn read_export(folder: Path, file: Str) -> Source {
     }
   }
 
-  Source { file, entry_count: parsed.entries.size }
+  entry_count = mailbox.call(Inbox, parsed.entries) catch e {
+    fail Refused { reasons: ["{file}: {e}"] }
+  }
+
+  Source { file, entry_count }
 }

@@ -2,9 +2,11 @@
 import cli
 import io
 import system
+import ./audit
 import ./ingest
 import ./report
 
+const exit_findings: u8 = 1
 const exit_no_report: u8 = 2
 const exit_output_lost: u8 = 3
 
@@ -19,15 +21,16 @@ fn complain(message: Str) { Log.line("crosscheck: {system.unquoted_line(message)
 
 fn main() -> u8 {
   options = cli.read<Options>("crosscheck") catch e { return cli.report(e) }
-  sources = ingest.read_folder(options.folder.path()) catch refused {
+  (sources, fleet) = ingest.read_folder(options.folder.path()) catch refused {
     for reason in refused.reasons { complain(reason) }
     return exit_no_report
   }
 
-  io.with_stdout(print => print(report.render(sources))) catch e {
+  checked = audit.of(fleet)
+  io.with_stdout(print => print(report.render(checked, sources))) catch e {
     complain("the report is incomplete: {e}")
     return exit_output_lost
   }
 
-  0
+  if checked.finding_count() == 0 { 0 } else { exit_findings }
 }

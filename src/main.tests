@@ -32,11 +32,53 @@ test "logs that agree" with scenarios {
     write_file("day/._ann.csv", "nor is this")
     expect run_command("day") == CommandResult {
       stdout: """
+        TEAM TRUCK CROSS-CHECK
+        Checked 1 truck: no findings.
+
+        TRUCK T1 (times are UTC-06:00)
+          Shift day, 2027-01-06 06:00 to 14:00 (8:00): Ann and Bob
+
         EXPORTS READ
           ann.csv  3 entries
           bob.CSV  3 entries
 
         """,
+    }
+  })
+}
+
+test "a shift without exactly two drivers is a finding" with scenarios {
+  with_logs(() => {
+    write_file("day/cy.csv", ann.replace("Ann", "Cy"))
+    write_file("day/di.csv", bob.replace("Bob,T1", "Di,T2"))
+    result = run_command("day")
+    expect result.exit_code == 1
+    expect result.stdout.contains("""
+      TRUCK T1 (times are UTC-06:00)
+        Shift day, 2027-01-06 06:00 to 14:00 (8:00): Ann, Bob and Cy
+          NOT A TEAM: 3 drivers logged this shift
+      """)
+    expect result.stdout.contains("""
+      TRUCK T2 (times are UTC)
+        Shift day, 2027-01-06 12:00 to 20:00 (8:00): Di
+          NOT A TEAM: there's no log from a co-driver
+      """)
+  })
+}
+
+test "whatever fails or is read first, the report is the same or the run says why not"
+    with scenarios {
+  with_logs(() => {
+    write_file("day/cy.csv", ann.replace("Ann,T1", "Cy,T0"))
+    write_file("day/di.csv", bob.replace("Bob,T1", "Di,T0"))
+    expected = run_command("day")
+    result = simulate(() => run_command("day"))
+    match result.exit_code {
+      2 => expect result.stdout == "" and result.stderr != ""
+      3 => expect expected.stdout.starts_with(result.stdout)
+        and result.stderr.contains("the report is incomplete")
+      137 => expect expected.stdout.starts_with(result.stdout)  // The simulation killed it.
+      else => expect result == expected
     }
   })
 }

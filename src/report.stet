@@ -1,14 +1,60 @@
 // Writes the report as plain text.
+import printf
 import unicode
+import ./audit { Audit, Truck }
+import ./clock
 import ./ingest { Source }
 
-pub fn render(sources: [Source]) -> Text {
-  "EXPORTS READ\n" + indented_table(sources.map(source => [
-    source.file,
-    source.entry_count.with_noun("entry", "entries"),
-  ]))
+pub fn render(audit: Audit, sources: [Source]) -> Text {
+  sections =
+    [summary(audit)] + audit.trucks.map(truck => truck_section(truck)) + [sources_section(sources)]
+
+  // Names come from the exports, so they mustn't be able to add a line or drive the terminal.
+  sections
+    .map(lines => lines.map(line => printf.replace_control_chars(line) + "\n").join(""))
+    .join("\n")
 }
 
-fn indented_table(rows: [List<Text>], alignments: [unicode.Align] = []) -> Text {
-  unicode.format_table(rows, alignments).lines().map(line => "  {line}\n").join("")
+fn summary(audit: Audit) -> List<Text> {
+  count = audit.finding_count()
+  findings = if count == 0 { "no findings" } else { count.with_noun("finding", "findings") }
+  [
+    "TEAM TRUCK CROSS-CHECK",
+    "Checked {audit.trucks.size.with_noun("truck", "trucks")}: {findings}.",
+  ]
+}
+
+fn truck_section(truck: Truck) -> List<Text> {
+  var lines = List<Text>()
+  for shift in truck.shifts {
+    period = clock.period(shift.span, truck.utc_offset)
+    lines.push("Shift {shift.name}, {period}: {listed(shift.drivers)}")
+    if shift.is_team() { continue }
+    lines.push(match shift.drivers.size {
+      1 => "  NOT A TEAM: there's no log from a co-driver"
+      else => "  NOT A TEAM: {shift.drivers.size} drivers logged this shift"
+    })
+  }
+
+  under("TRUCK {truck.name} (times are {clock.zone(truck.utc_offset)})", lines)
+}
+
+fn sources_section(sources: [Source]) -> List<Text> {
+  rows: List<List<Text>> =
+    sources.map(source => [source.file, source.entry_count.with_noun("entry", "entries")])
+  under("EXPORTS READ", columns(rows))
+}
+
+fn under(heading: Str, lines: [Text]) -> List<Text> {
+  ["{heading}"] + lines.map(line => "  {line}")
+}
+
+fn columns(rows: [List<Text>], alignments: [unicode.Align] = []) -> List<Text> {
+  unicode.format_table(rows, alignments).lines().map(line => "{line}")
+}
+
+// As in "Ann, Bob and Cy".
+fn listed(names: [Text]) -> Text {
+  if names.size < 2 { return names.join("") }
+  "{names[..names.size - 1].join(", ")} and {names[names.size - 1]}"
 }

@@ -5,3 +5,10 @@ pub type Minute = Int where -1_036_120_320 <= it <= 4_223_371_679
 
 // The minutes from `start` up to `end`, which isn't included.
 pub data Span { start: Minute, end: Minute } where start < end
+
+// The shortest span that holds both.
+pub fn Span.joined(self, other: Span) -> Span {
+  Span { start: min(@start, other.start), end: max(@end, other.end) }
+}
+
+pub fn Span.minutes(self) -> Int { @end - @start }

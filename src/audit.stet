@@ -1,0 +1,23 @@
+// Puts together all that the report says. It uses no ports.
+import time
+import ./fleet { Fleet, Group }
+import ./shift { Shift }
+
+pub data Truck { name: Text, utc_offset: time.Offset, shifts: List<Shift> }
+pub data Audit { trucks: List<Truck> }
+
+pub fn of(fleet: Fleet) -> Audit {
+  Audit { trucks: fleet.trucks().map(group => check_truck(group)) }
+}
+
+fn check_truck(group: Group) -> Truck {
+  Truck {
+    name: group.name,
+    utc_offset: group.entries[0].utc_offset,
+    shifts: shift.find_all(group.entries),
+  }
+}
+
+pub fn Audit.finding_count(self) -> Int {
+  @trucks.sum(truck => truck.shifts.count(shift => not shift.is_team()))
+}

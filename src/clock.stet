@@ -1,0 +1,31 @@
+// Writes times and lengths of time for people.
+import time
+import ./span { Span }
+
+// As in 8:05. Hours and minutes are exact, where decimal hours would be rounded.
+pub fn length(minutes: Int) -> Text { "{minutes / 60}:{(minutes % 60).zero_pad(2)}" }
+
+pub fn zone(utc_offset: time.Offset) -> Text {
+  if utc_offset == 0 { return "UTC" }
+  sign = if utc_offset < 0 { "-" } else { "+" }
+  "UTC{sign}{length(utc_offset.abs()).pad_start(5, '0')}"
+}
+
+// As in 2027-01-06 06:00 to 14:00 (8:00). The end has its own date if that's another day.
+pub fn period(span: Span, utc_offset: time.Offset) -> Text {
+  (start_date, start_time) = local(span.start + utc_offset)
+  (end_date, end_time) = local(span.end + utc_offset)
+  end = if end_date == start_date { end_time } else { "{end_date} {end_time}" }
+  "{start_date} {start_time} to {end} ({length(span.minutes())})"
+}
+
+fn local(minute: Int) -> (time.Date, Text) {
+  moment = Moment.from_seconds(minute * 60)
+  of_day = time.time_of_day(moment)
+  (time.date(moment), "{of_day.hour.zero_pad(2)}:{of_day.minute.zero_pad(2)}")
+}
+
+expect length(0) == "0:00" and length(1505) == "25:05"
+expect zone(0) == "UTC" and zone(-360) == "UTC-06:00" and zone(345) == "UTC+05:45"
+expect period(Span { start: 60, end: 90 }, 0) == "1970-01-01 01:00 to 01:30 (0:30)"
+expect period(Span { start: 0, end: 90 }, -60) == "1969-12-31 23:00 to 1970-01-01 00:30 (1:30)"

@@ -1,0 +1,25 @@
+// Pairs co-drivers: those whose entries name the same truck and the same shift.
+import ./entry { Entry }
+import ./span { Span }
+
+// `span` runs from the shift's first entry to its last, in any of its drivers' logs.
+pub data Shift { name: Text, span: Span, drivers: List<Text> }
+
+// Returns the shifts in one truck's entries, in order of first mention.
+pub fn find_all(entries: [Entry]) -> List<Shift> {
+  var shifts = Map<Text, Shift>()
+  for entry in entries {
+    edit shift = shifts.get_or_insert_by(entry.shift, () => Shift {
+      name: entry.shift,
+      span: entry.span,
+      drivers: [],
+    })
+
+    shift.span = shift.span.joined(entry.span)
+    shift.drivers.push_unique(entry.driver)
+  }
+
+  shifts.map((_, shift) => Shift { ..shift, drivers: shift.drivers.sorted() })
+}
+
+pub fn Shift.is_team(self) -> Bool { @drivers.size == 2 }
