@@ -2,8 +2,9 @@
 import time
 import ./fleet { Fleet, Group }
 import ./shift { Shift }
+import ./timeline { Timeline }
 
-pub data Truck { name: Text, utc_offset: time.Offset, shifts: List<Shift> }
+pub data Truck { name: Text, utc_offset: time.Offset, shifts: List<Shift>, timeline: Timeline }
 pub data Audit { trucks: List<Truck> }
 
 pub fn of(fleet: Fleet) -> Audit {
@@ -15,6 +16,7 @@ fn check_truck(group: Group) -> Truck {
     name: group.name,
     utc_offset: group.entries[0].utc_offset,
     shifts: shift.find_all(group.entries),
+    timeline: timeline.of(group.entries),
   }
 }
 

@@ -1,4 +1,4 @@
-// crosscheck FOLDER
+// crosscheck [--timeline] FOLDER
 import cli
 import io
 import system
@@ -13,6 +13,7 @@ const exit_output_lost: u8 = 3
 // Checks that co-drivers' duty logs tell the same story, and prints a report.
 data Options {
   folder: cli.File,  // the day's exports, as .csv files
+  timeline: Bool,    // also print each truck's whole timeline
 }
 
 Options is cli.Cli { folder as "FOLDER" }
@@ -27,7 +28,7 @@ fn main() -> u8 {
   }
 
   checked = audit.of(fleet)
-  io.with_stdout(print => print(report.render(checked, sources))) catch e {
+  io.with_stdout(print => print(report.render(checked, sources, options.timeline))) catch e {
     complain("the report is incomplete: {e}")
     return exit_output_lost
   }

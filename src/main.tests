@@ -47,6 +47,18 @@ test "logs that agree" with scenarios {
   })
 }
 
+test "--timeline sets the two logs side by side" with scenarios {
+  with_logs(() => {
+    expect run_command("--timeline day").stdout.contains("""
+      Ann and Bob
+        Timeline
+          2027-01-06 06:00 to 10:00 (4:00)  Ann: driving, moving                Bob: in the berth, moving
+          2027-01-06 10:00 to 10:30 (0:30)  Ann: on duty in the truck, stopped  Bob: off duty away, stopped
+          2027-01-06 10:30 to 14:00 (3:30)  Ann: in the berth, moving           Bob: driving, moving
+      """)
+  })
+}
+
 test "a shift without exactly two drivers is a finding" with scenarios {
   with_logs(() => {
     write_file("day/cy.csv", ann.replace("Ann", "Cy"))

@@ -3,11 +3,13 @@ import printf
 import unicode
 import ./audit { Audit, Truck }
 import ./clock
+import ./entry { Entry }
 import ./ingest { Source }
 
-pub fn render(audit: Audit, sources: [Source]) -> Text {
-  sections =
-    [summary(audit)] + audit.trucks.map(truck => truck_section(truck)) + [sources_section(sources)]
+pub fn render(audit: Audit, sources: [Source], shows_timelines: Bool) -> Text {
+  sections = [summary(audit)]
+    + audit.trucks.map(truck => truck_section(truck, shows_timelines))
+    + [sources_section(sources)]
 
   // Names come from the exports, so they mustn't be able to add a line or drive the terminal.
   sections
@@ -24,7 +26,7 @@ fn summary(audit: Audit) -> List<Text> {
   ]
 }
 
-fn truck_section(truck: Truck) -> List<Text> {
+fn truck_section(truck: Truck, shows_timeline: Bool) -> List<Text> {
   var lines = List<Text>()
   for shift in truck.shifts {
     period = clock.period(shift.span, truck.utc_offset)
@@ -36,7 +38,30 @@ fn truck_section(truck: Truck) -> List<Text> {
     })
   }
 
+  if shows_timeline { lines += under("Timeline", timeline_lines(truck)) }
   under("TRUCK {truck.name} (times are {clock.zone(truck.utc_offset)})", lines)
+}
+
+fn timeline_lines(truck: Truck) -> List<Text> {
+  columns(truck.timeline.segments.map(segment => {
+    accounts = segment.entries
+      .sorted_by(entry => entry.driver[..])
+      .map(entry => "{entry.driver}: {activity(entry)}")
+    period = clock.period(segment.span, truck.utc_offset)
+    if accounts.is_empty() { [period, "no entries"] } else { [period] + accounts }
+  }))
+}
+
+fn activity(entry: Entry) -> Text {
+  place = if entry.is_aboard { "in the truck" } else { "away" }
+  doing = match entry.status {
+    :driving => "driving"
+    :on_duty => "on duty {place}"
+    :sleeper => "in the berth"
+    :off_duty => "off duty {place}"
+  }
+
+  "{doing}, {entry.motion.name}"
 }
 
 fn sources_section(sources: [Source]) -> List<Text> {

@@ -12,3 +12,5 @@ pub fn Span.joined(self, other: Span) -> Span {
 }
 
 pub fn Span.minutes(self) -> Int { @end - @start }
+
+pub fn Span.has(self, minute: Int) -> Bool { @start <= minute < @end }

@@ -1,0 +1,37 @@
+// Lays entries out in time, so that the work depends on how many there are and not on how long
+// they last.
+import ./entry { Entry }
+import ./span { Minute, Span }
+
+// A stretch in which no entry starts or ends, with the entries that cover it. In a gap it has none.
+pub data Segment { span: Span, entries: List<Entry> }
+
+// The segments follow one another with no break, from the first entry's start to the latest end.
+pub type Timeline { pub readonly segments: List<Segment> }
+
+pub fn of(entries: [Entry]) -> Timeline {
+  require every i in 1..entries.size { entries[i - 1].span.start <= entries[i].span.start }
+
+  cuts = boundaries(entries)
+  var segments = List<Segment>(), active = List<Entry>(), next = 0
+  for i in 1..cuts.size {
+    span = Span { start: cuts[i - 1], end: cuts[i] }
+    active.retain(entry => entry.span.end > span.start)
+    while next < entries.size and entries[next].span.start <= span.start {
+      active.push(entries[next])
+      next += 1
+    }
+
+    segments.push(Segment { span, entries: active })
+  }
+
+  Timeline { segments }
+}
+
+// The minutes at which an entry starts or ends, in order and without repeats.
+fn boundaries(entries: [Entry]) -> List<Minute> {
+  var cuts = entries.map(entry => entry.span.start) + entries.map(entry => entry.span.end)
+  cuts.sort()
+  cuts.dedup()
+  cuts
+}
