@@ -1,10 +1,19 @@
 // Puts together all that the report says. It uses no ports.
 import time
+import ./disagreement { Problem }
+import ./finding { Finding }
 import ./fleet { Fleet, Group }
 import ./shift { Shift }
 import ./timeline { Timeline }
 
-pub data Truck { name: Text, utc_offset: time.Offset, shifts: List<Shift>, timeline: Timeline }
+pub data Truck {
+  name: Text,
+  utc_offset: time.Offset,
+  shifts: List<Shift>,
+  timeline: Timeline,
+  disagreements: List<Finding<Problem>>,
+}
+
 pub data Audit { trucks: List<Truck> }
 
 pub fn of(fleet: Fleet) -> Audit {
@@ -12,14 +21,17 @@ pub fn of(fleet: Fleet) -> Audit {
 }
 
 fn check_truck(group: Group) -> Truck {
+  shifts = shift.find_all(group.entries)
+  timeline = timeline.of(group.entries)
   Truck {
     name: group.name,
     utc_offset: group.entries[0].utc_offset,
-    shifts: shift.find_all(group.entries),
-    timeline: timeline.of(group.entries),
+    shifts,
+    timeline,
+    disagreements: disagreement.find_all(timeline, shifts),
   }
 }
 
 pub fn Audit.finding_count(self) -> Int {
-  @trucks.sum(truck => truck.shifts.count(shift => not shift.is_team()))
+  @trucks.sum(truck => truck.shifts.count(shift => not shift.is_team()) + truck.disagreements.size)
 }

@@ -59,6 +59,24 @@ test "--timeline sets the two logs side by side" with scenarios {
   })
 }
 
+test "a disagreement is shown with both drivers' entries" with scenarios {
+  with_logs(() => {
+    write_file("day/bob.CSV", bob.replace("16:30Z", "16:20Z"))
+    result = run_command("day")
+    expect result.exit_code == 1
+    expect result.stdout.contains("""
+      Checked 1 truck: 1 finding.
+
+      TRUCK T1 (times are UTC-06:00)
+        Shift day, 2027-01-06 06:00 to 14:00 (8:00): Ann and Bob
+        DISAGREEMENT 2027-01-06 10:20 to 10:30 (0:10)
+          - the logs differ on whether the truck is moving
+          Ann  T1  2027-01-06 10:00 to 10:30 (0:30)  on duty in the truck, stopped  ann.csv:3
+          Bob  T1  2027-01-06 10:20 to 14:00 (3:40)  driving, moving                bob.CSV:4
+      """)
+  })
+}
+
 test "a shift without exactly two drivers is a finding" with scenarios {
   with_logs(() => {
     write_file("day/cy.csv", ann.replace("Ann", "Cy"))

@@ -1,9 +1,12 @@
 // Writes the report as plain text.
 import printf
+import time
 import unicode
 import ./audit { Audit, Truck }
 import ./clock
+import ./disagreement { Problem }
 import ./entry { Entry }
+import ./finding { Finding }
 import ./ingest { Source }
 
 pub fn render(audit: Audit, sources: [Source], shows_timelines: Bool) -> Text {
@@ -38,8 +41,47 @@ fn truck_section(truck: Truck, shows_timeline: Bool) -> List<Text> {
     })
   }
 
+  for found in truck.disagreements {
+    lines += finding_lines("DISAGREEMENT", found, truck.utc_offset, describe_problem)
+  }
+
   if shows_timeline { lines += under("Timeline", timeline_lines(truck)) }
   under("TRUCK {truck.name} (times are {clock.zone(truck.utc_offset)})", lines)
+}
+
+fn describe_problem(problem: Problem) -> Text {
+  match problem {
+    :gap(driver) => "gap in {driver}'s log"
+    :overlap(driver) => "{driver}'s entries overlap"
+    :shifts_overlap => "more than one shift has the truck"
+    :motion_differs => "the logs differ on whether the truck is moving"
+    :several_driving => "more than one driver is driving"
+    :nobody_driving => "the truck is moving, but nobody is driving"
+    :driving_while_stopped => "the truck is stopped, but a driver is driving"
+  }
+}
+
+fn finding_lines<R>(
+  title: Str,
+  found: Finding<R>,
+  utc_offset: time.Offset,
+  describe: fn(R) -> Text,
+) -> List<Text> {
+  // A cause's time is left out if it's that of the whole finding.
+  causes = found.causes.map(cause => if cause.span == found.span {
+    "- {describe(cause.reason)}"
+  } else {
+    "- {describe(cause.reason)}, {clock.period(cause.span, utc_offset)}"
+  })
+
+  rows: List<List<Text>> = found.entries.sorted_by(entry => entry.driver[..]).map(entry => [
+    entry.driver,
+    entry.truck,
+    clock.period(entry.span, utc_offset),
+    activity(entry),
+    "{entry.file}:{entry.line}",
+  ])
+  under("{title} {clock.period(found.span, utc_offset)}", causes + columns(rows))
 }
 
 fn timeline_lines(truck: Truck) -> List<Text> {

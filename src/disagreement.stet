@@ -1,0 +1,64 @@
+// The rules that the logs of one truck must meet at every minute.
+import ./entry { Entry }
+import ./finding { Finding, Verdict }
+import ./shift { Shift }
+import ./timeline { Segment, Timeline }
+
+pub type Problem =
+  | gap(driver: Text)
+  | overlap(driver: Text)
+  | shifts_overlap
+  | motion_differs
+  | several_driving
+  | nobody_driving
+  | driving_while_stopped
+
+pub fn find_all(timeline: Timeline, shifts: [Shift]) -> List<Finding<Problem>> {
+  finding.gather(timeline.segments.map(segment => judge(segment, shifts)))
+}
+
+// A shift starts and ends where an entry does, so it covers all of a segment or none.
+fn judge(segment: Segment, shifts: [Shift]) -> Verdict<Problem> {
+  var on_shift = Set<Text>(), shift_count = 0
+  for shift in shifts {
+    if not shift.span.has(segment.span.start) { continue }
+    on_shift.extend(shift.drivers)
+    shift_count += 1
+  }
+
+  var reasons =
+    coverage_problems(segment.entries, on_shift.keys()) + driving_problems(segment.entries)
+  if shift_count > 1 { reasons.push(:shifts_overlap) }
+  Verdict { span: segment.span, reasons, entries: segment.entries }
+}
+
+fn coverage_problems(entries: [Entry], drivers: [Text]) -> List<Problem> {
+  var problems = List<Problem>()
+  for driver in drivers {
+    count = entries.count(entry => entry.driver == driver)
+    if count == 0 { problems.push(:gap(driver)) }
+    if count > 1 { problems.push(:overlap(driver)) }
+  }
+
+  problems
+}
+
+fn driving_problems(entries: [Entry]) -> List<Problem> {
+  says_moving = entries.any(entry => entry.motion is :moving)
+  says_stopped = entries.any(entry => entry.motion is :stopped)
+  at_wheel = entries.filter(entry => entry.status is :driving)
+
+  var problems = List<Problem>()
+  if at_wheel.any(entry => entry.driver != at_wheel[0].driver) { problems.push(:several_driving) }
+
+  // If the logs differ on whether the truck moved, nobody can say who should have been driving.
+  if says_moving and says_stopped {
+    problems.push(:motion_differs)
+  } else if says_moving and at_wheel.is_empty() {
+    problems.push(:nobody_driving)
+  } else if says_stopped and not at_wheel.is_empty() {
+    problems.push(:driving_while_stopped)
+  }
+
+  problems
+}

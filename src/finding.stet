@@ -1,0 +1,67 @@
+// Gathers neighboring stretches of a timeline into findings, so that each is reported once, however
+// many rows the logs have for it.
+import ./entry { Entry }
+import ./span { Span }
+
+// A stretch of time with all that's wrong in it, which may be nothing.
+pub data Verdict<R> { span: Span, reasons: List<R>, entries: List<Entry> }
+
+// The part of a finding in which one reason applies.
+pub data Cause<R> { span: Span, reason: R }
+
+pub data Finding<R> { span: Span, causes: List<Cause<R>>, entries: List<Entry> }
+
+// Makes one finding of each unbroken run of verdicts that have a reason.
+pub fn gather<R: Key + Copy + Owned>(verdicts: [Verdict<R>]) -> List<Finding<R>> {
+  runs(verdicts, verdict => not verdict.reasons.is_empty())
+    .map(run => merge(verdicts[run.from..run.to]))
+}
+
+// The positions from `from` up to `to`, which isn't included.
+pub data Run { from: Size, to: Size } where from < to
+
+// Returns the longest runs of neighboring items that `is_member` accepts.
+pub fn runs<T>(items: [T], is_member: fn(T) -> Bool) -> List<Run> {
+  var found = List<Run>(), from = 0
+  for at, item in items {
+    if is_member(item) { continue }
+    if from < at { found.push(Run { from, to: at }) }
+    from = at + 1
+  }
+
+  if from < items.size { found.push(Run { from, to: items.size }) }
+  found
+}
+
+// Makes one finding of verdicts that follow one another with no break.
+pub fn merge<R: Key + Copy + Owned>(verdicts: [Verdict<R>]) -> Finding<R> {
+  require not verdicts.is_empty()
+
+  Finding {
+    span: verdicts[0].span.joined(verdicts[verdicts.size - 1].span),
+    causes: causes_of(verdicts),
+    entries: entries_of(verdicts),
+  }
+}
+
+fn causes_of<R: Key + Copy + Owned>(verdicts: [Verdict<R>]) -> List<Cause<R>> {
+  var causes = List<Cause<R>>(), latest = Map<R, Size>()
+  for verdict in verdicts {
+    for reason in verdict.reasons {
+      if latest.get(reason) is some(at) and causes[at].span.end == verdict.span.start {
+        causes[at].span = causes[at].span.joined(verdict.span)
+      } else {
+        latest[reason] = causes.size
+        causes.push(Cause { span: verdict.span, reason })
+      }
+    }
+  }
+
+  causes
+}
+
+fn entries_of<R>(verdicts: [Verdict<R>]) -> List<Entry> {
+  var entries = Set<Entry>()
+  for verdict in verdicts { entries.extend(verdict.entries) }
+  entries.keys()
+}
