@@ -77,6 +77,23 @@ test "a disagreement is shown with both drivers' entries" with scenarios {
   })
 }
 
+test "berth time in a parked, unattended truck is reported" with scenarios {
+  with_logs(() => {
+    write_file("day/ann.csv", ann.replace("on_duty", "sleeper"))
+    result = run_command("day")
+    expect result.exit_code == 1
+    expect result.stdout.contains("""
+      DRIVER Ann (times are UTC-06:00)
+        INVALID BERTH PERIOD 2027-01-06 10:00 to 14:00 (4:00)
+          - not rest: the truck is parked with nobody else aboard, 2027-01-06 10:00 to 10:30 (0:30)
+          Ann  T1  2027-01-06 10:00 to 10:30 (0:30)  in the berth, stopped   ann.csv:3
+          Ann  T1  2027-01-06 10:30 to 14:00 (3:30)  in the berth, moving    ann.csv:4
+          Bob  T1  2027-01-06 10:00 to 10:30 (0:30)  off duty away, stopped  bob.CSV:3
+          Bob  T1  2027-01-06 10:30 to 14:00 (3:30)  driving, moving         bob.CSV:4
+      """)
+  })
+}
+
 test "a shift without exactly two drivers is a finding" with scenarios {
   with_logs(() => {
     write_file("day/cy.csv", ann.replace("Ann", "Cy"))

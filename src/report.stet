@@ -2,7 +2,8 @@
 import printf
 import time
 import unicode
-import ./audit { Audit, Truck }
+import ./audit { Audit, Driver, Truck }
+import ./berth { Objection }
 import ./clock
 import ./disagreement { Problem }
 import ./entry { Entry }
@@ -10,9 +11,13 @@ import ./finding { Finding }
 import ./ingest { Source }
 
 pub fn render(audit: Audit, sources: [Source], shows_timelines: Bool) -> Text {
-  sections = [summary(audit)]
-    + audit.trucks.map(truck => truck_section(truck, shows_timelines))
-    + [sources_section(sources)]
+  var sections: List<List<Text>> = [summary(audit)]
+  for truck in audit.trucks { sections.push(truck_section(truck, shows_timelines)) }
+  for driver in audit.drivers {
+    if driver.finding_count() > 0 { sections.push(driver_section(driver)) }
+  }
+
+  sections.push(sources_section(sources))
 
   // Names come from the exports, so they mustn't be able to add a line or drive the terminal.
   sections
@@ -58,6 +63,27 @@ fn describe_problem(problem: Problem) -> Text {
     :several_driving => "more than one driver is driving"
     :nobody_driving => "the truck is moving, but nobody is driving"
     :driving_while_stopped => "the truck is stopped, but a driver is driving"
+  }
+}
+
+fn driver_section(driver: Driver) -> List<Text> {
+  var lines = List<Text>()
+  for period in driver.invalid_berth {
+    lines += finding_lines("INVALID BERTH PERIOD", period, driver.utc_offset, describe_objection)
+  }
+
+  under("DRIVER {driver.name} (times are {clock.zone(driver.utc_offset)})", lines)
+}
+
+fn describe_objection(objection: Objection) -> Text {
+  "not rest: " + match objection {
+    :own_entries_overlap => "the driver's own entries overlap"
+    :no_co_driver => "the shift doesn't have exactly one co-driver"
+    :co_driver_has_gap => "the co-driver's log has no entry"
+    :co_driver_overlaps => "the co-driver's entries overlap"
+    :parked_unattended => "the truck is parked with nobody else aboard"
+    :co_driver_away => "the co-driver isn't in the truck"
+    :co_driver_not_on_duty => "the co-driver is aboard but not on duty"
   }
 }
 

@@ -23,3 +23,22 @@ pub fn find_all(entries: [Entry]) -> List<Shift> {
 }
 
 pub fn Shift.is_team(self) -> Bool { @drivers.size == 2 }
+
+// Who shares a truck with whom, across the fleet.
+pub type Teams { by_truck_and_shift: Map<(Text, Text), (Text, Text)> = Map() }
+
+pub fn Teams.new() -> Teams { Teams {} }
+
+pub fn Teams.add(edit self, truck: Str, shifts: [Shift]) {
+  for shift in shifts {
+    if shift.drivers is [first, second] {
+      @by_truck_and_shift[(truck, shift.name)] = (first, second)
+    }
+  }
+}
+
+// Returns none unless the entry's shift has exactly two drivers.
+pub fn Teams.co_driver(self, entry: Entry) -> Text? {
+  (first, second) = try @by_truck_and_shift.get((entry.truck, entry.shift))
+  if first == entry.driver { second } else { first }
+}

@@ -35,3 +35,25 @@ fn boundaries(entries: [Entry]) -> List<Minute> {
   cuts.dedup()
   cuts
 }
+
+// Returns the segments that make up `span`, cut to fit it. Time outside the timeline is a gap.
+pub fn Timeline.during(self, span: Span) -> List<Segment> {
+  var parts = List<Segment>(), now = span.start
+  while now < span.end {
+    part = @first_part(Span { start: now, end: span.end })
+    now = part.span.end
+    parts.push(part)
+  }
+
+  parts
+}
+
+fn Timeline.first_part(self, span: Span) -> Segment {
+  at = @segments.partition_point(segment => segment.span.end <= span.start)
+  next = @segments.get(at) else return Segment { span, entries: [] }
+  if span.start < next.span.start {
+    Segment { span: Span { ..span, end: min(span.end, next.span.start) }, entries: [] }
+  } else {
+    Segment { span: Span { ..span, end: min(span.end, next.span.end) }, entries: next.entries }
+  }
+}

@@ -1,0 +1,74 @@
+// Decides which minutes in the sleeper berth count as rest.
+import ./entry { Entry }
+import ./finding { Finding, Verdict }
+import ./shift { Teams }
+import ./span { Span }
+import ./timeline { Segment, Timeline }
+
+// Why time in the berth doesn't count.
+pub type Objection =
+  | own_entries_overlap
+  | no_co_driver
+  | co_driver_has_gap
+  | co_driver_overlaps
+  | parked_unattended
+  | co_driver_away
+  | co_driver_not_on_duty
+
+// A part of one driver's timeline. While the driver is in the berth, `witnesses` has all of the
+// co-driver's entries for that time, on any truck.
+pub data Stretch {
+  span: Span,
+  own: List<Entry>,
+  witnesses: List<Entry> = [],
+  objection: Objection? = none,
+}
+
+// Returns a driver's timeline, cut further wherever the co-driver's changes during berth time.
+// `logs` has every driver's timeline.
+pub fn review(log: Timeline, teams: Teams, logs: Map<Text, Timeline>) -> List<Stretch> {
+  log.segments.flat_map(segment => review_segment(segment, teams, logs))
+}
+
+fn review_segment(segment: Segment, teams: Teams, logs: Map<Text, Timeline>) -> List<Stretch> {
+  whole = Stretch { span: segment.span, own: segment.entries }
+  if not is_in_berth(segment.entries) { return [whole] }
+  [sleeper] = segment.entries else return [Stretch { ..whole, objection: :own_entries_overlap }]
+  co_driver = teams.co_driver(sleeper) else return [Stretch { ..whole, objection: :no_co_driver }]
+  co_driver_log = logs.get(co_driver) else panic("every driver in a team has a log")
+
+  co_driver_log.during(segment.span).map(part => Stretch {
+    span: part.span,
+    own: segment.entries,
+    witnesses: part.entries,
+    objection: objection_to(sleeper, part.entries),
+  })
+}
+
+pub fn is_in_berth(entries: [Entry]) -> Bool { entries.any(entry => entry.status is :sleeper) }
+
+fn objection_to(sleeper: Entry, witnesses: [Entry]) -> Objection? {
+  if witnesses.is_empty() { return :co_driver_has_gap }
+  [witness] = witnesses else return :co_driver_overlaps
+  if not witness.is_aboard or witness.truck != sleeper.truck {
+    return if sleeper.motion is :stopped { :parked_unattended } else { :co_driver_away }
+  }
+
+  match witness.status {
+    :driving | :on_duty => none
+    :sleeper | :off_duty => :co_driver_not_on_duty
+  }
+}
+
+// A period is unbroken time in the berth, however many rows it was logged in.
+pub fn invalid_periods(stretches: [Stretch]) -> List<Finding<Objection>> {
+  finding
+    .runs(stretches, stretch => is_in_berth(stretch.own))
+    .map(run => finding.merge(stretches[run.from..run.to].map(stretch => stretch.verdict())))
+    .filter(period => not period.causes.is_empty())
+}
+
+fn Stretch.verdict(self) -> Verdict<Objection> {
+  reasons: List<Objection> = if @objection is some(objection) { [objection] } else { [] }
+  Verdict { span: @span, reasons, entries: @own + @witnesses }
+}
