@@ -4,6 +4,7 @@ import ./berth { Objection }
 import ./disagreement { Problem }
 import ./finding { Finding }
 import ./fleet { Fleet, Group }
+import ./hours { Hours }
 import ./shift { Shift, Teams }
 import ./timeline { Timeline }
 
@@ -15,7 +16,12 @@ pub data Truck {
   disagreements: List<Finding<Problem>>,
 }
 
-pub data Driver { name: Text, utc_offset: time.Offset, invalid_berth: List<Finding<Objection>> }
+pub data Driver {
+  name: Text,
+  utc_offset: time.Offset,
+  invalid_berth: List<Finding<Objection>>,
+  hours: Hours,
+}
 
 pub data Audit { trucks: List<Truck>, drivers: List<Driver> }
 
@@ -49,6 +55,7 @@ fn check_driver(group: Group, teams: Teams, logs: Map<Text, Timeline>) -> Driver
     name: group.name,
     utc_offset: group.utc_offset(),
     invalid_berth: berth.invalid_periods(stretches),
+    hours: hours.add_up(stretches),
   }
 }
 

@@ -38,6 +38,11 @@ test "logs that agree" with scenarios {
         TRUCK T1 (times are UTC-06:00)
           Shift day, 2027-01-06 06:00 to 14:00 (8:00): Ann and Bob
 
+        HOURS
+          Driver  Driving  On duty  Off duty  Berth rest  Invalid berth  Total rest
+          Ann        4:00     0:30      0:00        3:30           0:00        3:30
+          Bob        3:30     0:00      0:30        4:00           0:00        4:30
+
         EXPORTS READ
           ann.csv  3 entries
           bob.CSV  3 entries
@@ -90,6 +95,10 @@ test "berth time in a parked, unattended truck is reported" with scenarios {
           Ann  T1  2027-01-06 10:30 to 14:00 (3:30)  in the berth, moving    ann.csv:4
           Bob  T1  2027-01-06 10:00 to 10:30 (0:30)  off duty away, stopped  bob.CSV:3
           Bob  T1  2027-01-06 10:30 to 14:00 (3:30)  driving, moving         bob.CSV:4
+
+      HOURS
+        Driver  Driving  On duty  Off duty  Berth rest  Invalid berth  Total rest
+        Ann        4:00     0:00      0:00        3:30           0:30        3:30
       """)
   })
 }

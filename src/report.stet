@@ -17,6 +17,7 @@ pub fn render(audit: Audit, sources: [Source], shows_timelines: Bool) -> Text {
     if driver.finding_count() > 0 { sections.push(driver_section(driver)) }
   }
 
+  sections.push(hours_section(audit.drivers))
   sections.push(sources_section(sources))
 
   // Names come from the exports, so they mustn't be able to add a line or drive the terminal.
@@ -130,6 +131,26 @@ fn activity(entry: Entry) -> Text {
   }
 
   "{doing}, {entry.motion.name}"
+}
+
+fn hours_section(drivers: [Driver]) -> List<Text> {
+  var rows: List<List<Text>> = [
+    ["Driver", "Driving", "On duty", "Off duty", "Berth rest", "Invalid berth", "Total rest"],
+  ]
+  for driver in drivers {
+    hours = driver.hours
+    totals = [
+      hours.driving,
+      hours.on_duty,
+      hours.off_duty,
+      hours.berth_rest,
+      hours.invalid_berth,
+      hours.rest(),
+    ]
+    rows.push([driver.name] + totals.map(minutes => clock.length(minutes)))
+  }
+
+  under("HOURS", columns(rows, [:left, :right, :right, :right, :right, :right, :right]))
 }
 
 fn sources_section(sources: [Source]) -> List<Text> {
