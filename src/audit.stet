@@ -2,6 +2,7 @@
 import time
 import ./berth { Objection }
 import ./disagreement { Problem }
+import ./double_booking { Conflict }
 import ./finding { Finding }
 import ./fleet { Fleet, Group }
 import ./hours { Hours }
@@ -19,6 +20,7 @@ pub data Truck {
 pub data Driver {
   name: Text,
   utc_offset: time.Offset,
+  double_bookings: List<Finding<Conflict>>,
   invalid_berth: List<Finding<Objection>>,
   hours: Hours,
 }
@@ -54,6 +56,7 @@ fn check_driver(group: Group, teams: Teams, logs: Map<Text, Timeline>) -> Driver
   Driver {
     name: group.name,
     utc_offset: group.utc_offset(),
+    double_bookings: double_booking.find_all(log),
     invalid_berth: berth.invalid_periods(stretches),
     hours: hours.add_up(stretches),
   }
@@ -63,7 +66,7 @@ pub fn Truck.finding_count(self) -> Int {
   @shifts.count(shift => not shift.is_team()) + @disagreements.size
 }
 
-pub fn Driver.finding_count(self) -> Int { @invalid_berth.size }
+pub fn Driver.finding_count(self) -> Int { @double_bookings.size + @invalid_berth.size }
 
 pub fn Audit.finding_count(self) -> Int {
   @trucks.sum(truck => truck.finding_count()) + @drivers.sum(driver => driver.finding_count())

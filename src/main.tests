@@ -103,6 +103,27 @@ test "berth time in a parked, unattended truck is reported" with scenarios {
   })
 }
 
+test "a driver who is on two trucks at once is reported once" with scenarios {
+  with_logs(() => {
+    write_file(
+      "day/t2.csv",
+      """
+        driver,truck,shift,start,end,status,aboard,motion
+        Ann,T2,yard,2027-01-06T09:00-06:00,2027-01-06T09:20-06:00,on_duty,yes,stopped
+        Cy,T2,yard,2027-01-06T09:00-06:00,2027-01-06T09:20-06:00,on_duty,yes,stopped
+        """,
+    )
+    result = run_command("day")
+    expect result.exit_code == 1 and result.stdout.count("OVERLAP") == 1
+    expect result.stdout.contains("""
+        OVERLAP 2027-01-06 09:00 to 09:20 (0:20)
+          - the log has the driver on more than one truck
+          Ann  T1  2027-01-06 06:00 to 10:00 (4:00)  driving, moving                ann.csv:2
+          Ann  T2  2027-01-06 09:00 to 09:20 (0:20)  on duty in the truck, stopped  t2.csv:2
+      """)
+  })
+}
+
 test "a shift without exactly two drivers is a finding" with scenarios {
   with_logs(() => {
     write_file("day/cy.csv", ann.replace("Ann", "Cy"))

@@ -69,6 +69,12 @@ fn describe_problem(problem: Problem) -> Text {
 
 fn driver_section(driver: Driver) -> List<Text> {
   var lines = List<Text>()
+  for found in driver.double_bookings {
+    lines += finding_lines("OVERLAP", found, driver.utc_offset, conflict => match conflict {
+      :several_trucks => "the log has the driver on more than one truck"
+    })
+  }
+
   for period in driver.invalid_berth {
     lines += finding_lines("INVALID BERTH PERIOD", period, driver.utc_offset, describe_objection)
   }
