@@ -70,5 +70,11 @@ pub fn invalid_periods(stretches: [Stretch]) -> List<Finding<Objection>> {
 
 fn Stretch.verdict(self) -> Verdict<Objection> {
   reasons: List<Objection> = if @objection is some(objection) { [objection] } else { [] }
-  Verdict { span: @span, reasons, entries: @own + @witnesses }
+
+  // A co-driver who is on many trucks at once has a finding of their own for that. Repeating those
+  // entries for each partner would make the report grow as the square of the fleet.
+  shown = @witnesses.filter(
+    witness => @witnesses.size == 1 or @own.any(entry => entry.truck == witness.truck)
+  )
+  Verdict { span: @span, reasons, entries: @own + shown }
 }

@@ -57,3 +57,15 @@ test "a period is reported once, however many rows it has" {
   expect invalid([entry("A", 0, 4, :sleeper), entry("A", 5, 9, :sleeper), away])
     == ["0-4: 0-4 parked_unattended", "5-9: 5-9 parked_unattended"]
 }
+
+test "a period shows the co-driver's entry on another truck, unless that's one of several" {
+  var fleet = Fleet.new()
+  fleet.add([
+    asleep(),
+    entry("B", 0, 4),
+    entry("B", 2, 3, truck: "T2"),
+    entry("B", 4, 9, truck: "T3"),
+  ])
+  shown = audit.of(fleet).drivers[0].invalid_berth[0].entries
+  expect shown.map(each => "{each.driver} {each.truck}") == ["A T1", "B T1", "B T3"]
+}
