@@ -17,12 +17,16 @@ pub type Objection =
 
 // A part of one driver's timeline. While the driver is in the berth, `witnesses` has all of the
 // co-driver's entries for that time, on any truck.
-pub data Stretch {
-  span: Span,
-  own: List<Entry>,
-  witnesses: List<Entry> = [],
-  objection: Objection? = none,
+pub type Stretch {
+  pub readonly span: Span,
+  pub readonly own: List<Entry>,
+  pub readonly witnesses: List<Entry> = [],
+  pub readonly objection: Objection? = none,
 }
+  // Berth time goes without an objection only if it's attended.
+  claim if @objection is none and @own.any(entry => entry.status is :sleeper) {
+    @own.size == 1 and is_attended(@own[0].truck, @witnesses)
+  }
 
 // Returns a driver's timeline, cut further wherever the co-driver's changes during berth time.
 // `logs` has every driver's timeline.
@@ -31,15 +35,15 @@ pub fn review(log: Timeline, teams: Teams, logs: Map<Text, Timeline>) -> List<St
 }
 
 fn review_segment(segment: Segment, teams: Teams, logs: Map<Text, Timeline>) -> List<Stretch> {
-  whole = Stretch { span: segment.span, own: segment.entries }
-  if not is_in_berth(segment.entries) { return [whole] }
-  [sleeper] = segment.entries else return [Stretch { ..whole, objection: :own_entries_overlap }]
-  co_driver = teams.co_driver(sleeper) else return [Stretch { ..whole, objection: :no_co_driver }]
+  (span, own) = (segment.span, segment.entries)
+  if not is_in_berth(own) { return [Stretch { span, own }] }
+  [sleeper] = own else return [Stretch { span, own, objection: :own_entries_overlap }]
+  co_driver = teams.co_driver(sleeper) else return [Stretch { span, own, objection: :no_co_driver }]
   co_driver_log = logs.get(co_driver) else panic("every driver in a team has a log")
 
-  co_driver_log.during(segment.span).map(part => Stretch {
+  co_driver_log.during(span).map(part => Stretch {
     span: part.span,
-    own: segment.entries,
+    own,
     witnesses: part.entries,
     objection: objection_to(sleeper, part.entries),
   })
@@ -47,7 +51,17 @@ fn review_segment(segment: Segment, teams: Teams, logs: Map<Text, Timeline>) -> 
 
 pub fn is_in_berth(entries: [Entry]) -> Bool { entries.any(entry => entry.status is :sleeper) }
 
+// The co-driver's log says one thing about this time: that they were on duty in this truck.
+pub spec fn is_attended(truck: Text, witnesses: [Entry]) -> Bool {
+  witnesses.size == 1
+    and witnesses[0].truck == truck
+    and witnesses[0].is_aboard
+    and witnesses[0].status is :driving | :on_duty
+}
+
 fn objection_to(sleeper: Entry, witnesses: [Entry]) -> Objection? {
+  claim (result is none) == is_attended(sleeper.truck, witnesses)
+
   if witnesses.is_empty() { return :co_driver_has_gap }
   [witness] = witnesses else return :co_driver_overlaps
   if not witness.is_aboard or witness.truck != sleeper.truck {

@@ -19,8 +19,37 @@ pub fn find_all(timeline: Timeline, shifts: [Shift]) -> List<Finding<Problem>> {
 
 // A shift starts and ends where an entry does, so it covers all of a segment or none.
 fn judge(segment: Segment, shifts: [Shift]) -> Verdict<Problem> {
+  claim result.span == segment.span and result.entries == segment.entries
+
+  // Time passes the check only if every entry is right about who drives...
+  claim if result.reasons.is_empty() {
+    every entry in segment.entries {
+      match entry.motion {
+        :moving => has_one_driver(segment.entries)
+        :stopped => has_no_driver(segment.entries)
+      }
+    }
+  }
+
+  // ...and each driver on shift has exactly one.
+  claim if result.reasons.is_empty() {
+    every shift in shifts {
+      if shift.span.start <= segment.span.start < shift.span.end {
+        every driver in shift.drivers {
+          segment.entries.count(entry => entry.driver == driver) == 1
+        }
+      }
+    }
+  }
+
   var on_shift = Set<Text>(), shift_count = 0
-  for shift in shifts {
+  for at, shift in shifts {
+    invariant every earlier in shifts[..at] {
+      if earlier.span.has(segment.span.start) {
+        every driver in earlier.drivers { on_shift.has(driver) }
+      }
+    }
+
     if not shift.span.has(segment.span.start) { continue }
     on_shift.extend(shift.drivers)
     shift_count += 1
@@ -33,6 +62,9 @@ fn judge(segment: Segment, shifts: [Shift]) -> Verdict<Problem> {
 }
 
 fn coverage_problems(entries: [Entry], drivers: [Text]) -> List<Problem> {
+  claim result.is_empty()
+    == every driver in drivers { entries.count(entry => entry.driver == driver) == 1 }
+
   var problems = List<Problem>()
   for driver in drivers {
     count = entries.count(entry => entry.driver == driver)
@@ -43,7 +75,26 @@ fn coverage_problems(entries: [Entry], drivers: [Text]) -> List<Problem> {
   problems
 }
 
+spec fn has_one_driver(entries: [Entry]) -> Bool {
+  not has_no_driver(entries) and every first in entries {
+    every second in entries {
+      if first.status is :driving and second.status is :driving { first.driver == second.driver }
+    }
+  }
+}
+
+spec fn has_no_driver(entries: [Entry]) -> Bool {
+  every entry in entries { entry.status is not :driving }
+}
+
 fn driving_problems(entries: [Entry]) -> List<Problem> {
+  claim result.is_empty() == every entry in entries {
+    match entry.motion {
+      :moving => has_one_driver(entries)
+      :stopped => has_no_driver(entries)
+    }
+  }
+
   says_moving = entries.any(entry => entry.motion is :moving)
   says_stopped = entries.any(entry => entry.motion is :stopped)
   at_wheel = entries.filter(entry => entry.status is :driving)

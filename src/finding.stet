@@ -22,6 +22,18 @@ pub data Run { from: Size, to: Size } where from < to
 
 // Returns the longest runs of neighboring items that `is_member` accepts.
 pub fn runs<T>(items: [T], is_member: fn(T) -> Bool) -> List<Run> {
+  claim every run in result {
+    run.to <= items.size and every at in run.from..run.to { is_member(items[at]) }
+  }
+
+  claim every at in 0..items.size {
+    if is_member(items[at]) {
+      any run in result { run.from <= at < run.to }
+    }
+  }
+
+  claim every i in 1..result.size { result[i - 1].to < result[i].from }
+
   var found = List<Run>(), from = 0
   for at, item in items {
     if is_member(item) { continue }

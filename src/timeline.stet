@@ -8,18 +8,67 @@ pub data Segment { span: Span, entries: List<Entry> }
 
 // The segments follow one another with no break, from the first entry's start to the latest end.
 pub type Timeline { pub readonly segments: List<Segment> }
+  claim every i in 1..@segments.size { @segments[i - 1].span.end == @segments[i].span.start }
+
+pub spec fn covering(entries: [Entry], minute: Int) -> [Entry] {
+  entries.filter(entry => entry.span.start <= minute < entry.span.end)
+}
+
+// At each of its minutes, the segment has just the entries that cover that minute.
+pub spec fn is_exact(segment: Segment, entries: [Entry]) -> Bool {
+  every minute in segment.span.start..segment.span.end {
+    segment.entries == covering(entries, minute)
+  }
+}
 
 pub fn of(entries: [Entry]) -> Timeline {
   require every i in 1..entries.size { entries[i - 1].span.start <= entries[i].span.start }
 
+  claim every segment in result.segments { is_exact(segment, entries) }
+
+  // No entry reaches outside the timeline.
+  claim every entry in entries {
+    result.segments.size > 0
+      and result.segments[0].span.start <= entry.span.start
+      and entry.span.end <= result.segments[result.segments.size - 1].span.end
+  }
+
   cuts = boundaries(entries)
   var segments = List<Segment>(), active = List<Entry>(), next = 0
+  spec var reached = Int.min_value()
   for i in 1..cuts.size {
+    invariant 0 <= next <= entries.size and (cuts.is_empty() or reached <= cuts[i - 1])
+    invariant active == unfinished(entries[..next], reached)
+    invariant every entry in entries[..next] { entry.span.start <= reached }
+    invariant segments.size == i - 1
+    invariant cuts.is_empty() or every entry in entries[next..] { cuts[i - 1] <= entry.span.start }
+    invariant every at, segment in segments {
+      segment.span.start == cuts[at] and segment.span.end == cuts[at + 1]
+    }
+
+    invariant every segment in segments { is_exact(segment, entries) }
+
     span = Span { start: cuts[i - 1], end: cuts[i] }
     active.retain(entry => entry.span.end > span.start)
+    proof unfinished_later(entries[..next], reached, span.start)
     while next < entries.size and entries[next].span.start <= span.start {
+      invariant 0 <= next <= entries.size
+      invariant active == unfinished(entries[..next], span.start)
+      invariant every entry in entries[next..] { span.start <= entry.span.start }
+      invariant every entry in entries[..next] { entry.span.start <= span.start }
+
+      prove entries[next].span.end > span.start
+      proof unfinished_one_more(entries, next, span.start)
       active.push(entries[next])
       next += 1
+    }
+
+    spec reached = span.start
+    prove every entry in entries { not (span.start < entry.span.start < span.end) }
+    prove every entry in entries { not (span.start < entry.span.end < span.end) }
+    prove every entry in entries[next..] { span.end <= entry.span.start }
+    prove every minute in span.start..span.end { active == covering(entries, minute) } by {
+      covering_is_unfinished(entries, next, span.start, minute)
     }
 
     segments.push(Segment { span, entries: active })
@@ -28,8 +77,53 @@ pub fn of(entries: [Entry]) -> Timeline {
   Timeline { segments }
 }
 
+spec fn unfinished(entries: [Entry], minute: Int) -> [Entry] {
+  entries.filter(entry => entry.span.end > minute)
+}
+
+proof fn unfinished_one_more(entries: [Entry], at: Int, minute: Int) {
+  require 0 <= at < entries.size and entries[at].span.end > minute
+  claim unfinished(entries[..at + 1], minute) == unfinished(entries[..at], minute) + [entries[at]]
+}
+
+proof fn unfinished_later(entries: [Entry], earlier: Int, later: Int) {
+  require earlier <= later
+  claim unfinished(entries, earlier).filter(entry => entry.span.end > later)
+    == unfinished(entries, later)
+}
+
+// The first `begun` entries have started by `cut`, and nothing starts or ends from there to
+// `minute`.
+proof fn covering_is_unfinished(entries: [Entry], begun: Int, cut: Int, minute: Int) {
+  require 0 <= begun <= entries.size and cut <= minute
+  require every entry in entries[..begun] {
+    entry.span.start <= cut and not (cut < entry.span.end <= minute)
+  }
+
+  require every entry in entries[begun..] { minute < entry.span.start }
+  claim covering(entries, minute) == unfinished(entries[..begun], cut)
+
+  filter_join(
+    entries[..begun],
+    entries[begun..],
+    entry => entry.span.start <= minute < entry.span.end,
+  )
+  filter_none(entries[begun..], entry => entry.span.start <= minute < entry.span.end)
+  filter_same(
+    entries[..begun],
+    entry => entry.span.start <= minute < entry.span.end,
+    entry => entry.span.end > cut,
+  )
+}
+
 // The minutes at which an entry starts or ends, in order and without repeats.
 fn boundaries(entries: [Entry]) -> List<Minute> {
+  claim every i in 0..result.size {
+    every j in i + 1..result.size { result[i] < result[j] }
+  }
+
+  claim every entry in entries { result.has(entry.span.start) and result.has(entry.span.end) }
+
   var cuts = entries.map(entry => entry.span.start) + entries.map(entry => entry.span.end)
   cuts.sort()
   cuts.dedup()
