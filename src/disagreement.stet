@@ -13,34 +13,51 @@ pub type Problem =
   | nobody_driving
   | driving_while_stopped
 
+spec fn has_one_driver(entries: [Entry]) -> Bool {
+  not has_no_driver(entries) and every first in entries {
+    every second in entries {
+      if first.status is :driving and second.status is :driving { first.driver == second.driver }
+    }
+  }
+}
+
+spec fn has_no_driver(entries: [Entry]) -> Bool {
+  every entry in entries { entry.status is not :driving }
+}
+
+// Whichever log is right about the truck: one driver while it moves, and none while it's stopped.
+spec fn is_driven_properly(entries: [Entry]) -> Bool {
+  every entry in entries {
+    match entry.motion {
+      :moving => has_one_driver(entries)
+      :stopped => has_no_driver(entries)
+    }
+  }
+}
+
+// That, and each driver on shift has exactly one entry.
+spec fn is_in_order(segment: Segment, shifts: [Shift]) -> Bool {
+  is_driven_properly(segment.entries) and every shift in shifts {
+    if shift.span.start <= segment.span.start < shift.span.end {
+      every driver in shift.drivers { segment.entries.count(entry => entry.driver == driver) == 1 }
+    }
+  }
+}
+
 pub fn find_all(timeline: Timeline, shifts: [Shift]) -> List<Finding<Problem>> {
+  claim finding.are_apart(result)
+  claim every segment in timeline.segments {
+    is_in_order(segment, shifts)
+      or any found in result { finding.shows(found, segment.span, segment.entries) }
+  }
+
   finding.gather(timeline.segments.map(segment => judge(segment, shifts)))
 }
 
 // A shift starts and ends where an entry does, so it covers all of a segment or none.
 fn judge(segment: Segment, shifts: [Shift]) -> Verdict<Problem> {
   claim result.span == segment.span and result.entries == segment.entries
-
-  // Time passes the check only if every entry is right about who drives...
-  claim if result.reasons.is_empty() {
-    every entry in segment.entries {
-      match entry.motion {
-        :moving => has_one_driver(segment.entries)
-        :stopped => has_no_driver(segment.entries)
-      }
-    }
-  }
-
-  // ...and each driver on shift has exactly one.
-  claim if result.reasons.is_empty() {
-    every shift in shifts {
-      if shift.span.start <= segment.span.start < shift.span.end {
-        every driver in shift.drivers {
-          segment.entries.count(entry => entry.driver == driver) == 1
-        }
-      }
-    }
-  }
+  claim if result.reasons.is_empty() { is_in_order(segment, shifts) }
 
   var on_shift = Set<Text>(), shift_count = 0
   for at, shift in shifts {
@@ -75,25 +92,8 @@ fn coverage_problems(entries: [Entry], drivers: [Text]) -> List<Problem> {
   problems
 }
 
-spec fn has_one_driver(entries: [Entry]) -> Bool {
-  not has_no_driver(entries) and every first in entries {
-    every second in entries {
-      if first.status is :driving and second.status is :driving { first.driver == second.driver }
-    }
-  }
-}
-
-spec fn has_no_driver(entries: [Entry]) -> Bool {
-  every entry in entries { entry.status is not :driving }
-}
-
 fn driving_problems(entries: [Entry]) -> List<Problem> {
-  claim result.is_empty() == every entry in entries {
-    match entry.motion {
-      :moving => has_one_driver(entries)
-      :stopped => has_no_driver(entries)
-    }
-  }
+  claim result.is_empty() == is_driven_properly(entries)
 
   says_moving = entries.any(entry => entry.motion is :moving)
   says_stopped = entries.any(entry => entry.motion is :stopped)

@@ -11,8 +11,42 @@ pub data Cause<R> { span: Span, reason: R }
 
 pub data Finding<R> { span: Span, causes: List<Cause<R>>, entries: List<Entry> }
 
+pub spec fn is_unbroken<R>(verdicts: [Verdict<R>]) -> Bool {
+  every i in 1..verdicts.size { verdicts[i - 1].span.end == verdicts[i].span.start }
+}
+
+// The finding takes in all of `span`, and lists every one of `entries`.
+pub spec fn shows<R>(found: Finding<R>, span: Span, entries: [Entry]) -> Bool {
+  found.span.start <= span.start
+    and span.end <= found.span.end
+    and every entry in entries { found.entries.has(entry) }
+}
+
+// No minute is in two findings, and no finding carries on from the one before.
+pub spec fn are_apart<R>(findings: [Finding<R>]) -> Bool {
+  every i in 1..findings.size { findings[i - 1].span.end < findings[i].span.start }
+}
+
+proof fn in_order<R>(verdicts: [Verdict<R>]) {
+  claim if is_unbroken(verdicts) {
+    every later in 0..verdicts.size {
+      every first in 0..later { verdicts[first].span.end <= verdicts[later].span.start }
+    }
+  }
+
+  if not verdicts.is_empty() { in_order(verdicts[..verdicts.size - 1]) }
+}
+
 // Makes one finding of each unbroken run of verdicts that have a reason.
 pub fn gather<R: Key + Copy + Owned>(verdicts: [Verdict<R>]) -> List<Finding<R>> {
+  proved require is_unbroken(verdicts)
+  claim are_apart(result)
+  claim every verdict in verdicts {
+    verdict.reasons.is_empty()
+      or any found in result { shows(found, verdict.span, verdict.entries) }
+  }
+
+  proof in_order(verdicts)
   runs(verdicts, verdict => not verdict.reasons.is_empty())
     .map(run => merge(verdicts[run.from..run.to]))
 }
@@ -48,7 +82,13 @@ pub fn runs<T>(items: [T], is_member: fn(T) -> Bool) -> List<Run> {
 // Makes one finding of verdicts that follow one another with no break.
 pub fn merge<R: Key + Copy + Owned>(verdicts: [Verdict<R>]) -> Finding<R> {
   require not verdicts.is_empty()
+  claim if is_unbroken(verdicts) {
+    result.span.start == verdicts[0].span.start
+      and result.span.end == verdicts[verdicts.size - 1].span.end
+      and every verdict in verdicts { shows(result, verdict.span, verdict.entries) }
+  }
 
+  proof in_order(verdicts)
   Finding {
     span: verdicts[0].span.joined(verdicts[verdicts.size - 1].span),
     causes: causes_of(verdicts),
@@ -73,6 +113,10 @@ fn causes_of<R: Key + Copy + Owned>(verdicts: [Verdict<R>]) -> List<Cause<R>> {
 }
 
 fn entries_of<R>(verdicts: [Verdict<R>]) -> List<Entry> {
+  claim every verdict in verdicts {
+    every entry in verdict.entries { result.has(entry) }
+  }
+
   var entries = Set<Entry>()
   for verdict in verdicts { entries.extend(verdict.entries) }
   entries.keys()
