@@ -35,6 +35,20 @@ pub fn review(log: Timeline, teams: Teams, logs: Map<Text, Timeline>) -> List<St
 }
 
 fn review_segment(segment: Segment, teams: Teams, logs: Map<Text, Timeline>) -> List<Stretch> {
+  // Cutting a segment neither adds time nor loses any.
+  claim result.sum(stretch => stretch.span.end - stretch.span.start)
+    == segment.span.end - segment.span.start
+  claim every stretch in result { stretch.own == segment.entries }
+
+  // The witnesses are what the co-driver's own log has for that time.
+  claim every stretch in result {
+    stretch.witnesses.is_empty()
+      or (stretch.own.size == 1
+        and teams.co_driver(stretch.own[0]) is some(name)
+        and logs.get(name) is some(log)
+        and log.backs(stretch.span, stretch.witnesses))
+  }
+
   (span, own) = (segment.span, segment.entries)
   if not is_in_berth(own) { return [Stretch { span, own }] }
   [sleeper] = own else return [Stretch { span, own, objection: :own_entries_overlap }]

@@ -7,8 +7,25 @@ pub data Shift { name: Text, span: Span, drivers: List<Text> }
 
 // Returns the shifts in one truck's entries, in order of first mention.
 pub fn find_all(entries: [Entry]) -> List<Shift> {
+  claim every entry in entries {
+    any shift in result {
+      shift.name == entry.shift
+        and shift.drivers.has(entry.driver)
+        and shift.span.start <= entry.span.start
+        and entry.span.end <= shift.span.end
+    }
+  }
+
   var shifts = Map<Text, Shift>()
-  for entry in entries {
+  for at, entry in entries {
+    invariant every name, known in shifts { known.name == name }
+    invariant every earlier in entries[..at] {
+      shifts.get(earlier.shift) is some(known)
+        and known.drivers.has(earlier.driver)
+        and known.span.start <= earlier.span.start
+        and earlier.span.end <= known.span.end
+    }
+
     edit shift = shifts.get_or_insert_by(entry.shift, () => Shift {
       name: entry.shift,
       span: entry.span,

@@ -130,10 +130,24 @@ fn boundaries(entries: [Entry]) -> List<Minute> {
   cuts
 }
 
+// If there are any `entries`, they're the timeline's for all of `span`.
+pub spec fn Timeline.backs(self, span: Span, entries: [Entry]) -> Bool {
+  entries.is_empty() or any segment in @segments {
+    segment.span.start <= span.start and span.end <= segment.span.end and segment.entries == entries
+  }
+}
+
 // Returns the segments that make up `span`, cut to fit it. Time outside the timeline is a gap.
 pub fn Timeline.during(self, span: Span) -> List<Segment> {
+  claim result.sum(part => part.span.end - part.span.start) == span.end - span.start
+  claim every part in result { span.start <= part.span.start and part.span.end <= span.end }
+  claim every part in result { @backs(part.span, part.entries) }
+
   var parts = List<Segment>(), now = span.start
   while now < span.end {
+    invariant span.start <= now <= span.end
+    invariant parts.sum(part => part.span.end - part.span.start) == now - span.start
+
     part = @first_part(Span { start: now, end: span.end })
     now = part.span.end
     parts.push(part)
@@ -143,6 +157,9 @@ pub fn Timeline.during(self, span: Span) -> List<Segment> {
 }
 
 fn Timeline.first_part(self, span: Span) -> Segment {
+  claim result.span.start == span.start and result.span.end <= span.end
+  claim @backs(result.span, result.entries)
+
   at = @segments.partition_point(segment => segment.span.end <= span.start)
   next = @segments.get(at) else return Segment { span, entries: [] }
   if span.start < next.span.start {
