@@ -9,7 +9,7 @@ pub fn Hours.rest(self) -> Int { @off_duty + @berth_rest }
 type Kind = driving | on_duty | off_duty | berth_rest | invalid_berth | unlogged
 
 pub fn add_up(stretches: [Stretch]) -> Hours {
-  // The totals add up to the time that was logged, and all driving is in its own.
+  // The totals add up to the time that was logged, and no driving is left out of its total.
   claim result.driving + result.on_duty + result.off_duty + result.berth_rest + result.invalid_berth
     == stretches.sum(stretch => if stretch.own.is_empty() { 0 } else { length(stretch) })
   claim result.driving == stretches.sum(stretch => {

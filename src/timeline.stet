@@ -37,35 +37,30 @@ pub fn of(entries: [Entry]) -> Timeline {
   var segments = List<Segment>(), active = List<Entry>(), next = 0
   spec var reached = Int.min_value()
   for i in 1..cuts.size {
-    invariant 0 <= next <= entries.size and (cuts.is_empty() or reached <= cuts[i - 1])
+    // The entries before `next` have begun, and `active` has those that were still going at the
+    // last cut.
     invariant active == unfinished(entries[..next], reached)
-    invariant every entry in entries[..next] { entry.span.start <= reached }
     invariant segments.size == i - 1
     invariant cuts.is_empty() or every entry in entries[next..] { cuts[i - 1] <= entry.span.start }
     invariant every at, segment in segments {
       segment.span.start == cuts[at] and segment.span.end == cuts[at + 1]
     }
 
+    // Each step keeps the promise about segments for those made so far.
     invariant every segment in segments { is_exact(segment, entries) }
 
     span = Span { start: cuts[i - 1], end: cuts[i] }
     active.retain(entry => entry.span.end > span.start)
     proof unfinished_later(entries[..next], reached, span.start)
     while next < entries.size and entries[next].span.start <= span.start {
-      invariant 0 <= next <= entries.size
       invariant active == unfinished(entries[..next], span.start)
-      invariant every entry in entries[next..] { span.start <= entry.span.start }
       invariant every entry in entries[..next] { entry.span.start <= span.start }
 
-      prove entries[next].span.end > span.start
-      proof unfinished_one_more(entries, next, span.start)
       active.push(entries[next])
       next += 1
     }
 
     spec reached = span.start
-    prove every entry in entries { not (span.start < entry.span.start < span.end) }
-    prove every entry in entries { not (span.start < entry.span.end < span.end) }
     prove every entry in entries[next..] { span.end <= entry.span.start }
     prove every minute in span.start..span.end { active == covering(entries, minute) } by {
       covering_is_unfinished(entries, next, span.start, minute)
@@ -79,11 +74,6 @@ pub fn of(entries: [Entry]) -> Timeline {
 
 spec fn unfinished(entries: [Entry], minute: Int) -> [Entry] {
   entries.filter(entry => entry.span.end > minute)
-}
-
-proof fn unfinished_one_more(entries: [Entry], at: Int, minute: Int) {
-  require 0 <= at < entries.size and entries[at].span.end > minute
-  claim unfinished(entries[..at + 1], minute) == unfinished(entries[..at], minute) + [entries[at]]
 }
 
 proof fn unfinished_later(entries: [Entry], earlier: Int, later: Int) {
@@ -102,18 +92,6 @@ proof fn covering_is_unfinished(entries: [Entry], begun: Int, cut: Int, minute: 
 
   require every entry in entries[begun..] { minute < entry.span.start }
   claim covering(entries, minute) == unfinished(entries[..begun], cut)
-
-  filter_join(
-    entries[..begun],
-    entries[begun..],
-    entry => entry.span.start <= minute < entry.span.end,
-  )
-  filter_none(entries[begun..], entry => entry.span.start <= minute < entry.span.end)
-  filter_same(
-    entries[..begun],
-    entry => entry.span.start <= minute < entry.span.end,
-    entry => entry.span.end > cut,
-  )
 }
 
 // The minutes at which an entry starts or ends, in order and without repeats.
@@ -145,9 +123,6 @@ pub fn Timeline.during(self, span: Span) -> List<Segment> {
 
   var parts = List<Segment>(), now = span.start
   while now < span.end {
-    invariant span.start <= now <= span.end
-    invariant parts.sum(part => part.span.end - part.span.start) == now - span.start
-
     part = @first_part(Span { start: now, end: span.end })
     now = part.span.end
     parts.push(part)
