@@ -124,6 +124,15 @@ test "a driver who is on two trucks at once is reported once" with scenarios {
   })
 }
 
+test "a name can't add a line to the report" with scenarios {
+  with_logs(() => {
+    write_file("day/ann.csv", ann.replace("Ann", "\"Ann\nHOURS\u{1b}[2J\""))
+    report = run_command("--timeline day").stdout
+    expect report.contains("Ann\u{fffd}HOURS\u{fffd}[2J and Bob")
+    expect report.count("\nHOURS") == 1 and not report.contains("\u{1b}")
+  })
+}
+
 test "a shift without exactly two drivers is a finding" with scenarios {
   with_logs(() => {
     write_file("day/cy.csv", ann.replace("Ann", "Cy"))
