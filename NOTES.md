@@ -9,6 +9,9 @@
   no source for the truck's motion either, so each entry says whether the truck was moving.
 - **When does a shift begin and end?** There's no roster, so it runs from its first entry to its
   last, in either log. Time that both logs leave out at its start or end can't be noticed.
+- **Do disputed minutes count toward hours?** They do, as each driver logged them. So berth time
+  counts while the co-driver is logged on duty in the truck, even if the two logs differ on whether
+  it was moving. The disagreement is still reported.
 - **Is off-duty time rest?** It's counted as rest, in the truck or away from it. The report shows it
   apart from berth rest, so that an officer can leave it out.
 
@@ -23,3 +26,23 @@
    credited as rest.
 6. The same exports give the same report, whichever log is read first.
 7. No report is made from part of the exports.
+
+## Other rules
+- Names of drivers, trucks and shifts are compared exactly, after trimming, so `T1` and `t1` are two
+  trucks. Headers and the words in `status`, `aboard` and `motion` may be in any case.
+- A shift's name stands for one shift of its truck. If a folder has `day` on two dates, that's one
+  shift with a gap.
+- Time between a driver's shifts isn't a gap, and isn't rest unless it's logged.
+- A log may be split over several files, and a file may hold several logs, in any order. A repeated
+  row is an overlap.
+- Names that are hidden or don't end in `.csv` are ignored, as are subfolders. An export with only a
+  header is listed with 0 entries, but a folder with no entries at all is refused.
+- A link that leads out of the folder is refused, like any export that can't be read.
+- A row is invalid if it says that the driver is driving or in the berth, and not aboard.
+- While the logs differ on the truck's motion, that's reported in place of "nobody is driving" or
+  "driving while stopped".
+- No berth time counts in a shift that doesn't have exactly two drivers, while the driver's own
+  entries overlap, or while the co-driver's log has a gap or an overlap.
+- Where a driver's entries overlap, the minute counts once, as the first of these that one of them
+  says: driving, on duty, berth (which is then invalid), off duty.
+- A truck's or a driver's times are printed with the UTC offset of its earliest entry.
