@@ -18,7 +18,7 @@ pub data Source { file: Text, entry_count: Size }
 // Each reason names a file, and a line if it has one.
 pub data Refused { reasons: List<Text> }
 
-type Outcome = filed(Source) | refused(Refused)
+type Outcome = filed(Source) | refused(Refused) | subfolder
 
 // Fails unless every export can be read in full, since a report on part of them would mislead.
 pub fn read_folder(folder: Path) -> (List<Source>, Fleet) {
@@ -32,6 +32,7 @@ pub fn read_folder(folder: Path) -> (List<Source>, Fleet) {
     match outcome {
       :filed(source) => sources.push(source)
       :refused(refused) => reasons.extend(refused.reasons)
+      :subfolder => {}
     }
   }
 
@@ -63,16 +64,19 @@ fn own_fleet() -> Fleet {
 // mistakes.
 fn read_exports(folder: Path, files: [Text]) -> List<Outcome> {
   outcomes = tasks.map(files, max_tasks: max_open_files, file => {
-    source = read_export(folder, file) catch refused { return Outcome.refused(refused) }
-    Outcome.filed(source)
+    read_export(folder, file) catch refused { Outcome.refused(refused) }
   })
 
   Inbox.close()
   outcomes
 }
 
-fn read_export(folder: Path, file: Str) -> Source {
-  text = io.read_text("{folder}/{file}") catch e { fail Refused { reasons: [e.unquoted()] } }
+fn read_export(folder: Path, file: Str) -> Outcome {
+  text = io.read_text("{folder}/{file}") catch e {
+    if e.reason is :is_folder { return :subfolder }
+    fail Refused { reasons: [e.unquoted()] }
+  }
+
   parsed = export.parse(file, text)
   if not parsed.mistakes.is_empty() {
     fail Refused {
@@ -84,5 +88,5 @@ fn read_export(folder: Path, file: Str) -> Source {
     fail Refused { reasons: ["{file}: {e}"] }
   }
 
-  Source { file, entry_count }
+  :filed(Source { file, entry_count })
 }

@@ -52,6 +52,14 @@ test "logs that agree" with scenarios {
   })
 }
 
+test "a subfolder is ignored, even if it's named like an export" with scenarios {
+  with_logs(() => {
+    expected = run_command("day")
+    write_file("day/{each("old", "old.csv")}/ann.csv", ann)
+    expect run_command("day") == expected
+  })
+}
+
 test "--timeline sets the two logs side by side" with scenarios {
   with_logs(() => {
     expect run_command("--timeline day").stdout.contains("""
