@@ -1,0 +1,166 @@
+// Generates a day's logs, and asks the spec's questions of them one minute at a time. It shares no
+// logic with the program.
+import ./berth { Objection }
+import ./disagreement { Problem }
+import ./entry { Entry, Motion, Row, Status }
+import ./hours { Hours }
+import ./shift { Shift }
+import ./span { Span }
+
+// Few names and a short day, so that entries often meet.
+pub type Person = ann | bob | cy
+pub type Vehicle = t1 | t2
+pub type Turn = day | night
+pub type Length = Int where 1 <= it <= 4
+pub type Start = Int where 0 <= it <= 10
+pub data Step { length: Length, status: Status, is_away: Bool, motion: Motion }
+pub type Log = List<Step> where it.size <= 6
+pub data Stray { person: Person, vehicle: Vehicle, turn: Turn, start: Start, step: Step }
+pub type Strays = List<Stray> where it.size <= 5
+
+pub const day_length = 24
+
+// Ann and Bob each keep an unbroken log of one shift, and the strays may fall anywhere.
+pub fn entries_for(ann: Log, bob: Log, strays: Strays) -> List<Entry> {
+  var entries = List<Entry>()
+  for (person, log) in [(Person.ann, ann), (Person.bob, bob)] {
+    var start = 0
+    for step in log {
+      add_entry(edit entries, person, :t1, :day, start, step)
+      start += step.length
+    }
+  }
+
+  for stray in strays {
+    add_entry(edit entries, stray.person, stray.vehicle, stray.turn, stray.start, stray.step)
+  }
+
+  entries
+}
+
+fn add_entry(
+  edit entries: List<Entry>,
+  person: Person,
+  vehicle: Vehicle,
+  turn: Turn,
+  start: Int,
+  step: Step,
+) {
+  entries.push(Frozen.of(Row {
+    driver: person.name,
+    truck: vehicle.name,
+    shift: turn.name,
+    span: Span { start, end: start + step.length },
+    status: step.status,
+    is_aboard: not step.is_away or step.status is :driving | :sleeper,
+    motion: step.motion,
+    utc_offset: start,
+    file: person.name,
+    line: entries.size,
+  }))
+}
+
+pub fn at(entries: [Entry], minute: Int) -> List<Entry> {
+  entries.filter(entry => entry.span.start <= minute and minute < entry.span.end)
+}
+
+pub fn drivers_in(entries: [Entry]) -> Set<Text> { Set.of(entries.map(entry => entry.driver)) }
+
+pub fn problems_at(on_truck: [Entry], minute: Int) -> Set<Problem> {
+  now = at(on_truck, minute)
+  var problems = Set<Problem>(), shift_count = 0
+  for turn in Turn.all {
+    in_shift = on_truck.filter(entry => entry.shift == turn.name)
+    has_begun = in_shift.any(entry => entry.span.start <= minute)
+    if not has_begun or in_shift.all(entry => entry.span.end <= minute) { continue }
+    shift_count += 1
+    for driver in drivers_in(in_shift) {
+      if not drivers_in(now).has(driver) { problems.add(:gap(driver)) }
+      if now.count(entry => entry.driver == driver) > 1 { problems.add(:overlap(driver)) }
+    }
+  }
+
+  motions = Set.of(now.map(entry => entry.motion))
+  driving = drivers_in(now.filter(entry => entry.status == :driving)).size
+  if shift_count > 1 { problems.add(:shifts_overlap) }
+  if motions.size > 1 { problems.add(:motion_differs) }
+  if driving > 1 { problems.add(:several_driving) }
+  if motions.keys() == [:moving] and driving == 0 { problems.add(:nobody_driving) }
+  if motions.keys() == [:stopped] and driving > 0 { problems.add(:driving_while_stopped) }
+  problems
+}
+
+pub fn shifts_of(on_truck: [Entry]) -> List<Shift> {
+  Turn.all.filter_map(turn => {
+    in_shift = on_truck.filter(entry => entry.shift == turn.name)
+    start = try in_shift.map(entry => entry.span.start).min()
+    end = try in_shift.map(entry => entry.span.end).max()
+    Shift {
+      name: turn.name,
+      span: Span { start, end },
+      drivers: drivers_in(in_shift).keys().sorted(),
+    }
+  })
+}
+
+pub fn own_at(entries: [Entry], driver: Str, minute: Int) -> List<Entry> {
+  at(entries, minute).filter(entry => entry.driver == driver)
+}
+
+pub fn partner_of(entries: [Entry], own: Entry) -> Text? {
+  crew = drivers_in(entries.filter(entry => entry.truck == own.truck and entry.shift == own.shift))
+  [partner] = crew.keys().filter(name => name != own.driver) else return none
+  partner
+}
+
+pub fn is_berth_rest(entries: [Entry], driver: Str, minute: Int) -> Bool {
+  [own] = own_at(entries, driver, minute) else return false
+  partner = partner_of(entries, own) else return false
+  [other] = own_at(entries, partner, minute) else return false
+  own.status == :sleeper
+    and other.truck == own.truck
+    and other.is_aboard
+    and other.status is :driving | :on_duty
+}
+
+// Returns none if the driver is resting, or isn't in the berth.
+pub fn objection_at(entries: [Entry], driver: Str, minute: Int) -> Objection? {
+  now = own_at(entries, driver, minute)
+  if now.all(entry => entry.status != :sleeper) or is_berth_rest(entries, driver, minute) {
+    return none
+  }
+
+  [own] = now else return :own_entries_overlap
+  partner = partner_of(entries, own) else return :no_co_driver
+  match own_at(entries, partner, minute) {
+    [] => :co_driver_has_gap
+    [other] if other.truck == own.truck and other.is_aboard => :co_driver_not_on_duty
+    [_] if own.motion == :moving => :co_driver_away
+    [_] => :parked_unattended
+    else => :co_driver_overlaps
+  }
+}
+
+pub fn is_double_booked(entries: [Entry], driver: Str, minute: Int) -> Bool {
+  Set.of(own_at(entries, driver, minute).map(entry => entry.truck)).size > 1
+}
+
+pub fn hours_of(entries: [Entry], driver: Str) -> Hours {
+  var hours = Hours { driving: 0, on_duty: 0, off_duty: 0, berth_rest: 0, invalid_berth: 0 }
+  for minute in 0..day_length {
+    statuses = own_at(entries, driver, minute).map(entry => entry.status)
+    if statuses.has(:driving) {
+      hours.driving += 1
+    } else if statuses.has(:on_duty) {
+      hours.on_duty += 1
+    } else if is_berth_rest(entries, driver, minute) {
+      hours.berth_rest += 1
+    } else if statuses.has(:sleeper) {
+      hours.invalid_berth += 1
+    } else if statuses.has(:off_duty) {
+      hours.off_duty += 1
+    }
+  }
+
+  hours
+}
