@@ -1,5 +1,7 @@
 // These tests run the real main on a simulated machine.
-import server/scenarios { CommandResult, run_command, start_command, write_file }
+import server/scenarios { CommandResult, remove_file, run_command, start_command, write_file }
+import ./model
+import ./model_report
 
 const ann = """
   driver,truck,shift,start,end,status,aboard,motion
@@ -132,6 +134,28 @@ test "a driver who is on two trucks at once is reported once" with scenarios {
   })
 }
 
+test "the report and the exit code match the model" (
+  first: model.Log,
+  second: model.Log,
+  strays: model.Strays,
+  shows_timelines: Bool,
+) with scenarios {
+  entries = model.entries_for(first, second, strays)
+  scenarios.run(main, autostart: false, () => {
+    write_file("day/notes.txt", "")
+    for (file, text) in model_report.exports(entries) { write_file("day/{file}", text) }
+    result = run_command(if shows_timelines { "--timeline day" } else { "day" })
+    if entries.is_empty() {
+      expect result == refusal(["the folder has no .csv file with an entry in it"])
+      return
+    }
+
+    expected = model_report.of(entries, shows_timelines)
+    expect model_report.outline(result.stdout) == expected.lines.sorted()
+    expect result.exit_code == min(expected.finding_count, 1) and result.stderr == ""
+  })
+}
+
 test "a name can't add a line to the report" with scenarios {
   with_logs(() => {
     write_file("day/ann.csv", ann.replace("Ann", "\"Ann\nHOURS\u{1b}[2J\""))
@@ -156,6 +180,25 @@ test "a shift without exactly two drivers is a finding" with scenarios {
       TRUCK T2 (times are UTC)
         Shift day, 2027-01-06 12:00 to 20:00 (8:00): Di
           NOT A TEAM: there's no log from a co-driver
+      """)
+  })
+}
+
+test "a day that lacks a co-driver's export isn't a clean audit" with scenarios {
+  with_logs(() => {
+    // Ann's log is sound by itself, so the shift is the only finding.
+    write_file("day/ann.csv", ann.replace("sleeper", "driving"))
+    remove_file("day/bob.CSV")
+    result = run_command("day")
+    expect result.exit_code == 1
+    expect result.stdout.contains("""
+      Checked 1 truck: 1 finding.
+
+      TRUCK T1 (times are UTC-06:00)
+        Shift day, 2027-01-06 06:00 to 14:00 (8:00): Ann
+          NOT A TEAM: there's no log from a co-driver
+
+      HOURS
       """)
   })
 }

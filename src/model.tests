@@ -26,13 +26,21 @@ pub fn entries_for(ann: Log, bob: Log, strays: Strays) -> List<Entry> {
   for (person, log) in [(Person.ann, ann), (Person.bob, bob)] {
     var start = 0
     for step in log {
-      add_entry(edit entries, person, :t1, :day, start, step)
+      add_entry(edit entries, "{person}.csv", person, :t1, :day, start, step)
       start += step.length
     }
   }
 
   for stray in strays {
-    add_entry(edit entries, stray.person, stray.vehicle, stray.turn, stray.start, stray.step)
+    add_entry(
+      edit entries,
+      "strays.csv",
+      stray.person,
+      stray.vehicle,
+      stray.turn,
+      stray.start,
+      stray.step,
+    )
   }
 
   entries
@@ -40,6 +48,7 @@ pub fn entries_for(ann: Log, bob: Log, strays: Strays) -> List<Entry> {
 
 fn add_entry(
   edit entries: List<Entry>,
+  file: Str,
   person: Person,
   vehicle: Vehicle,
   turn: Turn,
@@ -55,8 +64,8 @@ fn add_entry(
     is_aboard: not step.is_away or step.status is :driving | :sleeper,
     motion: step.motion,
     utc_offset: start,
-    file: person.name,
-    line: entries.size,
+    file,
+    line: entries.count(entry => entry.file == file) + 2,
   }))
 }
 
