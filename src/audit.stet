@@ -4,7 +4,8 @@ import ./berth { Objection }
 import ./disagreement { Problem }
 import ./double_booking { Conflict }
 import ./finding { Finding }
-import ./fleet { Fleet, Group }
+import ./entry { Entry }
+import ./fleet { Fleet, Group, on_truck }
 import ./hours { Hours }
 import ./shift { Shift, Teams }
 import ./timeline { Timeline }
@@ -28,16 +29,28 @@ pub data Driver {
 pub data Audit { trucks: List<Truck>, drivers: List<Driver> }
 
 pub fn of(fleet: Fleet) -> Audit {
-  trucks = fleet.trucks().map(group => check_truck(group))
-  var teams = Teams.new()
-  for truck in trucks { teams.add(truck.name, truck.shifts) }
+  // Each truck is checked once, with the shifts that its entries name.
+  claim result.trucks.all_distinct(truck => truck.name)
+  claim every entry in fleet.entries {
+    any truck in result.trucks { truck.name == entry.truck }
+  }
 
+  claim every truck in result.trucks {
+    shift.are_shifts_of(truck.shifts, on_truck(fleet.entries, truck.name))
+  }
+
+  trucks = fleet.trucks().map(group => check_truck(group, fleet.entries))
+  teams = pair_up(trucks, fleet.entries)
   drivers = fleet.drivers()
   logs = Map.of(drivers, group => (group.name, timeline.of(group.entries)))
   Audit { trucks, drivers: drivers.map(group => check_driver(group, teams, logs)) }
 }
 
-fn check_truck(group: Group) -> Truck {
+fn check_truck(group: Group, entries: ProofOnly<List<Entry>>) -> Truck {
+  proved require group.holds(on_truck(entries, group.name))
+  claim result.name == group.name
+  claim shift.are_shifts_of(result.shifts, on_truck(entries, group.name))
+
   shifts = shift.find_all(group.entries)
   timeline = timeline.of(group.entries)
   Truck {
@@ -47,6 +60,37 @@ fn check_truck(group: Group) -> Truck {
     timeline,
     disagreements: disagreement.find_all(timeline, shifts),
   }
+}
+
+fn pair_up(trucks: [Truck], entries: ProofOnly<List<Entry>>) -> Teams {
+  proved require trucks.all_distinct(truck => truck.name)
+  proved require every entry in entries {
+    any truck in trucks { truck.name == entry.truck }
+  }
+
+  proved require every truck in trucks {
+    shift.are_shifts_of(truck.shifts, on_truck(entries, truck.name))
+  }
+
+  claim result.are_right_for(entries)
+
+  var teams = Teams.new()
+  for at, truck in trucks {
+    invariant every earlier in trucks[..at] { teams.knows(earlier.name, earlier.shifts) }
+    invariant every later in trucks[at..] {
+      every name: Text { teams.pair(later.name, name) is none }
+    }
+
+    teams.add(truck.name, truck.shifts)
+  }
+
+  prove every own in entries { teams.is_right_for(own, entries) } by {
+    if trucks.first_where(truck => truck.name == own.truck) is some(truck) {
+      shift.finds_co_driver(teams, truck.shifts, own, entries)
+    }
+  }
+
+  teams
 }
 
 // A driver is checked across all trucks, since one who changes trucks still has only one day.
