@@ -8,7 +8,7 @@ import ./entry { Entry }
 import ./fleet { Fleet, Group, on_truck }
 import ./hours { Hours }
 import ./shift { Shift, Teams }
-import ./timeline { Timeline }
+import ./timeline { Timeline, covering }
 
 pub data Truck {
   name: Text,
@@ -28,6 +28,17 @@ pub data Driver {
 
 pub data Audit { trucks: List<Truck>, drivers: List<Driver> }
 
+// A minute is in a disagreement just if the truck's entries break a rule at that minute. It's then
+// in only one, which lists all of those entries.
+spec fn Truck.has_right_disagreements(self, entries: [Entry]) -> Bool {
+  finding.are_apart(@disagreements) and every minute: Int {
+    now = covering(entries, minute)
+    finding.is_reported(@disagreements, minute)
+        == not disagreement.is_in_order(now, @shifts, minute)
+      and finding.lists(@disagreements, minute, now)
+  }
+}
+
 pub fn of(fleet: Fleet) -> Audit {
   // Each truck is checked once, with the shifts that its entries name.
   claim result.trucks.all_distinct(truck => truck.name)
@@ -37,6 +48,10 @@ pub fn of(fleet: Fleet) -> Audit {
 
   claim every truck in result.trucks {
     shift.are_shifts_of(truck.shifts, on_truck(fleet.entries, truck.name))
+  }
+
+  claim every truck in result.trucks {
+    truck.has_right_disagreements(on_truck(fleet.entries, truck.name))
   }
 
   trucks = fleet.trucks().map(group => check_truck(group, fleet.entries))
@@ -50,9 +65,22 @@ fn check_truck(group: Group, entries: ProofOnly<List<Entry>>) -> Truck {
   proved require group.holds(on_truck(entries, group.name))
   claim result.name == group.name
   claim shift.are_shifts_of(result.shifts, on_truck(entries, group.name))
+  claim result.has_right_disagreements(on_truck(entries, group.name))
 
   shifts = shift.find_all(group.entries)
   timeline = timeline.of(group.entries)
+  spec own = on_truck(entries, group.name)
+  prove every minute: Int { is_permutation(timeline.at(minute), covering(own, minute)) } by {
+    permutation_filter(group.entries, own, entry => entry.span.start <= minute < entry.span.end)
+  }
+
+  prove every minute: Int {
+    disagreement.is_in_order(timeline.at(minute), shifts, minute)
+      == disagreement.is_in_order(covering(own, minute), shifts, minute)
+  } by {
+    disagreement.order_is_ignored(timeline.at(minute), covering(own, minute), shifts, minute)
+  }
+
   Truck {
     name: group.name,
     utc_offset: group.utc_offset(),

@@ -2,7 +2,7 @@
 import ./entry { Entry }
 import ./finding { Finding, Verdict }
 import ./shift { Shift }
-import ./timeline { Segment, Timeline }
+import ./timeline { Segment, Timeline, segments_agree }
 
 pub type Problem =
   | gap(driver: Text)
@@ -35,29 +35,43 @@ spec fn is_driven_properly(entries: [Entry]) -> Bool {
   }
 }
 
-// That, and each driver on shift has exactly one entry.
-spec fn is_in_order(segment: Segment, shifts: [Shift]) -> Bool {
-  is_driven_properly(segment.entries) and every shift in shifts {
-    if shift.span.start <= segment.span.start < shift.span.end {
-      every driver in shift.drivers { segment.entries.count(entry => entry.driver == driver) == 1 }
+// That, at most one shift has the truck, and each of its drivers has exactly one entry. `entries`
+// are the truck's at that minute.
+pub spec fn is_in_order(entries: [Entry], shifts: [Shift], minute: Int) -> Bool {
+  is_driven_properly(entries)
+    and shifts.count(shift => shift.span.has(minute)) <= 1
+    and every shift in shifts {
+      if shift.span.has(minute) {
+        every driver in shift.drivers { entries.count(entry => entry.driver == driver) == 1 }
+      }
     }
-  }
+}
+
+pub proof fn order_is_ignored(a: [Entry], b: [Entry], shifts: [Shift], minute: Int) {
+  require is_permutation(a, b)
+  claim is_in_order(a, shifts, minute) == is_in_order(b, shifts, minute)
 }
 
 pub fn find_all(timeline: Timeline, shifts: [Shift]) -> List<Finding<Problem>> {
+  proved require every shift in shifts { timeline.fits(shift.span) }
   claim finding.are_apart(result)
-  claim every segment in timeline.segments {
-    is_in_order(segment, shifts)
-      or any found in result { finding.shows(found, segment.span, segment.entries) }
+  claim every minute: Int {
+    finding.is_reported(result, minute) == not is_in_order(timeline.at(minute), shifts, minute)
   }
 
+  claim every minute: Int { finding.lists(result, minute, timeline.at(minute)) }
+
+  proof segments_agree(timeline)
   finding.gather(timeline.segments.map(segment => judge(segment, shifts)))
 }
 
-// A shift starts and ends where an entry does, so it covers all of a segment or none.
 fn judge(segment: Segment, shifts: [Shift]) -> Verdict<Problem> {
+  // A shift starts and ends where an entry does, so it covers all of a segment or none.
+  proved require every shift in shifts { not segment.span.is_cut_by(shift.span) }
   claim result.span == segment.span and result.entries == segment.entries
-  claim if result.reasons.is_empty() { is_in_order(segment, shifts) }
+  claim every minute in segment.span.start..segment.span.end {
+    result.reasons.is_empty() == is_in_order(segment.entries, shifts, minute)
+  }
 
   var on_shift = Set<Text>(), shift_count = 0
   for at, shift in shifts {
@@ -67,6 +81,14 @@ fn judge(segment: Segment, shifts: [Shift]) -> Verdict<Problem> {
       }
     }
 
+    invariant every driver in on_shift {
+      any earlier in shifts[..at] {
+        earlier.span.has(segment.span.start) and earlier.drivers.has(driver)
+      }
+    }
+
+    invariant shift_count == shifts[..at].count(earlier => earlier.span.has(segment.span.start))
+
     if not shift.span.has(segment.span.start) { continue }
     on_shift.extend(shift.drivers)
     shift_count += 1
@@ -75,6 +97,14 @@ fn judge(segment: Segment, shifts: [Shift]) -> Verdict<Problem> {
   var reasons =
     coverage_problems(segment.entries, on_shift.keys()) + driving_problems(segment.entries)
   if shift_count > 1 { reasons.push(:shifts_overlap) }
+  prove reasons.is_empty() == is_in_order(segment.entries, shifts, segment.span.start)
+  prove every minute in segment.span.start..segment.span.end {
+    is_in_order(segment.entries, shifts, minute)
+      == is_in_order(segment.entries, shifts, segment.span.start)
+  } by {
+    count_same(shifts, shift => shift.span.has(minute), shift => shift.span.has(segment.span.start))
+  }
+
   Verdict { span: segment.span, reasons, entries: segment.entries }
 }
 

@@ -27,6 +27,19 @@ pub spec fn are_apart<R>(findings: [Finding<R>]) -> Bool {
   every i in 1..findings.size { findings[i - 1].span.end < findings[i].span.start }
 }
 
+pub spec fn is_reported<R>(findings: [Finding<R>], minute: Int) -> Bool {
+  any found in findings { found.span.has(minute) }
+}
+
+// Any finding that has the minute lists every one of `entries`.
+pub spec fn lists<R>(findings: [Finding<R>], minute: Int, entries: [Entry]) -> Bool {
+  every found in findings {
+    if found.span.has(minute) {
+      every entry in entries { found.entries.has(entry) }
+    }
+  }
+}
+
 proof fn in_order<R>(verdicts: [Verdict<R>]) {
   claim if is_unbroken(verdicts) {
     every later in 0..verdicts.size {
@@ -37,6 +50,15 @@ proof fn in_order<R>(verdicts: [Verdict<R>]) {
   if not verdicts.is_empty() { in_order(verdicts[..verdicts.size - 1]) }
 }
 
+proof fn has_verdict<R>(verdicts: [Verdict<R>], minute: Int) {
+  require is_unbroken(verdicts) and not verdicts.is_empty()
+  require verdicts[0].span.start <= minute < verdicts[verdicts.size - 1].span.end
+  claim any verdict in verdicts { verdict.span.has(minute) }
+
+  place = span.place_in_chain(verdicts.map(verdict => verdict.span), minute)
+  prove verdicts[place].span.has(minute)
+}
+
 // Makes one finding of each unbroken run of verdicts that have a reason.
 pub fn gather<R: Key + Copy + Owned>(verdicts: [Verdict<R>]) -> List<Finding<R>> {
   proved require is_unbroken(verdicts)
@@ -44,6 +66,17 @@ pub fn gather<R: Key + Copy + Owned>(verdicts: [Verdict<R>]) -> List<Finding<R>>
   claim every verdict in verdicts {
     verdict.reasons.is_empty()
       or any found in result { shows(found, verdict.span, verdict.entries) }
+  }
+
+  // A finding is made only of verdicts that have a reason.
+  claim every found in result {
+    every minute in found.span.start..found.span.end {
+      any verdict in verdicts {
+        verdict.span.has(minute)
+          and not verdict.reasons.is_empty()
+          and shows(found, verdict.span, verdict.entries)
+      }
+    }
   }
 
   proof in_order(verdicts)
@@ -88,7 +121,25 @@ pub fn merge<R: Key + Copy + Owned>(verdicts: [Verdict<R>]) -> Finding<R> {
       and every verdict in verdicts { shows(result, verdict.span, verdict.entries) }
   }
 
+  claim if is_unbroken(verdicts) {
+    every minute in result.span.start..result.span.end {
+      any verdict in verdicts { verdict.span.has(minute) }
+    }
+  }
+
   proof in_order(verdicts)
+  prove if is_unbroken(verdicts) {
+    every minute in verdicts[0].span.start..verdicts[verdicts.size - 1].span.end {
+      any verdict in verdicts { verdict.span.has(minute) }
+    }
+  } by {
+    prove every minute in verdicts[0].span.start..verdicts[verdicts.size - 1].span.end {
+      any verdict in verdicts { verdict.span.has(minute) }
+    } by {
+      has_verdict(verdicts, minute)
+    }
+  }
+
   Finding {
     span: verdicts[0].span.joined(verdicts[verdicts.size - 1].span),
     causes: causes_of(verdicts),

@@ -14,3 +14,38 @@ pub fn Span.joined(self, other: Span) -> Span {
 pub fn Span.minutes(self) -> Int { @end - @start }
 
 pub fn Span.has(self, minute: Int) -> Bool { @start <= minute < @end }
+
+// `other` starts or ends partway through this span.
+pub spec fn Span.is_cut_by(self, other: Span) -> Bool {
+  @start < other.start < @end or @start < other.end < @end
+}
+
+// Each span starts where the one before it ends.
+pub spec fn is_chain(spans: [Span]) -> Bool {
+  every i in 1..spans.size { spans[i - 1].end == spans[i].start }
+}
+
+pub proof fn chain_is_in_order(spans: [Span]) {
+  require is_chain(spans)
+  claim every later in 0..spans.size {
+    every first in 0..later { spans[first].end <= spans[later].start }
+  }
+
+  if not spans.is_empty() { chain_is_in_order(spans[..spans.size - 1]) }
+}
+
+// Returns the position of the span that has `minute`.
+pub spec fn place_in_chain(spans: [Span], minute: Int) -> Int {
+  claim if is_chain(spans)
+      and spans.size > 0
+      and spans[0].start <= minute < spans[spans.size - 1].end {
+    0 <= result < spans.size and spans[result].start <= minute < spans[result].end
+  }
+
+  last = spans.size - 1
+  if last <= 0 or spans[last].start <= minute {
+    last
+  } else {
+    place_in_chain(spans[..last], minute)
+  }
+}

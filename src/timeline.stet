@@ -10,6 +10,27 @@ pub data Segment { span: Span, entries: List<Entry> }
 pub type Timeline { pub readonly segments: List<Segment> }
   claim every i in 1..@segments.size { @segments[i - 1].span.end == @segments[i].span.start }
 
+// The entries that the timeline has for a minute. Outside the timeline there are none.
+pub spec fn Timeline.at(self, minute: Int) -> [Entry] {
+  segment = @segments.first_where(segment => segment.span.has(minute)) else return []
+  segment.entries
+}
+
+pub proof fn segments_agree(timeline: Timeline) {
+  claim every segment in timeline.segments {
+    every minute in segment.span.start..segment.span.end { timeline.at(minute) == segment.entries }
+  }
+
+  span.chain_is_in_order(timeline.segments.map(segment => segment.span))
+}
+
+// Each minute of `span` is in a segment, and no segment is partly in it.
+pub spec fn Timeline.fits(self, span: Span) -> Bool {
+  every minute in span.start..span.end {
+    any segment in @segments { segment.span.has(minute) }
+  } and every segment in @segments { not segment.span.is_cut_by(span) }
+}
+
 pub spec fn covering(entries: [Entry], minute: Int) -> [Entry] {
   entries.filter(entry => entry.span.start <= minute < entry.span.end)
 }
@@ -25,6 +46,16 @@ pub fn of(entries: [Entry]) -> Timeline {
   require every i in 1..entries.size { entries[i - 1].span.start <= entries[i].span.start }
 
   claim every segment in result.segments { is_exact(segment, entries) }
+
+  claim every minute: Int { result.at(minute) == covering(entries, minute) }
+
+  // The time from any entry's start to any entry's end is made of whole segments.
+  claim every span: Span {
+    if entries.any(entry => entry.span.start == span.start)
+        and entries.any(entry => entry.span.end == span.end) {
+      result.fits(span)
+    }
+  }
 
   // No entry reaches outside the timeline.
   claim every entry in entries {
@@ -69,7 +100,49 @@ pub fn of(entries: [Entry]) -> Timeline {
     segments.push(Segment { span, entries: active })
   }
 
-  Timeline { segments }
+  timeline = Timeline { segments }
+  prove every minute: Int { timeline.at(minute) == covering(entries, minute) } by {
+    is_exact_at(timeline, entries, minute)
+  }
+
+  prove every span: Span {
+    if entries.any(entry => entry.span.start == span.start)
+        and entries.any(entry => entry.span.end == span.end) {
+      timeline.fits(span)
+    }
+  } by {
+    prove every minute in span.start..span.end {
+      any segment in timeline.segments { segment.span.has(minute) }
+    } by {
+      has_segment(timeline, minute)
+    }
+  }
+
+  timeline
+}
+
+spec fn Timeline.reaches(self, minute: Int) -> Bool {
+  @segments.size > 0 and @segments[0].span.start <= minute < @segments[@segments.size - 1].span.end
+}
+
+proof fn has_segment(timeline: Timeline, minute: Int) {
+  claim if timeline.reaches(minute) {
+    any segment in timeline.segments { segment.span.has(minute) }
+  }
+
+  place = span.place_in_chain(timeline.segments.map(segment => segment.span), minute)
+  prove if timeline.reaches(minute) { timeline.segments[place].span.has(minute) }
+}
+
+proof fn is_exact_at(timeline: Timeline, entries: [Entry], minute: Int) {
+  require every segment in timeline.segments { is_exact(segment, entries) }
+  require every entry in entries {
+    timeline.reaches(entry.span.start) and timeline.reaches(entry.span.end - 1)
+  }
+
+  claim timeline.at(minute) == covering(entries, minute)
+
+  has_segment(timeline, minute)
 }
 
 spec fn unfinished(entries: [Entry], minute: Int) -> [Entry] {
