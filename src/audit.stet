@@ -5,10 +5,10 @@ import ./disagreement { Problem }
 import ./double_booking { Conflict }
 import ./finding { Finding }
 import ./entry { Entry }
-import ./fleet { Fleet, Group, on_truck }
+import ./fleet { Fleet, Group, by_driver, on_truck }
 import ./hours { Hours }
 import ./shift { Shift, Teams }
-import ./timeline { Timeline, covering }
+import ./timeline { Timeline, covering, logged }
 
 pub data Truck {
   name: Text,
@@ -39,6 +39,15 @@ spec fn Truck.has_right_disagreements(self, entries: [Entry]) -> Bool {
   }
 }
 
+// The same, for the minutes at which a driver is logged on more than one truck.
+spec fn Driver.has_right_double_bookings(self, entries: [Entry]) -> Bool {
+  finding.are_apart(@double_bookings) and every minute: Int {
+    now = logged(entries, @name, minute)
+    finding.is_reported(@double_bookings, minute) == double_booking.has_several_trucks(now)
+      and finding.lists(@double_bookings, minute, now)
+  }
+}
+
 pub fn of(fleet: Fleet) -> Audit {
   // Each truck is checked once, with the shifts that its entries name.
   claim result.trucks.all_distinct(truck => truck.name)
@@ -54,11 +63,19 @@ pub fn of(fleet: Fleet) -> Audit {
     truck.has_right_disagreements(on_truck(fleet.entries, truck.name))
   }
 
+  // Each driver is checked once, across all trucks.
+  claim result.drivers.all_distinct(driver => driver.name)
+  claim every entry in fleet.entries {
+    any driver in result.drivers { driver.name == entry.driver }
+  }
+
+  claim every driver in result.drivers { driver.has_right_double_bookings(fleet.entries) }
+
   trucks = fleet.trucks().map(group => check_truck(group, fleet.entries))
   teams = pair_up(trucks, fleet.entries)
   drivers = fleet.drivers()
-  logs = Map.of(drivers, group => (group.name, timeline.of(group.entries)))
-  Audit { trucks, drivers: drivers.map(group => check_driver(group, teams, logs)) }
+  logs = lay_out(drivers, fleet.entries)
+  Audit { trucks, drivers: drivers.map(group => check_driver(group, teams, logs, fleet.entries)) }
 }
 
 fn check_truck(group: Group, entries: ProofOnly<List<Entry>>) -> Truck {
@@ -121,8 +138,42 @@ fn pair_up(trucks: [Truck], entries: ProofOnly<List<Entry>>) -> Teams {
   teams
 }
 
+fn lay_out(drivers: [Group], entries: ProofOnly<List<Entry>>) -> Map<Text, Timeline> {
+  proved require every group in drivers { group.holds(by_driver(entries, group.name)) }
+  claim every group in drivers { result.has(group.name) }
+  claim every name, log in result { log.is_log_of(name, entries) }
+
+  Map.of(drivers, group => (group.name, log_of(group, entries)))
+}
+
+fn log_of(driver: Group, entries: ProofOnly<List<Entry>>) -> Timeline {
+  proved require driver.holds(by_driver(entries, driver.name))
+  claim result.is_log_of(driver.name, entries)
+
+  prove every minute: Int {
+    is_permutation(covering(driver.entries, minute), logged(entries, driver.name, minute))
+  } by {
+    permutation_filter(
+      driver.entries,
+      by_driver(entries, driver.name),
+      entry => entry.span.start <= minute < entry.span.end,
+    )
+  }
+
+  timeline.of(driver.entries)
+}
+
 // A driver is checked across all trucks, since one who changes trucks still has only one day.
-fn check_driver(group: Group, teams: Teams, logs: Map<Text, Timeline>) -> Driver {
+fn check_driver(
+  group: Group,
+  teams: Teams,
+  logs: Map<Text, Timeline>,
+  entries: ProofOnly<List<Entry>>,
+) -> Driver {
+  proved require every name, log in logs { log.is_log_of(name, entries) }
+  claim result.name == group.name
+  claim result.has_right_double_bookings(entries)
+
   log = logs.get(group.name) else panic("every driver has a log")
   stretches = berth.review(log, teams, logs)
   Driver {

@@ -6,7 +6,21 @@ import ./timeline { Timeline }
 
 pub type Conflict = | several_trucks
 
+pub spec fn has_several_trucks(entries: [Entry]) -> Bool {
+  any first in entries {
+    any second in entries { first.truck != second.truck }
+  }
+}
+
 pub fn find_all(log: Timeline) -> List<Finding<Conflict>> {
+  claim finding.are_apart(result)
+  claim every minute: Int {
+    finding.is_reported(result, minute) == has_several_trucks(log.at(minute))
+  }
+
+  claim every minute: Int { finding.lists(result, minute, log.at(minute)) }
+
+  proof timeline.segments_agree(log)
   finding.gather(log.segments.map(segment => Verdict {
     span: segment.span,
     reasons: conflicts(segment.entries),
@@ -15,5 +29,7 @@ pub fn find_all(log: Timeline) -> List<Finding<Conflict>> {
 }
 
 fn conflicts(entries: [Entry]) -> List<Conflict> {
+  claim result.is_empty() == not has_several_trucks(entries)
+
   if entries.any(entry => entry.truck != entries[0].truck) { [:several_trucks] } else { [] }
 }

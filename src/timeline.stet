@@ -1,6 +1,7 @@
 // Lays entries out in time, so that the work depends on how many there are and not on how long
 // they last.
 import ./entry { Entry }
+import ./fleet
 import ./span { Minute, Span }
 
 // A stretch in which no entry starts or ends, with the entries that cover it. In a gap it has none.
@@ -33,6 +34,15 @@ pub spec fn Timeline.fits(self, span: Span) -> Bool {
 
 pub spec fn covering(entries: [Entry], minute: Int) -> [Entry] {
   entries.filter(entry => entry.span.start <= minute < entry.span.end)
+}
+
+// What a driver has logged for a minute, on any truck.
+pub spec fn logged(entries: [Entry], driver: Text, minute: Int) -> [Entry] {
+  covering(fleet.by_driver(entries, driver), minute)
+}
+
+pub spec fn Timeline.is_log_of(self, driver: Text, entries: [Entry]) -> Bool {
+  every minute: Int { is_permutation(@at(minute), logged(entries, driver, minute)) }
 }
 
 // At each of its minutes, the segment has just the entries that cover that minute.
