@@ -2,7 +2,7 @@
 import ./entry { Entry }
 import ./finding { Finding, Verdict }
 import ./shift { Teams }
-import ./span { Span }
+import ./span { Span, is_chain, make_up }
 import ./timeline { Segment, Timeline }
 
 // Why time in the berth doesn't count.
@@ -28,17 +28,80 @@ pub type Stretch {
     @own.size == 1 and is_attended(@own[0].truck, @witnesses)
   }
 
+// The driver has one entry, and the log of that entry's co-driver says that the truck was attended.
+spec fn is_watched(own: [Entry], minute: Int, teams: Teams, logs: Map<Text, Timeline>) -> Bool {
+  own.size == 1
+    and teams.co_driver(own[0]) is some(name)
+    and logs.get(name) is some(log)
+    and is_attended(own[0].truck, log.at(minute))
+}
+
+spec fn Stretch.is_judged(self, teams: Teams, logs: Map<Text, Timeline>) -> Bool {
+  every minute in @span.start..@span.end {
+    (@objection is not none)
+      == (@own.any(entry => entry.status is :sleeper) and not is_watched(@own, minute, teams, logs))
+  }
+}
+
+// The stretches follow one another, have what the log has, and leave none of it out.
+spec fn cover(stretches: [Stretch], log: Timeline) -> Bool {
+  is_chain(stretches.map(stretch => stretch.span))
+    and every stretch in stretches {
+      every minute in stretch.span.start..stretch.span.end { stretch.own == log.at(minute) }
+    }
+    and every minute: Int {
+      log.at(minute).is_empty() or any stretch in stretches { stretch.span.has(minute) }
+    }
+}
+
 // Returns a driver's timeline, cut further wherever the co-driver's changes during berth time.
 // `logs` has every driver's timeline.
 pub fn review(log: Timeline, teams: Teams, logs: Map<Text, Timeline>) -> List<Stretch> {
-  log.segments.flat_map(segment => review_segment(segment, teams, logs))
+  claim cover(result, log)
+  claim every stretch in result { stretch.is_judged(teams, logs) }
+
+  proof timeline.segments_agree(log)
+  proof timeline.segments_are_in_order(log)
+  var stretches = List<Stretch>()
+  for at, segment in log.segments {
+    invariant if at == 0 {
+      stretches.is_empty()
+    } else {
+      make_up(
+        stretches.map(stretch => stretch.span),
+        log.segments[0].span.joined(log.segments[at - 1].span),
+      )
+    }
+
+    invariant every stretch in stretches { stretch.is_judged(teams, logs) }
+    invariant every stretch in stretches {
+      every minute in stretch.span.start..stretch.span.end { stretch.own == log.at(minute) }
+    }
+
+    stretches += review_segment(segment, teams, logs)
+  }
+
+  prove every minute: Int {
+    log.at(minute).is_empty() or any stretch in stretches { stretch.span.has(minute) }
+  } by {
+    place = span.place_in_chain(stretches.map(stretch => stretch.span), minute)
+    prove log.at(minute).is_empty() or stretches[place].span.has(minute)
+  }
+
+  stretches
 }
 
 fn review_segment(segment: Segment, teams: Teams, logs: Map<Text, Timeline>) -> List<Stretch> {
   // Cutting a segment neither adds time nor loses any.
   claim result.sum(stretch => stretch.span.end - stretch.span.start)
     == segment.span.end - segment.span.start
+  claim make_up(result.map(stretch => stretch.span), segment.span)
+  claim every stretch in result {
+    segment.span.start <= stretch.span.start and stretch.span.end <= segment.span.end
+  }
+
   claim every stretch in result { stretch.own == segment.entries }
+  claim every stretch in result { stretch.is_judged(teams, logs) }
 
   // The witnesses are what the co-driver's own log has for that time.
   claim every stretch in result {

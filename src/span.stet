@@ -25,6 +25,14 @@ pub spec fn is_chain(spans: [Span]) -> Bool {
   every i in 1..spans.size { spans[i - 1].end == spans[i].start }
 }
 
+// The spans make up `whole`, in order, with each of its minutes in just one of them.
+pub spec fn make_up(spans: [Span], whole: Span) -> Bool {
+  is_chain(spans)
+    and spans.size > 0
+    and spans[0].start == whole.start
+    and spans[spans.size - 1].end == whole.end
+}
+
 pub proof fn chain_is_in_order(spans: [Span]) {
   require is_chain(spans)
   claim every later in 0..spans.size {

@@ -2,7 +2,7 @@
 // they last.
 import ./entry { Entry }
 import ./fleet
-import ./span { Minute, Span }
+import ./span { Minute, Span, make_up }
 
 // A stretch in which no entry starts or ends, with the entries that cover it. In a gap it has none.
 pub data Segment { span: Span, entries: List<Entry> }
@@ -17,12 +17,22 @@ pub spec fn Timeline.at(self, minute: Int) -> [Entry] {
   segment.entries
 }
 
+pub proof fn segments_are_in_order(timeline: Timeline) {
+  claim every later in 0..timeline.segments.size {
+    every first in 0..later {
+      timeline.segments[first].span.end <= timeline.segments[later].span.start
+    }
+  }
+
+  span.chain_is_in_order(timeline.segments.map(segment => segment.span))
+}
+
 pub proof fn segments_agree(timeline: Timeline) {
   claim every segment in timeline.segments {
     every minute in segment.span.start..segment.span.end { timeline.at(minute) == segment.entries }
   }
 
-  span.chain_is_in_order(timeline.segments.map(segment => segment.span))
+  segments_are_in_order(timeline)
 }
 
 // Each minute of `span` is in a segment, and no segment is partly in it.
@@ -198,14 +208,30 @@ pub spec fn Timeline.backs(self, span: Span, entries: [Entry]) -> Bool {
   }
 }
 
+// At each of its minutes, the part has just what the timeline has.
+pub spec fn Timeline.matches(self, part: Segment) -> Bool {
+  every minute in part.span.start..part.span.end { @at(minute) == part.entries }
+}
+
 // Returns the segments that make up `span`, cut to fit it. Time outside the timeline is a gap.
 pub fn Timeline.during(self, span: Span) -> List<Segment> {
   claim result.sum(part => part.span.end - part.span.start) == span.end - span.start
   claim every part in result { span.start <= part.span.start and part.span.end <= span.end }
   claim every part in result { @backs(part.span, part.entries) }
+  claim make_up(result.map(part => part.span), span)
+  claim every part in result { @matches(part) }
 
   var parts = List<Segment>(), now = span.start
   while now < span.end {
+    invariant if parts.is_empty() {
+      now == span.start
+    } else {
+      parts[0].span.start == span.start and parts[parts.size - 1].span.end == now
+    }
+
+    invariant every i in 1..parts.size { parts[i - 1].span.end == parts[i].span.start }
+    invariant every part in parts { @matches(part) }
+
     part = @first_part(Span { start: now, end: span.end })
     now = part.span.end
     parts.push(part)
@@ -217,7 +243,10 @@ pub fn Timeline.during(self, span: Span) -> List<Segment> {
 fn Timeline.first_part(self, span: Span) -> Segment {
   claim result.span.start == span.start and result.span.end <= span.end
   claim @backs(result.span, result.entries)
+  claim @matches(result)
 
+  proof segments_agree(self)
+  proof segments_are_in_order(self)
   at = @segments.partition_point(segment => segment.span.end <= span.start)
   next = @segments.get(at) else return Segment { span, entries: [] }
   if span.start < next.span.start {
