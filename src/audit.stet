@@ -70,6 +70,9 @@ pub fn of(fleet: Fleet) -> Audit {
   }
 
   claim every driver in result.drivers { driver.has_right_double_bookings(fleet.entries) }
+  claim every driver in result.drivers {
+    berth.are_invalid_periods(driver.invalid_berth, fleet.entries, driver.name)
+  }
 
   trucks = fleet.trucks().map(group => check_truck(group, fleet.entries))
   teams = pair_up(trucks, fleet.entries)
@@ -170,17 +173,28 @@ fn check_driver(
   logs: Map<Text, Timeline>,
   entries: ProofOnly<List<Entry>>,
 ) -> Driver {
+  proved require teams.are_right_for(entries)
+  proved require every entry in entries { logs.has(entry.driver) }
   proved require every name, log in logs { log.is_log_of(name, entries) }
   claim result.name == group.name
   claim result.has_right_double_bookings(entries)
+  claim berth.are_invalid_periods(result.invalid_berth, entries, group.name)
 
   log = logs.get(group.name) else panic("every driver has a log")
+  prove every minute: Int {
+    double_booking.has_several_trucks(log.at(minute))
+      == double_booking.has_several_trucks(logged(entries, group.name, minute))
+  } by {
+    double_booking.order_is_ignored(log.at(minute), logged(entries, group.name, minute))
+  }
+
   stretches = berth.review(log, teams, logs)
+  proof berth.review_is_right(stretches, teams, logs, entries, group.name)
   Driver {
     name: group.name,
     utc_offset: group.utc_offset(),
     double_bookings: double_booking.find_all(log),
-    invalid_berth: berth.invalid_periods(stretches),
+    invalid_berth: berth.invalid_periods(stretches, entries, proof_only(group.name)),
     hours: hours.add_up(stretches),
   }
 }

@@ -1,9 +1,11 @@
 // Decides which minutes in the sleeper berth count as rest.
+part proofs/berth
+
 import ./entry { Entry }
 import ./finding { Finding, Verdict }
-import ./shift { Teams }
+import ./shift { Teams, is_co_driver }
 import ./span { Span, is_chain, make_up }
-import ./timeline { Segment, Timeline }
+import ./timeline { Segment, Timeline, logged }
 
 // Why time in the berth doesn't count.
 pub type Objection =
@@ -27,6 +29,39 @@ pub type Stretch {
   claim if @objection is none and @own.any(entry => entry.status is :sleeper) {
     @own.size == 1 and is_attended(@own[0].truck, @witnesses)
   }
+
+// These three put the rule to the whole day's entries, for one driver at one minute.
+pub spec fn is_berth_time(entries: [Entry], driver: Text, minute: Int) -> Bool {
+  any entry in logged(entries, driver, minute) { entry.status is :sleeper }
+}
+
+pub spec fn is_berth_rest(entries: [Entry], driver: Text, minute: Int) -> Bool {
+  own = logged(entries, driver, minute)
+  own.size == 1 and own[0].status is :sleeper and any other in entries {
+    is_co_driver(other.driver, own[0], entries)
+      and is_attended(own[0].truck, logged(entries, other.driver, minute))
+  }
+}
+
+pub spec fn is_invalid(entries: [Entry], driver: Text, minute: Int) -> Bool {
+  is_berth_time(entries, driver, minute) and not is_berth_rest(entries, driver, minute)
+}
+
+// Each minute that the driver has logged is in one stretch, which has that minute's entries, and
+// has an objection just if it's invalid berth time.
+pub spec fn account_for(stretches: [Stretch], entries: [Entry], driver: Text) -> Bool {
+  is_chain(stretches.map(stretch => stretch.span))
+    and every minute: Int {
+      logged(entries, driver, minute).is_empty()
+        or any stretch in stretches { stretch.span.has(minute) }
+    }
+    and every stretch in stretches {
+      every minute in stretch.span.start..stretch.span.end {
+        is_permutation(stretch.own, logged(entries, driver, minute))
+          and (stretch.objection is not none) == is_invalid(entries, driver, minute)
+      }
+    }
+}
 
 // The driver has one entry, and the log of that entry's co-driver says that the truck was attended.
 spec fn is_watched(own: [Entry], minute: Int, teams: Teams, logs: Map<Text, Timeline>) -> Bool {
@@ -151,15 +186,90 @@ fn objection_to(sleeper: Entry, witnesses: [Entry]) -> Objection? {
   }
 }
 
+// It's the whole of an unbroken time in the berth, and its causes are at just the invalid minutes.
+spec fn is_period(period: Finding<Objection>, entries: [Entry], driver: Text) -> Bool {
+  not is_berth_time(entries, driver, period.span.start - 1)
+    and not is_berth_time(entries, driver, period.span.end)
+    and every minute in period.span.start..period.span.end {
+      is_berth_time(entries, driver, minute)
+    }
+    and every minute: Int {
+      finding.has_cause(period.causes, minute)
+        == (period.span.has(minute) and is_invalid(entries, driver, minute))
+    }
+}
+
+// Each berth period that has an invalid minute is here once, and no other is.
+pub spec fn are_invalid_periods(
+  periods: [Finding<Objection>],
+  entries: [Entry],
+  driver: Text,
+) -> Bool {
+  finding.are_apart(periods)
+    and every period in periods {
+      is_period(period, entries, driver) and not period.causes.is_empty()
+    }
+    and every minute: Int {
+      if is_invalid(entries, driver, minute) { finding.is_reported(periods, minute) }
+    }
+}
+
 // A period is unbroken time in the berth, however many rows it was logged in.
-pub fn invalid_periods(stretches: [Stretch]) -> List<Finding<Objection>> {
-  finding
-    .runs(stretches, stretch => is_in_berth(stretch.own))
-    .map(run => finding.merge(stretches[run.from..run.to].map(stretch => stretch.verdict())))
-    .filter(period => not period.causes.is_empty())
+pub fn invalid_periods(
+  stretches: [Stretch],
+  entries: ProofOnly<List<Entry>>,
+  driver: ProofOnly<Text>,
+) -> List<Finding<Objection>> {
+  proved require account_for(stretches, entries, driver)
+  claim are_invalid_periods(result, entries, driver)
+
+  proof span.chain_is_in_order(stretches.map(stretch => stretch.span))
+  runs = finding.runs(stretches, stretch => is_in_berth(stretch.own))
+  prove every later in 0..runs.size {
+    every first in 0..later { runs[first].to < runs[later].from }
+  }
+
+  periods = runs.map(run => period_of(stretches, run, entries, driver))
+  prove every later in 0..periods.size {
+    every first in 0..later { periods[first].span.end < periods[later].span.start }
+  }
+
+  prove every minute: Int {
+    if is_invalid(entries, driver, minute) { finding.is_reported(periods, minute) }
+  }
+
+  periods.filter(period => not period.causes.is_empty())
+}
+
+fn period_of(
+  stretches: [Stretch],
+  run: finding.Run,
+  entries: ProofOnly<List<Entry>>,
+  driver: ProofOnly<Text>,
+) -> Finding<Objection> {
+  proved require account_for(stretches, entries, driver) and run.to <= stretches.size
+  proved require every at in run.from..run.to { is_in_berth(stretches[at].own) }
+  proved require run.from == 0 or not is_in_berth(stretches[run.from - 1].own)
+  proved require run.to == stretches.size or not is_in_berth(stretches[run.to].own)
+  claim result.span.start == stretches[run.from].span.start
+    and result.span.end == stretches[run.to - 1].span.end
+  claim is_period(result, entries, driver)
+
+  proof span.chain_is_in_order(stretches.map(stretch => stretch.span))
+  proof berth_time_is_in_stretches(stretches, entries, driver)
+  period = finding.merge(stretches[run.from..run.to].map(stretch => stretch.verdict()))
+  prove not is_berth_time(entries, driver, period.span.start - 1)
+  prove not is_berth_time(entries, driver, period.span.end)
+  prove every minute in period.span.start..period.span.end {
+    is_berth_time(entries, driver, minute)
+  }
+
+  period
 }
 
 fn Stretch.verdict(self) -> Verdict<Objection> {
+  claim result.span == @span and result.reasons.is_empty() == (@objection is none)
+
   reasons: List<Objection> = if @objection is some(objection) { [objection] } else { [] }
 
   // A co-driver who is on many trucks at once has a finding of their own for that. Repeating those

@@ -12,6 +12,11 @@ pub spec fn has_several_trucks(entries: [Entry]) -> Bool {
   }
 }
 
+pub proof fn order_is_ignored(a: [Entry], b: [Entry]) {
+  require is_permutation(a, b)
+  claim has_several_trucks(a) == has_several_trucks(b)
+}
+
 pub fn find_all(log: Timeline) -> List<Finding<Conflict>> {
   claim finding.are_apart(result)
   claim every minute: Int {

@@ -31,6 +31,14 @@ pub spec fn is_reported<R>(findings: [Finding<R>], minute: Int) -> Bool {
   any found in findings { found.span.has(minute) }
 }
 
+pub spec fn has_cause<R>(causes: [Cause<R>], minute: Int) -> Bool {
+  any cause in causes { cause.span.has(minute) }
+}
+
+pub spec fn has_reason<R>(verdicts: [Verdict<R>], minute: Int) -> Bool {
+  any verdict in verdicts { verdict.span.has(minute) and not verdict.reasons.is_empty() }
+}
+
 // Any finding that has the minute lists every one of `entries`.
 pub spec fn lists<R>(findings: [Finding<R>], minute: Int, entries: [Entry]) -> Bool {
   every found in findings {
@@ -100,6 +108,10 @@ pub fn runs<T>(items: [T], is_member: fn(T) -> Bool) -> List<Run> {
   }
 
   claim every i in 1..result.size { result[i - 1].to < result[i].from }
+  claim every run in result {
+    (run.from == 0 or not is_member(items[run.from - 1]))
+      and (run.to == items.size or not is_member(items[run.to]))
+  }
 
   var found = List<Run>(), from = 0
   for at, item in items {
@@ -127,6 +139,10 @@ pub fn merge<R: Key + Copy + Owned>(verdicts: [Verdict<R>]) -> Finding<R> {
     }
   }
 
+  claim every minute: Int {
+    has_cause(result.causes, minute) == has_reason(verdicts, minute)
+  }
+
   proof in_order(verdicts)
   prove if is_unbroken(verdicts) {
     every minute in verdicts[0].span.start..verdicts[verdicts.size - 1].span.end {
@@ -148,9 +164,20 @@ pub fn merge<R: Key + Copy + Owned>(verdicts: [Verdict<R>]) -> Finding<R> {
 }
 
 fn causes_of<R: Key + Copy + Owned>(verdicts: [Verdict<R>]) -> List<Cause<R>> {
+  claim every minute: Int { has_cause(result, minute) == has_reason(verdicts, minute) }
+
   var causes = List<Cause<R>>(), latest = Map<R, Size>()
-  for verdict in verdicts {
-    for reason in verdict.reasons {
+  for done, verdict in verdicts {
+    invariant every minute: Int {
+      has_cause(causes, minute) == has_reason(verdicts[..done], minute)
+    }
+
+    for nth, reason in verdict.reasons {
+      invariant every minute: Int {
+        has_cause(causes, minute)
+          == (has_reason(verdicts[..done], minute) or (nth > 0 and verdict.span.has(minute)))
+      }
+
       if latest.get(reason) is some(at) and causes[at].span.end == verdict.span.start {
         causes[at].span = causes[at].span.joined(verdict.span)
       } else {
