@@ -74,6 +74,8 @@ pub fn of(fleet: Fleet) -> Audit {
     berth.are_invalid_periods(driver.invalid_berth, fleet.entries, driver.name)
   }
 
+  claim every driver in result.drivers { driver.hours.are_right(fleet.entries, driver.name) }
+
   trucks = fleet.trucks().map(group => check_truck(group, fleet.entries))
   teams = pair_up(trucks, fleet.entries)
   drivers = fleet.drivers()
@@ -179,6 +181,7 @@ fn check_driver(
   claim result.name == group.name
   claim result.has_right_double_bookings(entries)
   claim berth.are_invalid_periods(result.invalid_berth, entries, group.name)
+  claim result.hours.are_right(entries, group.name)
 
   log = logs.get(group.name) else panic("every driver has a log")
   prove every minute: Int {
@@ -195,7 +198,7 @@ fn check_driver(
     utc_offset: group.utc_offset(),
     double_bookings: double_booking.find_all(log),
     invalid_berth: berth.invalid_periods(stretches, entries, proof_only(group.name)),
-    hours: hours.add_up(stretches),
+    hours: hours.add_up(stretches, entries, proof_only(group.name)),
   }
 }
 

@@ -1,5 +1,10 @@
 // Adds up a driver's time. Each logged minute goes into exactly one total.
+part proofs/hours
+
 import ./berth { Stretch }
+import ./entry { Entry }
+import ./span { first_minute, last_minute }
+import ./timeline { logged }
 
 // All in minutes.
 pub data Hours { driving: Int, on_duty: Int, off_duty: Int, berth_rest: Int, invalid_berth: Int }
@@ -8,7 +13,37 @@ pub fn Hours.rest(self) -> Int { @off_duty + @berth_rest }
 
 type Kind = driving | on_duty | off_duty | berth_rest | invalid_berth | unlogged
 
-pub fn add_up(stretches: [Stretch]) -> Hours {
+// Which total one minute of a driver's belongs in, going by the whole day's entries.
+spec fn kind_at(entries: [Entry], driver: Text, minute: Int) -> Kind {
+  now = logged(entries, driver, minute)
+  if any entry in now { entry.status is :driving } { return :driving }
+  if any entry in now { entry.status is :on_duty } { return :on_duty }
+  if berth.is_berth_rest(entries, driver, minute) { return :berth_rest }
+  if any entry in now { entry.status is :sleeper } { return :invalid_berth }
+  if any entry in now { entry.status is :off_duty } { :off_duty } else { :unlogged }
+}
+
+spec fn count_between(from: Int, to: Int, kind: Kind, entries: [Entry], driver: Text) -> Int {
+  range_list(from, to).count(minute => kind_at(entries, driver, minute) == kind)
+}
+
+// Each total is the number of minutes of its kind, in the whole calendar.
+pub spec fn Hours.are_right(self, entries: [Entry], driver: Text) -> Bool {
+  @driving == count_between(first_minute, last_minute, :driving, entries, driver)
+    and @on_duty == count_between(first_minute, last_minute, :on_duty, entries, driver)
+    and @off_duty == count_between(first_minute, last_minute, :off_duty, entries, driver)
+    and @berth_rest == count_between(first_minute, last_minute, :berth_rest, entries, driver)
+    and @invalid_berth == count_between(first_minute, last_minute, :invalid_berth, entries, driver)
+}
+
+pub fn add_up(
+  stretches: [Stretch],
+  entries: ProofOnly<List<Entry>>,
+  driver: ProofOnly<Text>,
+) -> Hours {
+  proved require berth.account_for(stretches, entries, driver)
+  claim result.are_right(entries, driver)
+
   // The totals add up to the time that was logged, and no driving is left out of its total.
   claim result.driving + result.on_duty + result.off_duty + result.berth_rest + result.invalid_berth
     == stretches.sum(stretch => if stretch.own.is_empty() { 0 } else { length(stretch) })
@@ -20,6 +55,11 @@ pub fn add_up(stretches: [Stretch]) -> Hours {
   claim result.off_duty + result.berth_rest
     <= stretches.sum(stretch => if may_be_rest(stretch) { length(stretch) } else { 0 })
 
+  proof counts_minutes(stretches, :driving, entries, driver)
+  proof counts_minutes(stretches, :on_duty, entries, driver)
+  proof counts_minutes(stretches, :off_duty, entries, driver)
+  proof counts_minutes(stretches, :berth_rest, entries, driver)
+  proof counts_minutes(stretches, :invalid_berth, entries, driver)
   Hours {
     driving: minutes_of(stretches, :driving),
     on_duty: minutes_of(stretches, :on_duty),

@@ -1,7 +1,11 @@
 // Time, in the whole minutes that duty logs are kept in.
 
-// Minutes since 1970 began in UTC. The range is that of a timestamp: the years 0 to 9999.
-pub type Minute = Int where -1_036_120_320 <= it <= 4_223_371_679
+// The range of a timestamp: the years 0 to 9999.
+pub const first_minute = -1_036_120_320
+pub const last_minute = 4_223_371_679
+
+// Minutes since 1970 began in UTC.
+pub type Minute = Int where first_minute <= it <= last_minute
 
 // The minutes from `start` up to `end`, which isn't included.
 pub data Span { start: Minute, end: Minute } where start < end

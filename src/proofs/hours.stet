@@ -1,0 +1,93 @@
+part of hours
+
+spec fn total(stretches: [Stretch], kind: Kind) -> Int {
+  stretches.sum(stretch => if kind_of(stretch) == kind { length(stretch) } else { 0 })
+}
+
+// Adding up the stretches of one kind is the same as counting the minutes of that kind.
+proof fn counts_minutes(stretches: [Stretch], kind: Kind, entries: [Entry], driver: Text) {
+  require berth.account_for(stretches, entries, driver) and kind != :unlogged
+  claim total(stretches, kind) == count_between(first_minute, last_minute, kind, entries, driver)
+
+  prove every stretch in stretches {
+    every minute in stretch.span.start..stretch.span.end {
+      kind_at(entries, driver, minute) == kind_of(stretch)
+    }
+  } by {
+    has_same_kind(stretch, minute, entries, driver)
+  }
+
+  if stretches.is_empty() {
+    counts_alike(first_minute, first_minute, last_minute, :unlogged, kind, entries, driver)
+  } else {
+    (start, end) = (stretches[0].span.start, stretches[stretches.size - 1].span.end)
+    span.chain_is_in_order(stretches.map(stretch => stretch.span))
+    prove every stretch in stretches { start <= stretch.span.start and stretch.span.end <= end }
+    counts_chain(stretches, start, kind, entries, driver)
+    counts_alike(first_minute, first_minute, start, :unlogged, kind, entries, driver)
+    counts_alike(first_minute, end, last_minute, :unlogged, kind, entries, driver)
+    counts_split(first_minute, start, end, kind, entries, driver)
+  }
+}
+
+proof fn has_same_kind(stretch: Stretch, minute: Int, entries: [Entry], driver: Text) {
+  require is_permutation(stretch.own, logged(entries, driver, minute))
+  require (stretch.objection is not none) == berth.is_invalid(entries, driver, minute)
+  claim kind_at(entries, driver, minute) == kind_of(stretch)
+}
+
+proof fn counts_chain(
+  stretches: [Stretch],
+  start: Int,
+  kind: Kind,
+  entries: [Entry],
+  driver: Text,
+) {
+  require not stretches.is_empty() and stretches[0].span.start == start
+  require every i in 1..stretches.size { stretches[i - 1].span.end == stretches[i].span.start }
+  require every stretch in stretches {
+    every minute in stretch.span.start..stretch.span.end {
+      kind_at(entries, driver, minute) == kind_of(stretch)
+    }
+  }
+
+  claim start < stretches[stretches.size - 1].span.end
+  claim total(stretches, kind)
+    == count_between(start, stretches[stretches.size - 1].span.end, kind, entries, driver)
+
+  last = stretches[stretches.size - 1]
+  if stretches.size > 1 {
+    counts_chain(stretches[..stretches.size - 1], start, kind, entries, driver)
+  }
+
+  counts_alike(start, last.span.start, last.span.end, kind_of(last), kind, entries, driver)
+}
+
+// The minutes from `middle` up to `to` are all of the kind `actual`.
+proof fn counts_alike(
+  from: Int,
+  middle: Int,
+  to: Int,
+  actual: Kind,
+  kind: Kind,
+  entries: [Entry],
+  driver: Text,
+) {
+  require from <= middle <= to
+  require every minute in middle..to { kind_at(entries, driver, minute) == actual }
+  decreases to - middle
+  claim count_between(from, to, kind, entries, driver)
+    == count_between(from, middle, kind, entries, driver)
+      + if actual == kind { to - middle } else { 0 }
+
+  if middle < to {
+    counts_alike(from, middle, to - 1, actual, kind, entries, driver)
+  }
+}
+
+proof fn counts_split(from: Int, middle: Int, to: Int, kind: Kind, entries: [Entry], driver: Text) {
+  require from <= middle <= to
+  claim count_between(from, to, kind, entries, driver)
+    == count_between(from, middle, kind, entries, driver)
+      + count_between(middle, to, kind, entries, driver)
+}
