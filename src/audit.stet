@@ -202,12 +202,30 @@ fn check_driver(
   }
 }
 
+pub spec fn Audit.is_clean(self) -> Bool {
+  every truck in @trucks { truck.is_clean() } and every driver in @drivers { driver.is_clean() }
+}
+
+spec fn Truck.is_clean(self) -> Bool {
+  @disagreements.is_empty() and every shift in @shifts { shift.drivers.size == 2 }
+}
+
+spec fn Driver.is_clean(self) -> Bool { @double_bookings.is_empty() and @invalid_berth.is_empty() }
+
 pub fn Truck.finding_count(self) -> Int {
+  claim result >= 0 and (result == 0) == @is_clean()
+
   @shifts.count(shift => not shift.is_team()) + @disagreements.size
 }
 
-pub fn Driver.finding_count(self) -> Int { @double_bookings.size + @invalid_berth.size }
+pub fn Driver.finding_count(self) -> Int {
+  claim result >= 0 and (result == 0) == @is_clean()
+
+  @double_bookings.size + @invalid_berth.size
+}
 
 pub fn Audit.finding_count(self) -> Int {
+  claim (result == 0) == @is_clean()
+
   @trucks.sum(truck => truck.finding_count()) + @drivers.sum(driver => driver.finding_count())
 }

@@ -16,19 +16,25 @@ shared port Inbox = mailbox.Mailbox<List<Entry>, Size>
 pub data Source { file: Text, entry_count: Size }
 
 // Each reason names a file, and a line if it has one.
-pub data Refused { reasons: List<Text> }
+pub data Refused { reasons: List<Text> } where not reasons.is_empty()
 
 type Outcome = filed(Source) | refused(Refused) | subfolder
 
 // Fails unless every export can be read in full, since a report on part of them would mislead.
 pub fn read_folder(folder: Path) -> (List<Source>, Fleet) {
+  claim if succeeds { read_export never failed }
+
   names = io.list_names(folder) catch e { fail Refused { reasons: [e.unquoted()] } }
   (fleet, outcomes) = with Inbox = mailbox.new() {
     tasks.all(() => own_fleet(), () => read_exports(folder, names.filter(name => is_export(name))))
   }
 
   var sources = List<Source>(), reasons = List<Text>()
-  for outcome in outcomes {
+  for at, outcome in outcomes {
+    invariant if reasons.is_empty() {
+      every earlier in outcomes[..at] { earlier is not :refused(_) }
+    }
+
     match outcome {
       :filed(source) => sources.push(source)
       :refused(refused) => reasons.extend(refused.reasons)
@@ -63,6 +69,9 @@ fn own_fleet() -> Fleet {
 // A refusal is kept as a value, so that it doesn't cancel the other readers and hide their
 // mistakes.
 fn read_exports(folder: Path, files: [Text]) -> List<Outcome> {
+  claim if result.all(outcome => outcome is not :refused(_)) { read_export never failed }
+  claim if succeeds { read_export.calls.size == files.size }
+
   outcomes = tasks.map(files, max_tasks: max_open_files, file => {
     read_export(folder, file) catch refused { Outcome.refused(refused) }
   })
@@ -72,6 +81,23 @@ fn read_exports(folder: Path, files: [Text]) -> List<Outcome> {
 }
 
 fn read_export(folder: Path, file: Str) -> Outcome {
+  // An export is filed only if it was read with no mistake, and the owner took all its entries.
+  claim if succeeds and result is not :subfolder {
+    any io.read_text(_, _) returned text {
+      any export.parse(_, parsed_text) returned parsed {
+        parsed_text == text
+          and parsed.mistakes.is_empty()
+          and any mailbox.call<List<Entry>, Size>(request: sent) returned _ {
+            sent == parsed.entries
+          }
+      }
+    }
+  }
+
+  claim if succeeds and result is :subfolder {
+    io.read_text failed io.Error { reason: :is_folder, .. }
+  }
+
   text = io.read_text("{folder}/{file}") catch e {
     if e.reason is :is_folder { return :subfolder }
     fail Refused { reasons: [e.unquoted()] }

@@ -21,6 +21,30 @@ Options is cli.Cli { folder as "FOLDER" }
 fn complain(message: Str) { Log.line("crosscheck: {system.unquoted_line(message)}") }
 
 fn main() -> u8 {
+  // The audit is of the fleet that was read, and there's no report if the folder was refused.
+  claim before audit.of(audited) {
+    last ingest.read_folder returned day and identical(audited, day.1)
+  }
+
+  claim before io.with_stdout(_) { audit.of returned _ }
+  claim if ingest.read_folder failed _ { result == 2 }
+
+  // A valid command line always leads to a refusal or a report.
+  claim cli.read called
+  claim after cli.read(_, _, _, _, _) returned _ { ingest.read_folder called }
+  claim after ingest.read_folder(_) returned _ { audit.of returned _ and io.with_stdout called }
+
+  // Unless the report was lost, the exit code says whether the audit has any findings.
+  claim every audit.of(_) returned checked {
+    if io.with_stdout failed _ {
+      result == 3
+    } else if checked.is_clean() {
+      result == 0
+    } else {
+      result == 1
+    }
+  }
+
   options = cli.read<Options>("crosscheck") catch e { return cli.report(e) }
   (sources, fleet) = ingest.read_folder(options.folder.path()) catch refused {
     for reason in refused.reasons { complain(reason) }
