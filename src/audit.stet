@@ -1,4 +1,6 @@
 // Puts together all that the report says. It uses no ports.
+part harm
+
 import time
 import ./berth { Objection }
 import ./disagreement { Problem }
@@ -8,6 +10,7 @@ import ./entry { Entry }
 import ./fleet { Fleet, Group, by_driver, on_truck }
 import ./hours { Hours }
 import ./shift { Shift, Teams }
+import ./span { Minute, first_minute, last_minute }
 import ./timeline { Timeline, covering, logged }
 
 pub data Truck {

@@ -11,7 +11,7 @@ pub data Hours { driving: Int, on_duty: Int, off_duty: Int, berth_rest: Int, inv
 
 pub fn Hours.rest(self) -> Int { @off_duty + @berth_rest }
 
-type Kind = driving | on_duty | off_duty | berth_rest | invalid_berth | unlogged
+pub type Kind = driving | on_duty | off_duty | berth_rest | invalid_berth | unlogged
 
 // Which total one minute of a driver's belongs in, going by the whole day's entries.
 spec fn kind_at(entries: [Entry], driver: Text, minute: Int) -> Kind {
@@ -23,7 +23,7 @@ spec fn kind_at(entries: [Entry], driver: Text, minute: Int) -> Kind {
   if any entry in now { entry.status is :off_duty } { :off_duty } else { :unlogged }
 }
 
-spec fn count_between(from: Int, to: Int, kind: Kind, entries: [Entry], driver: Text) -> Int {
+pub spec fn count_between(from: Int, to: Int, kind: Kind, entries: [Entry], driver: Text) -> Int {
   range_list(from, to).count(minute => kind_at(entries, driver, minute) == kind)
 }
 

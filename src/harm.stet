@@ -1,0 +1,189 @@
+part of audit
+
+// What an officer relies on never happening. These claims are about the raw entries, and use none
+// of the terms that the rules are written in, so that they don't share a mistake with those.
+
+spec fn is_at(entry: Entry, minute: Int) -> Bool { entry.span.start <= minute < entry.span.end }
+
+// `other` is somebody else, in the same truck as `own` at that minute.
+spec fn is_beside(other: Entry, own: Entry, minute: Int) -> Bool {
+  other.driver != own.driver and other.truck == own.truck and is_at(other, minute)
+}
+
+spec fn is_watching(other: Entry, own: Entry, minute: Int) -> Bool {
+  is_beside(other, own, minute) and other.is_aboard and other.status is :driving | :on_duty
+}
+
+// With no findings, no truck moves without a driver or has two, and nobody drives a stopped one.
+pub proof fn clean_trucks_are_driven_properly(fleet: Fleet, own: Entry, minute: Minute) {
+  require of(fleet).is_clean() and fleet.entries.has(own) and is_at(own, minute)
+  claim (own.motion is :moving) == any entry in fleet.entries {
+    entry.truck == own.truck and is_at(entry, minute) and entry.status is :driving
+  }
+
+  claim every other in fleet.entries {
+    not (is_beside(other, own, minute) and own.status is :driving and other.status is :driving)
+  }
+
+  audit = of(fleet)
+  now = covering(on_truck(fleet.entries, own.truck), minute)
+  prove now.has(own)
+  prove every entry in fleet.entries {
+    now.has(entry) == (entry.truck == own.truck and is_at(entry, minute))
+  }
+
+  if audit.trucks.first_where(truck => truck.name == own.truck) is some(truck) {
+    prove disagreement.is_in_order(now, truck.shifts, minute)
+  }
+}
+
+// With no findings, nobody has logged a minute twice, or one that no co-driver's log has.
+pub proof fn clean_logs_are_whole(fleet: Fleet, own: Entry, minute: Minute) {
+  require of(fleet).is_clean() and fleet.entries.has(own) and is_at(own, minute)
+  claim fleet.entries.count(entry => entry.driver == own.driver and is_at(entry, minute)) == 1
+  claim any other in fleet.entries { is_beside(other, own, minute) }
+
+  audit = of(fleet)
+  now = covering(on_truck(fleet.entries, own.truck), minute)
+  mine = logged(fleet.entries, own.driver, minute)
+  prove now.has(own) and mine.has(own)
+  if audit.drivers.first_where(driver => driver.name == own.driver) is some(driver) {
+    prove not double_booking.has_several_trucks(mine)
+  }
+
+  prove every entry in fleet.entries {
+    if entry.driver == own.driver and is_at(entry, minute) { entry.truck == own.truck }
+  }
+
+  counts_on_one_truck(fleet.entries, own, minute)
+  if audit.trucks.first_where(truck => truck.name == own.truck) is some(truck) {
+    prove disagreement.is_in_order(now, truck.shifts, minute)
+    if truck.shifts.first_where(shift => shift.name == own.shift) is some(team) {
+      prove team.span.has(minute) and team.drivers.has(own.driver) and team.drivers.size == 2
+      prove now.count(entry => entry.driver == own.driver) == 1
+      prove team.drivers[0] != team.drivers[1]
+      prove any entry in now { entry.driver == team.drivers[0] }
+      prove any entry in now { entry.driver == team.drivers[1] }
+    }
+  }
+}
+
+proof fn counts_on_one_truck(entries: [Entry], own: Entry, minute: Int) {
+  require every entry in entries {
+    if entry.driver == own.driver and is_at(entry, minute) { entry.truck == own.truck }
+  }
+
+  claim entries.count(entry => entry.driver == own.driver and is_at(entry, minute))
+    == covering(on_truck(entries, own.truck), minute).count(entry => entry.driver == own.driver)
+}
+
+// With no findings, a driver has logged every minute between any two entries of their shift.
+pub proof fn clean_logs_have_no_gap(
+  fleet: Fleet,
+  own: Entry,
+  first: Entry,
+  last: Entry,
+  minute: Minute,
+) {
+  require of(fleet).is_clean() and first.span.start <= minute < last.span.end
+  require every entry in [own, first, last] {
+    fleet.entries.has(entry) and entry.truck == own.truck and entry.shift == own.shift
+  }
+
+  claim any entry in fleet.entries {
+    entry.driver == own.driver and entry.truck == own.truck and is_at(entry, minute)
+  }
+
+  audit = of(fleet)
+  all = on_truck(fleet.entries, own.truck)
+  prove all.has(own) and all.has(first) and all.has(last)
+  if audit.trucks.first_where(truck => truck.name == own.truck) is some(truck) {
+    prove disagreement.is_in_order(covering(all, minute), truck.shifts, minute)
+    if truck.shifts.first_where(shift => shift.name == own.shift) is some(team) {
+      prove team.span.has(minute) and team.drivers.has(own.driver)
+      prove any entry in covering(all, minute) { entry.driver == own.driver }
+    }
+  }
+}
+
+// With no findings, nobody is in a berth without somebody else at work in that truck.
+pub proof fn clean_berths_are_attended(fleet: Fleet, own: Entry, minute: Minute) {
+  require of(fleet).is_clean() and fleet.entries.has(own) and is_at(own, minute)
+  claim if own.status is :sleeper {
+    any other in fleet.entries { is_watching(other, own, minute) }
+  }
+
+  audit = of(fleet)
+  prove logged(fleet.entries, own.driver, minute).has(own)
+  if audit.drivers.first_where(driver => driver.name == own.driver) is some(driver) {
+    prove not berth.is_invalid(fleet.entries, own.driver, minute)
+  }
+
+  rest_is_watched(fleet.entries, own.driver, minute)
+}
+
+// The driver has logged the minute, and only as off duty, or as berth time with somebody at work.
+spec fn could_be_rest(entries: [Entry], driver: Text, minute: Int) -> Bool {
+  any own in entries { own.driver == driver and is_at(own, minute) } and every own in entries {
+    if own.driver == driver and is_at(own, minute) {
+      own.status is :off_duty
+        or (own.status is :sleeper and any other in entries { is_watching(other, own, minute) })
+    }
+  }
+}
+
+proof fn rest_is_watched(entries: [Entry], driver: Text, minute: Int) {
+  claim if berth.is_berth_rest(entries, driver, minute) { could_be_rest(entries, driver, minute) }
+
+  mine = logged(entries, driver, minute)
+  prove every own in entries {
+    mine.has(own) == (own.driver == driver and is_at(own, minute))
+  }
+
+  if mine.size == 1 {
+    prove entries.has(mine[0])
+    prove every other in entries {
+      if shift.is_co_driver(other.driver, mine[0], entries)
+          and berth.is_attended(mine[0].truck, logged(entries, other.driver, minute)) {
+        any witness in entries { is_watching(witness, mine[0], minute) }
+      }
+    } by {
+      prove entries.has(logged(entries, other.driver, minute)[0])
+    }
+  }
+}
+
+// Whatever the findings, nobody gets more rest than that, or less driving than they logged.
+pub proof fn hours_never_flatter(fleet: Fleet, driver: Driver) {
+  require of(fleet).drivers.has(driver)
+  claim driver.hours.off_duty + driver.hours.berth_rest
+    <= range_list(first_minute, last_minute)
+      .count(minute => could_be_rest(fleet.entries, driver.name, minute))
+  claim driver.hours.driving
+    >= range_list(first_minute, last_minute).count(minute => fleet.entries.any(own => {
+      own.driver == driver.name and is_at(own, minute) and own.status is :driving
+    }))
+
+  prove driver.hours.are_right(fleet.entries, driver.name)
+
+  bounds_the_totals(first_minute, last_minute, fleet.entries, driver.name)
+}
+
+proof fn bounds_the_totals(from: Int, to: Int, entries: [Entry], driver: Text) {
+  decreases to - from
+  claim hours.count_between(from, to, :off_duty, entries, driver)
+      + hours.count_between(from, to, :berth_rest, entries, driver)
+    <= range_list(from, to).count(minute => could_be_rest(entries, driver, minute))
+  claim hours.count_between(from, to, :driving, entries, driver)
+    >= range_list(from, to).count(minute => entries.any(own => {
+      own.driver == driver and is_at(own, minute) and own.status is :driving
+    }))
+
+  if from < to {
+    bounds_the_totals(from, to - 1, entries, driver)
+    rest_is_watched(entries, driver, to - 1)
+    prove every own in entries {
+      logged(entries, driver, to - 1).has(own) == (own.driver == driver and is_at(own, to - 1))
+    }
+  }
+}
