@@ -220,6 +220,24 @@ test "whatever fails or is read first, the report is the same or the run says wh
   })
 }
 
+test "if only the readers' order changes, the report is exactly the same" with scenarios {
+  with_logs(() => {
+    // These entries start together and are in several files, so only the files' names order them.
+    write_file("day/ann_again.csv", ann.replace("-06:00,driving", "-06:00,on_duty"))
+    write_file("day/ann_in_utc.csv", bob.replace("Bob", "Ann"))
+    expected = run_command("--timeline day")
+    expect expected.exit_code == 1
+    expect simulate(only: [], () => run_command("--timeline day")) == expected
+  })
+}
+
+test "an export that can't be read isn't left out of the report" with scenarios {
+  with_logs(() => {
+    scenarios.main_host().edit_disk(disk => disk.denied = ["day/bob.CSV"])
+    expect run_command("day") == refusal(["day/bob.CSV: access is denied"])
+  })
+}
+
 test "every mistake in every export is listed, and there's no report" with scenarios {
   with_logs(() => {
     write_file("day/ann.csv", ann.replace("moving", "rolling"))
