@@ -5,8 +5,8 @@ import time
 import ./berth { Objection }
 import ./disagreement { Problem }
 import ./double_booking { Conflict }
-import ./finding { Finding }
 import ./entry { Entry }
+import ./finding { Finding }
 import ./fleet { Fleet, Group, by_driver, on_truck }
 import ./hours { Hours }
 import ./shift { Shift, Teams }
@@ -157,16 +157,6 @@ fn lay_out(drivers: [Group], entries: ProofOnly<List<Entry>>) -> Map<Text, Timel
 fn log_of(driver: Group, entries: ProofOnly<List<Entry>>) -> Timeline {
   proved require driver.holds(by_driver(entries, driver.name))
   claim result.is_log_of(driver.name, entries)
-
-  prove every minute: Int {
-    is_permutation(covering(driver.entries, minute), logged(entries, driver.name, minute))
-  } by {
-    permutation_filter(
-      driver.entries,
-      by_driver(entries, driver.name),
-      entry => entry.span.start <= minute < entry.span.end,
-    )
-  }
 
   timeline.of(driver.entries)
 }

@@ -258,8 +258,10 @@ fn period_of(
   proof span.chain_is_in_order(stretches.map(stretch => stretch.span))
   proof berth_time_is_in_stretches(stretches, entries, driver)
   period = finding.merge(stretches[run.from..run.to].map(stretch => stretch.verdict()))
+
+  // The stretches on either side of the run aren't in the berth, so the period is whole.
   prove not is_berth_time(entries, driver, period.span.start - 1)
-  prove not is_berth_time(entries, driver, period.span.end)
+    and not is_berth_time(entries, driver, period.span.end)
   prove every minute in period.span.start..period.span.end {
     is_berth_time(entries, driver, minute)
   }

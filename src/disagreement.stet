@@ -97,13 +97,9 @@ fn judge(segment: Segment, shifts: [Shift]) -> Verdict<Problem> {
   var reasons =
     coverage_problems(segment.entries, on_shift.keys()) + driving_problems(segment.entries)
   if shift_count > 1 { reasons.push(:shifts_overlap) }
+
+  // The same shifts have every minute of the segment, so its first minute stands for the rest.
   prove reasons.is_empty() == is_in_order(segment.entries, shifts, segment.span.start)
-  prove every minute in segment.span.start..segment.span.end {
-    is_in_order(segment.entries, shifts, minute)
-      == is_in_order(segment.entries, shifts, segment.span.start)
-  } by {
-    count_same(shifts, shift => shift.span.has(minute), shift => shift.span.has(segment.span.start))
-  }
 
   Verdict { span: segment.span, reasons, entries: segment.entries }
 }

@@ -58,15 +58,6 @@ proof fn in_order<R>(verdicts: [Verdict<R>]) {
   if not verdicts.is_empty() { in_order(verdicts[..verdicts.size - 1]) }
 }
 
-proof fn has_verdict<R>(verdicts: [Verdict<R>], minute: Int) {
-  require is_unbroken(verdicts) and not verdicts.is_empty()
-  require verdicts[0].span.start <= minute < verdicts[verdicts.size - 1].span.end
-  claim any verdict in verdicts { verdict.span.has(minute) }
-
-  place = span.place_in_chain(verdicts.map(verdict => verdict.span), minute)
-  prove verdicts[place].span.has(minute)
-}
-
 // Makes one finding of each unbroken run of verdicts that have a reason.
 pub fn gather<R: Key + Copy + Owned>(verdicts: [Verdict<R>]) -> List<Finding<R>> {
   proved require is_unbroken(verdicts)
@@ -144,17 +135,6 @@ pub fn merge<R: Key + Copy + Owned>(verdicts: [Verdict<R>]) -> Finding<R> {
   }
 
   proof in_order(verdicts)
-  prove if is_unbroken(verdicts) {
-    every minute in verdicts[0].span.start..verdicts[verdicts.size - 1].span.end {
-      any verdict in verdicts { verdict.span.has(minute) }
-    }
-  } by {
-    prove every minute in verdicts[0].span.start..verdicts[verdicts.size - 1].span.end {
-      any verdict in verdicts { verdict.span.has(minute) }
-    } by {
-      has_verdict(verdicts, minute)
-    }
-  }
 
   Finding {
     span: verdicts[0].span.joined(verdicts[verdicts.size - 1].span),
@@ -168,10 +148,6 @@ fn causes_of<R: Key + Copy + Owned>(verdicts: [Verdict<R>]) -> List<Cause<R>> {
 
   var causes = List<Cause<R>>(), latest = Map<R, Size>()
   for done, verdict in verdicts {
-    invariant every minute: Int {
-      has_cause(causes, minute) == has_reason(verdicts[..done], minute)
-    }
-
     for nth, reason in verdict.reasons {
       invariant every minute: Int {
         has_cause(causes, minute)

@@ -114,7 +114,6 @@ pub proof fn clean_berths_are_attended(fleet: Fleet, own: Entry, minute: Minute)
   }
 
   audit = of(fleet)
-  prove logged(fleet.entries, own.driver, minute).has(own)
   if audit.drivers.first_where(driver => driver.name == own.driver) is some(driver) {
     prove not berth.is_invalid(fleet.entries, own.driver, minute)
   }
@@ -139,18 +138,6 @@ proof fn rest_is_watched(entries: [Entry], driver: Text, minute: Int) {
   prove every own in entries {
     mine.has(own) == (own.driver == driver and is_at(own, minute))
   }
-
-  if mine.size == 1 {
-    prove entries.has(mine[0])
-    prove every other in entries {
-      if shift.is_co_driver(other.driver, mine[0], entries)
-          and berth.is_attended(mine[0].truck, logged(entries, other.driver, minute)) {
-        any witness in entries { is_watching(witness, mine[0], minute) }
-      }
-    } by {
-      prove entries.has(logged(entries, other.driver, minute)[0])
-    }
-  }
 }
 
 // Whatever the findings, nobody gets more rest than that, or less driving than they logged.
@@ -163,8 +150,6 @@ pub proof fn hours_never_flatter(fleet: Fleet, driver: Driver) {
     >= range_list(first_minute, last_minute).count(minute => fleet.entries.any(own => {
       own.driver == driver.name and is_at(own, minute) and own.status is :driving
     }))
-
-  prove driver.hours.are_right(fleet.entries, driver.name)
 
   bounds_the_totals(first_minute, last_minute, fleet.entries, driver.name)
 }

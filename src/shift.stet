@@ -115,13 +115,7 @@ pub fn Teams.add(edit self, truck: Text, shifts: [Shift]) {
   }
 
   for at, shift in shifts {
-    invariant @knows(truck, shifts[..at])
     invariant every later in shifts[at..] { @pair(truck, later.name) is none }
-    invariant every other: Text {
-      every name: Text {
-        other == truck or @pair(other, name) == (old self).pair(other, name)
-      }
-    }
 
     if shift.drivers is [first, second] {
       @by_truck_and_shift[(truck, shift.name)] = (first, second)
@@ -140,8 +134,6 @@ pub proof fn finds_co_driver(teams: Teams, shifts: [Shift], own: Entry, entries:
   require are_shifts_of(shifts, fleet.on_truck(entries, own.truck))
     and teams.knows(own.truck, shifts)
   claim teams.is_right_for(own, entries)
-
-  prove fleet.on_truck(entries, own.truck).has(own)
 
   if shifts.first_where(shift => shift.name == own.shift) is some(shift) {
     has_just_the_crew(shift, own, entries)

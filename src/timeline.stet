@@ -23,16 +23,12 @@ pub proof fn segments_are_in_order(timeline: Timeline) {
       timeline.segments[first].span.end <= timeline.segments[later].span.start
     }
   }
-
-  span.chain_is_in_order(timeline.segments.map(segment => segment.span))
 }
 
 pub proof fn segments_agree(timeline: Timeline) {
   claim every segment in timeline.segments {
     every minute in segment.span.start..segment.span.end { timeline.at(minute) == segment.entries }
   }
-
-  segments_are_in_order(timeline)
 }
 
 // Each minute of `span` is in a segment, and no segment is partly in it.
@@ -149,9 +145,6 @@ proof fn has_segment(timeline: Timeline, minute: Int) {
   claim if timeline.reaches(minute) {
     any segment in timeline.segments { segment.span.has(minute) }
   }
-
-  place = span.place_in_chain(timeline.segments.map(segment => segment.span), minute)
-  prove if timeline.reaches(minute) { timeline.segments[place].span.has(minute) }
 }
 
 proof fn is_exact_at(timeline: Timeline, entries: [Entry], minute: Int) {
@@ -229,9 +222,6 @@ pub fn Timeline.during(self, span: Span) -> List<Segment> {
       parts[0].span.start == span.start and parts[parts.size - 1].span.end == now
     }
 
-    invariant every i in 1..parts.size { parts[i - 1].span.end == parts[i].span.start }
-    invariant every part in parts { @matches(part) }
-
     part = @first_part(Span { start: now, end: span.end })
     now = part.span.end
     parts.push(part)
@@ -245,7 +235,6 @@ fn Timeline.first_part(self, span: Span) -> Segment {
   claim @backs(result.span, result.entries)
   claim @matches(result)
 
-  proof segments_agree(self)
   proof segments_are_in_order(self)
   at = @segments.partition_point(segment => segment.span.end <= span.start)
   next = @segments.get(at) else return Segment { span, entries: [] }

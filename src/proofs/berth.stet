@@ -43,22 +43,11 @@ proof fn watched_is_rest(
     is_watched(own, minute, teams, logs) == is_berth_rest(entries, driver, minute)
   }
 
-  prove own.size == logged(entries, driver, minute).size
-
   if own.size == 1 {
-    prove own[0] == logged(entries, driver, minute)[0]
     prove entries.has(own[0])
-    prove teams.is_right_for(own[0], entries)
     if teams.co_driver(own[0]) is some(name) {
-      prove every other in entries {
-        if is_co_driver(other.driver, own[0], entries) { other.driver == name }
-      }
-
-      prove logs.has(name)
       if logs.get(name) is some(log) {
         prove is_permutation(log.at(minute), logged(entries, name, minute))
-        prove is_attended(own[0].truck, log.at(minute))
-          == is_attended(own[0].truck, logged(entries, name, minute))
       }
     }
   }

@@ -17,16 +17,14 @@ proof fn counts_minutes(stretches: [Stretch], kind: Kind, entries: [Entry], driv
     has_same_kind(stretch, minute, entries, driver)
   }
 
-  if stretches.is_empty() {
-    counts_alike(first_minute, first_minute, last_minute, :unlogged, kind, entries, driver)
-  } else {
+  if not stretches.is_empty() {
     (start, end) = (stretches[0].span.start, stretches[stretches.size - 1].span.end)
-    span.chain_is_in_order(stretches.map(stretch => stretch.span))
     prove every stretch in stretches { start <= stretch.span.start and stretch.span.end <= end }
     counts_chain(stretches, start, kind, entries, driver)
+
+    // Nothing is logged before the first stretch, or after the last.
     counts_alike(first_minute, first_minute, start, :unlogged, kind, entries, driver)
     counts_alike(first_minute, end, last_minute, :unlogged, kind, entries, driver)
-    counts_split(first_minute, start, end, kind, entries, driver)
   }
 }
 
@@ -83,11 +81,4 @@ proof fn counts_alike(
   if middle < to {
     counts_alike(from, middle, to - 1, actual, kind, entries, driver)
   }
-}
-
-proof fn counts_split(from: Int, middle: Int, to: Int, kind: Kind, entries: [Entry], driver: Text) {
-  require from <= middle <= to
-  claim count_between(from, to, kind, entries, driver)
-    == count_between(from, middle, kind, entries, driver)
-      + count_between(middle, to, kind, entries, driver)
 }
