@@ -69,21 +69,43 @@ are ignored. See [example/ann.csv](example/ann.csv).
 [NOTES.md](NOTES.md) has the finer rules, and the questions that the spec leaves open.
 
 ## What's proved and what's tested
-Proved, for any entries:
-- At each minute, a timeline has exactly the entries that cover that minute, and none is cut off.
-- If a minute of a truck's timeline breaks the driving rule, or a driver on shift has no entry or
-  several, it's in exactly one disagreement, which lists all of that minute's entries.
-- Time is credited as rest only if the driver logged it as off duty, or as berth time while the
-  co-driver's log has a single entry, which is on duty in the same truck. Finding who the co-driver
-  is, and fetching their log, is only tested.
-- The hours add up to the logged time that's passed to them, and the driving total is all of that
-  time that any entry calls driving. Passing them each part of a driver's timeline once is only
-  tested.
+**Proved of the audit,** for any entries and at every minute ([src/audit.stet](src/audit.stet)):
+- Each entry is kept once under its truck and once under its driver. Each truck and each driver is
+  checked once, and a shift has just the drivers and the time of the entries that name it.
+- A truck's minute is in a disagreement if it has one of the faults listed above, and only then.
+  It's in just one, which lists all of that minute's entries, and so are the bad minutes next to it.
+- The same goes for the minutes at which a driver is logged on two trucks.
+- A berth minute is rest just if it's the driver's only entry, the shift has one other driver, and
+  that driver's only entry is on duty or driving in the same truck. Each berth period with any other
+  minute is reported whole and once, with just those minutes marked, and no other period is.
+- Each total of hours but total rest is the number of minutes of its kind, and no minute has two
+  kinds.
 
-Tested against a minute-by-minute model, on generated logs: the whole path from entries to
-disagreements, invalid berth periods, overlaps and hours; that nothing sound is reported and no
-valid rest is withheld; and that the order of reading changes nothing.
+**Proved apart from how those rules are worded** ([src/harm.stet](src/harm.stet)):
+- If there are no findings, then no truck moved without a driver or had two, nobody drove a stopped
+  truck, no log has a gap in its shift or an overlap, every entry has another driver's beside it,
+  and nobody was in a berth without somebody else at work in the truck.
+- Whatever the findings, no logged driving is left out of the hours, and nobody has more off-duty
+  and berth rest than the minutes that they logged only as off duty or in an attended berth.
 
-Tested by examples: reading the CSV, shifts that aren't teams, the report's text and the exit codes.
-A simulation reorders the readers and fails the disk, and a script runs a day of 2,000 trucks
-(384,000 entries, which take about a second and 140 MB).
+**Proved of the command:**
+- If an export that it tries to read is unreadable, or the parser finds a mistake in it, the command
+  exits with 2 and makes no report.
+- Once a report is written, the command exits with 0 if the audit has no findings, and with 1 if it
+  has any. A shift that isn't a team counts as one.
+
+The proofs begin with the entries that reach the fleet, and end before the audit is put into words.
+They're about runs that finish. These are checked at run time, and would stop the command with no
+report: that numbers and indexes stay in range, that a timeline's entries come in order of time, and
+that each driver who is looked up has a log.
+
+**Only tested, against a minute-by-minute model.** Generated days go through the command as CSV
+files, and every line of the report is compared with the model's, though not the lines' order or
+padding. That covers what the proofs leave out: the reason that's given for a finding, that it lists
+no unrelated entries, the entries under a berth period, the number of findings, total rest, and all
+of the report's text. Another test shuffles the entries, and expects the same audit.
+
+**Only tested, by examples:** which files are exports, which rows are invalid, dates and time zones,
+and the report's layout. Simulations reorder the readers and fail the disk, which tests that the
+order of reading changes nothing and that every entry that's read reaches the fleet. A script runs a
+day of 2,000 trucks (384,000 entries, which take about a second and 140 MB).

@@ -5,7 +5,7 @@ part of audit
 
 spec fn is_at(entry: Entry, minute: Int) -> Bool { entry.span.start <= minute < entry.span.end }
 
-// `other` is somebody else, in the same truck as `own` at that minute.
+// `other` is somebody else's entry for the same truck as `own`, at that minute.
 spec fn is_beside(other: Entry, own: Entry, minute: Int) -> Bool {
   other.driver != own.driver and other.truck == own.truck and is_at(other, minute)
 }

@@ -27,6 +27,7 @@ fn main() -> u8 {
   }
 
   claim before io.with_stdout(_) { audit.of returned _ }
+  claim never uses Stdout except [io.with_stdout, cli.read, cli.report]
   claim if ingest.read_folder failed _ { result == 2 }
 
   // A valid command line always leads to a refusal or a report.
