@@ -134,6 +134,21 @@ test "a driver who is on two trucks at once is reported once" with scenarios {
   })
 }
 
+test "a driver whose name is typed in two ways that look the same is one driver" with scenarios {
+  with_logs(() => {
+    (first, second) =
+      each(("Ann Lee", "Ann\u{a0}Lee"), ("Jos\u{e9}", "Jose\u{301}"), ("Ann", "Ann\u{200e}"))
+    write_file("day/ann.csv", ann.replace("Ann", first))
+    write_file("day/ann_t2.csv", ann.replace("Ann,T1", "{second},T2"))
+    write_file("day/cy.csv", bob.replace("Bob,T1", "Cy,T2"))
+    result = run_command("day")
+    expect result.exit_code == 1
+    expect result.stdout.contains(
+      "DRIVER {first} (times are UTC-06:00)\n  OVERLAP 2027-01-06 06:00 to 14:00 (8:00)\n"
+    )
+  })
+}
+
 test "the report and the exit code match the model" (
   first: model.Log,
   second: model.Log,
