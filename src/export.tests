@@ -52,6 +52,44 @@ test "a spreadsheet's habits are accepted" {
   ]
 }
 
+// What a reader sees, and two ways to type it.
+table Glyph | usual: Str | other: Str {
+  small_e   | "e"        | "e"
+  capital_e | "E"        | "E"
+  acute_e   | "\u{e9}"   | "e\u{301}"
+  angstrom  | "\u{c5}"   | "\u{212b}"
+  hangul    | "\u{ac00}" | "\u{1100}\u{1161}"
+  space     | " "        | "\u{a0}"
+  narrow    | " "        | "\u{202f}"
+}
+
+table Unseen  | text: Str {
+  nothing     | ""
+  soft_hyphen | "\u{ad}"
+  zero_width  | "\u{200b}"
+  direction   | "\u{200e}"
+  order_mark  | "\u{feff}"
+}
+
+data Keystroke { glyph: Glyph, is_usual: Bool, after: Unseen }
+
+test "a name is what a reader sees, however it was typed" (lead: Unseen, keys: List<Keystroke>) {
+  var typed = "{lead.text}", seen = ""
+  for key in keys {
+    typed.add("{if key.is_usual { key.glyph.usual } else { key.glyph.other }}{key.after.text}")
+    seen.add(key.glyph.usual)
+  }
+
+  text = header + row.replace("Ann,T1,day", "{typed},{typed},{typed}")
+  name = seen.trim()
+  if name.is_empty() {
+    expect mistakes_in(text) == ["2: driver is blank"]
+  } else {
+    expect parse("a.csv", text).entries.map(entry => "{entry.driver},{entry.truck},{entry.shift}")
+      == ["{name},{name},{name}"]
+  }
+}
+
 test "the first and last minutes of the calendar can be read" {
   text = row
     .replace("1970-01-01T01:00", "0000-01-01T00:00")
