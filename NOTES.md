@@ -28,8 +28,10 @@
 7. No report is made from part of the exports.
 
 ## Other rules
-- Names of drivers, trucks and shifts are compared exactly, after trimming, so `T1` and `t1` are two
-  trucks. Headers and the words in `status`, `aboard` and `motion` may be in any case.
+- A cell is read as it looks: it's trimmed, invisible characters are dropped, any kind of space is a
+  space, and an accent is the same however it was typed. Names are then compared exactly, so `T1`
+  and `t1` are two trucks. Headers and the words in `status`, `aboard` and `motion` may be in any
+  case.
 - A shift's name stands for one shift of its truck. If a folder has `day` on two dates, that's one
   shift with a gap.
 - Time between a driver's shifts isn't a gap, and isn't rest unless it's logged.

@@ -71,9 +71,21 @@ fn read_row(reader: csv.Reader, file: Str) -> Row {
 }
 
 fn read_cell(reader: csv.Reader, column: Str) -> Text {
-  cell = unicode.trim(reader.get(column) else panic("the header has every column"))
+  cell = as_seen(reader.get(column) else panic("the header has every column"))
   if cell.is_empty() { fail Invalid { message: "{column} is blank" } }
   cell
+}
+
+// Leaves out the differences that a reader can't see, or one driver could pass for two.
+fn as_seen(cell: Str) -> Text {
+  if cell.is_ascii() { return unicode.trim(cell) }
+  var seen = ""
+  for char in cell.chars {
+    if unicode.is_default_ignorable(char) { continue }
+    seen.push_char(if unicode.category(char) is :space_separator { ' ' } else { char })
+  }
+
+  unicode.nfc(unicode.trim(seen))
 }
 
 // A time needs its offset, since a truck crosses time zones and drives through clock changes.
