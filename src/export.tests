@@ -119,6 +119,19 @@ test "reading goes on after an invalid row" {
     == ["2: truck is blank", "4: shift is blank"]
 }
 
+test "reading goes on after a row with too few cells" {
+  expect mistakes_in(header + "Ann,T1\n" + row.replace("day", ""))
+    == ["2: a row has a different number of cells than the header", "3: shift is blank"]
+}
+
+test "a line with nothing to see isn't a mistake" {
+  expect mistakes_in(header + row + each(" \n", ",,\n")).is_empty()
+}
+
+test "a mistake in the header has the header's line" {
+  expect mistakes_in("\n\n" + header.replace(",motion", "")) == ["3: the header lacks motion"]
+}
+
 test "a file that isn't an export is refused" {
   expect mistakes_in("driver,truck,shift,start,end,status\n")
     == ["1: the header lacks aboard, motion"]
