@@ -1,5 +1,6 @@
 const header = "driver,truck,shift,start,end,status,aboard,motion\n"
 const row = "Ann,T1,day,1970-01-01T01:00Z,1970-01-01T02:00Z,driving,yes,moving\n"
+const wrong_length = "a row has a different number of cells than the header"
 
 fn mistakes_in(text: Str) -> List<Text> {
   parse("a.csv", text).mistakes.map(mistake => "{mistake.line}: {mistake.message}")
@@ -138,6 +139,38 @@ test "a file that isn't an export is refused" {
   expect mistakes_in("").size == 1
   expect mistakes_in(header + "\"Ann") == ["2: a quote isn't closed"]
   expect mistakes_in(header + "Ann,T1\n").size == 1
+}
+
+// The kinds of line that can follow a header.
+type Line = valid | invalid | short(Cells) | long | blank(Cells) | spaces
+type Cells = Int where 1 <= it <= 7
+
+test "each row is an entry or a mistake at its own line, whatever is around it" (
+  lead: Cells,
+  lines: List<Line>,
+) {
+  var text = "\n".repeat(lead - 1) + header, entries = List<Int>(), mistakes = List<Text>()
+  for at, line in lines {
+    number = lead + 1 + at
+    text.add(match line {
+      :valid => row
+      :invalid => row.replace("day", "")
+      :short(cells) => row.split(',').list()[..cells].join(",") + "\n"
+      :long => "Lee," + row
+      :blank(cells) => ",".repeat(2 * cells - 1) + "\n"
+      :spaces => " \t\n"
+    })
+
+    match line {
+      :valid => entries.push(number)
+      :invalid => mistakes.push("{number}: shift is blank")
+      :short(_) | :long => mistakes.push("{number}: {wrong_length}")
+      :blank(_) | :spaces => {}
+    }
+  }
+
+  expect mistakes_in(text) == mistakes
+  expect parse("a.csv", text).entries.map(entry => entry.line) == entries
 }
 
 test "a damaged row is read or refused, and never dropped" (position: u16, damage: Text) {
