@@ -40,6 +40,8 @@
 - Names that are hidden or don't end in `.csv` are ignored, as are subfolders. An export with only a
   header is listed with 0 entries, but a folder with no entries at all is refused.
 - A link that leads out of the folder is refused, like any export that can't be read.
+- A row with only commas and spaces is skipped. Every invalid row is listed, but a misplaced quote
+  or carriage return ends the reading of its export, since the rows after it can't be told apart.
 - A row is invalid if it says that the driver is driving or in the berth, and not aboard.
 - While the logs differ on the truck's motion, that's reported in place of "nobody is driving" or
   "driving while stopped".

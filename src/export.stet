@@ -12,6 +12,9 @@ pub data Export { entries: List<Entry> = [], mistakes: List<Mistake> = [] }
 
 type Invalid { message: Text }
 
+// One row's cells, and the names of their columns.
+type Record { header: [Text], cells: [Text] }
+
 // Carries on after an invalid row, so that one run shows all that has to be mended.
 pub fn parse(file: Str, text: Str) -> Export {
   var export = Export {}
@@ -23,18 +26,19 @@ pub fn parse(file: Str, text: Str) -> Export {
 }
 
 fn add_rows(edit export: Export, file: Str, text: Str) {
-  var reader = csv.named_reader(text, ',')
-  reader.rename_columns(name => name.trim().lower_ascii())
-  missing = columns.filter(column => not reader.names.any(name => name == column))
-  if not missing.is_empty() {
-    export.mistakes.push(Mistake { line: 1, message: "the header lacks {missing.join(", ")}" })
+  // A named reader would stop for good at the first row of the wrong length.
+  var reader = csv.reader(text, ',')
+  _ = reader.next()  // An empty file leaves the row empty, so its header lacks every column.
+  header = reader.row.map(name => as_seen(name).lower_ascii())
+  check_header(header) catch e {
+    export.mistakes.push(Mistake { line: reader.line, message: e.message })
     return
   }
 
   while reader.next() {
     // Spreadsheets write a row of commas for a blank line.
     if reader.row.all(cell => cell.is_blank()) { continue }
-    row = read_row(reader, file) catch e {
+    row = read_row(Record { header, cells: reader.row }, file, reader.line) catch e {
       export.mistakes.push(Mistake { line: reader.line, message: e.message })
       continue
     }
@@ -43,17 +47,31 @@ fn add_rows(edit export: Export, file: Str, text: Str) {
   }
 }
 
-fn read_row(reader: csv.Reader, file: Str) -> Row {
-  driver = read_cell(reader, "driver")
-  truck = read_cell(reader, "truck")
-  shift = read_cell(reader, "shift")
-  (start, utc_offset) = read_time(reader, "start")
-  (end, _) = read_time(reader, "end")
+fn check_header(header: [Text]) {
+  named = header.filter(name => not name.is_empty())
+  if Set.of(named).size < named.size { fail Invalid { message: "two columns have the same name" } }
+
+  missing = columns.filter(column => not header.any(name => name == column))
+  if not missing.is_empty() {
+    fail Invalid { message: "the header lacks {missing.join(", ")}" }
+  }
+}
+
+fn read_row(record: Record, file: Str, line: Int) -> Row {
+  if record.cells.size != record.header.size {
+    fail Invalid { message: "a row has a different number of cells than the header" }
+  }
+
+  driver = read_cell(record, "driver")
+  truck = read_cell(record, "truck")
+  shift = read_cell(record, "shift")
+  (start, utc_offset) = read_time(record, "start")
+  (end, _) = read_time(record, "end")
   if end <= start { fail Invalid { message: "end must be after start" } }
 
-  status = Status.from_name(read_cell(reader, "status").lower_ascii())
+  status = Status.from_name(read_cell(record, "status").lower_ascii())
     else fail Invalid { message: "status must be driving, on_duty, sleeper or off_duty" }
-  is_aboard = match read_cell(reader, "aboard").lower_ascii() {
+  is_aboard = match read_cell(record, "aboard").lower_ascii() {
     "yes" => true
     "no" => false
     else => fail Invalid { message: "aboard must be yes or no" }
@@ -63,15 +81,16 @@ fn read_row(reader: csv.Reader, file: Str) -> Row {
     fail Invalid { message: "aboard must be yes when status is {status.name}" }
   }
 
-  motion = Motion.from_name(read_cell(reader, "motion").lower_ascii())
+  motion = Motion.from_name(read_cell(record, "motion").lower_ascii())
     else fail Invalid { message: "motion must be moving or stopped" }
 
   span = Span { start, end }
-  Row { driver, truck, shift, span, status, is_aboard, motion, utc_offset, file, line: reader.line }
+  Row { driver, truck, shift, span, status, is_aboard, motion, utc_offset, file, line }
 }
 
-fn read_cell(reader: csv.Reader, column: Str) -> Text {
-  cell = as_seen(reader.get(column) else panic("the header has every column"))
+fn read_cell(record: Record, column: Str) -> Text {
+  at = record.header.find_where(name => name == column) else panic("the header has every column")
+  cell = as_seen(record.cells[at])
   if cell.is_empty() { fail Invalid { message: "{column} is blank" } }
   cell
 }
@@ -89,8 +108,8 @@ fn as_seen(cell: Str) -> Text {
 }
 
 // A time needs its offset, since a truck crosses time zones and drives through clock changes.
-fn read_time(reader: csv.Reader, column: Str) -> (Minute, time.Offset) {
-  cell = read_cell(reader, column)
+fn read_time(record: Record, column: Str) -> (Minute, time.Offset) {
+  cell = read_cell(record, column)
   (timestamp, utc_offset) = time.Timestamp.parse_zoned(with_seconds(cell)) catch _ {
     fail Invalid {
       message: "{column} must be a time with its offset, as in 2027-01-06T08:30-06:00",
