@@ -91,6 +91,11 @@ test "a name is what a reader sees, however it was typed" (lead: Unseen, keys: L
   }
 }
 
+test "columns that aren't used may share a name" {
+  export = parse("a.csv", header.replace("\n", ",note,Note\n") + row.replace("\n", ",a,b\n"))
+  expect export == parse("a.csv", header + row)
+}
+
 test "the first and last minutes of the calendar can be read" {
   text = row
     .replace("1970-01-01T01:00", "0000-01-01T00:00")
