@@ -1,3 +1,5 @@
+import random
+
 const header = "driver,truck,shift,start,end,status,aboard,motion\n"
 const row = "Ann,T1,day,1970-01-01T01:00Z,1970-01-01T02:00Z,driving,yes,moving\n"
 const wrong_length = "a row has a different number of cells than the header"
@@ -94,6 +96,32 @@ test "a name is what a reader sees, however it was typed" (lead: Unseen, keys: L
 test "columns that aren't used may share a name" {
   export = parse("a.csv", header.replace("\n", ",note,Note\n") + row.replace("\n", ",a,b\n"))
   expect export == parse("a.csv", header + row)
+}
+
+table Extra | title: Str {
+  note      | "note"
+  big_note  | " Note"
+  untitled  | ""
+  status    | "Status"
+}
+
+test "only a repeat of a column that's used can change what a row says" (
+  extras: List<Extra>,
+  seed: u64,
+) {
+  names = header.trim().split(',').list()
+  cells = row.trim().split(',').list()
+  var pairs = List.filled_by(names.size, at => (names[at], cells[at]))
+  for extra in extras { pairs.push((extra.title, "sleeper")) }
+  var generator = random.new(seed)
+  generator.shuffle(edit pairs)
+
+  text = "{pairs.map(pair => pair.0).join(",")}\n{pairs.map(pair => pair.1).join(",")}\n"
+  if extras.has(:status) {
+    expect mistakes_in(text) == ["1: two columns have the same name"]
+  } else {
+    expect parse("a.csv", text) == parse("a.csv", header + row)
+  }
 }
 
 test "the first and last minutes of the calendar can be read" {
