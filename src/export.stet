@@ -48,8 +48,9 @@ fn add_rows(edit export: Export, file: Str, text: Str) {
 }
 
 fn check_header(header: [Text]) {
-  named = header.filter(name => not name.is_empty())
-  if Set.of(named).size < named.size { fail Invalid { message: "two columns have the same name" } }
+  if columns.any(column => header.count(name => name == column) > 1) {
+    fail Invalid { message: "two columns have the same name" }
+  }
 
   missing = columns.filter(column => not header.any(name => name == column))
   if not missing.is_empty() {
