@@ -25,8 +25,32 @@ awk "$stamp"'
       leaves = stamp(1 + truck % 700)
       returns = stamp(720 + truck % 700)
       driver = "D" truck "-" seat
+      status = seat ? "sleeper" : "driving"
       print driver ",none,home," stamp(0) "," leaves ",off_duty,no,stopped"
-      print driver ",T" truck ",day," leaves "," returns "," (seat ? "sleeper" : "driving") ",yes,moving"
+      print driver ",T" truck ",day," leaves "," returns "," status ",yes,moving"
       print driver ",none,home," returns "," stamp(1440) ",off_duty,no,stopped"
     }
   }' | expect_summary 'Checked 4,001 trucks: 2 findings.'
+
+# However a crowd is divided into shifts, and whether or not its rows change at the same minutes,
+# the time should grow no faster than the number of rows.
+for crew in 2 1000 1000000; do
+  for shape in '100000 1' '8000 1400'; do
+    set -- $shape
+    awk -v crew="$crew" -v drivers="$1" -v changes="$2" "$stamp"'
+      BEGIN {
+        for (driver = 0; driver < drivers; driver++) {
+          names = "D" driver ",T1,S" int(driver / crew)
+          change = stamp(1 + driver % changes)
+          print names "," stamp(0) "," change ",on_duty,no,stopped"
+          print names "," change "," stamp(1440) ",off_duty,no,stopped"
+        }
+      }' > rows
+
+    # Each shift that isn't a team is a finding, and so is having several shifts at once.
+    shifts=$((($1 + crew - 1) / crew))
+    findings=$(((crew != 2) * shifts + (shifts > 1)))
+    noun=$([ "$findings" = 1 ] && echo finding || echo findings)
+    expect_summary "Checked 1 truck: $findings $noun." < rows
+  done
+done
