@@ -108,9 +108,19 @@ fn coverage_problems(entries: [Entry], drivers: [Text]) -> List<Problem> {
   claim result.is_empty()
     == every driver in drivers { entries.count(entry => entry.driver == driver) == 1 }
 
+  // Counted in one pass, since a whole fleet may name one truck, such as "none".
+  var counts = Map<Str, Int>()
+  for at, entry in entries {
+    invariant every driver in drivers {
+      (counts.get(driver) else 0) == entries[..at].count(earlier => earlier.driver == driver)
+    }
+
+    counts.increment(entry.driver)
+  }
+
   var problems = List<Problem>()
   for driver in drivers {
-    count = entries.count(entry => entry.driver == driver)
+    count = counts.get(driver) else 0
     if count == 0 { problems.push(:gap(driver)) }
     if count > 1 { problems.push(:overlap(driver)) }
   }

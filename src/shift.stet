@@ -36,10 +36,14 @@ pub spec fn are_shifts_of(shifts: [Shift], entries: [Entry]) -> Bool {
 pub fn find_all(entries: [Entry]) -> List<Shift> {
   claim are_shifts_of(result, entries)
 
-  var shifts = Map<Text, Shift>()
+  var shifts = Map<Text, Shift>(), listed = Set<(Str, Str)>()
   for at, entry in entries {
     invariant every earlier in entries[..at] { shifts.has(earlier.shift) }
     invariant every name, known in shifts { known.name == name and known.sums_up(entries[..at]) }
+    invariant every later in entries {
+      listed.has((later.shift, later.driver))
+        == (shifts.get(later.shift) is some(known) and known.drivers.has(later.driver))
+    }
 
     edit shift = shifts.get_or_insert_by(entry.shift, () => Shift {
       name: entry.shift,
@@ -48,7 +52,7 @@ pub fn find_all(entries: [Entry]) -> List<Shift> {
     })
 
     shift.span = shift.span.joined(entry.span)
-    shift.drivers.push_unique(entry.driver)
+    if listed.add((entry.shift, entry.driver)) { shift.drivers.push(entry.driver) }
   }
 
   shifts.map((_, shift) => Shift { ..shift, drivers: shift.drivers.sorted() })
