@@ -72,21 +72,22 @@ are ignored. See [example/ann.csv](example/ann.csv).
 **Proved of the audit,** for any entries and at every minute ([src/audit.stet](src/audit.stet)):
 - Each entry is kept once under its truck and once under its driver. Each truck and each driver is
   checked once, and a shift has just the drivers and the time of the entries that name it.
+- A truck's timeline has just the entries that cover each minute.
 - A truck's minute is in a disagreement if it has one of the faults listed above, and only then.
   It's in just one, which lists all of that minute's entries, and so are the bad minutes next to it.
 - The same goes for the minutes at which a driver is logged on two trucks.
 - A berth minute is rest just if it's the driver's only entry, the shift has one other driver, and
   that driver's only entry is on duty or driving in the same truck. Each berth period with any other
   minute is reported whole and once, with just those minutes marked, and no other period is.
-- Each total of hours but total rest is the number of minutes of its kind, and no minute has two
-  kinds.
+- Each total of hours is the number of minutes of its kind, and no minute has two kinds. Total rest
+  is the off-duty time and the berth rest.
 
 **Proved apart from how those rules are worded** ([src/harm.stet](src/harm.stet)):
 - If there are no findings, then no truck moved without a driver or had two, nobody drove a stopped
   truck, no log has a gap in its shift or an overlap, every entry has another driver's beside it,
   and nobody was in a berth without somebody else at work in the truck.
-- Whatever the findings, no logged driving is left out of the hours, and nobody has more off-duty
-  and berth rest than the minutes that they logged only as off duty or in an attended berth.
+- Whatever the findings, no logged driving is left out of the hours, and nobody has more total rest
+  than the minutes that they logged only as off duty or in an attended berth.
 
 **Proved of the command:**
 - If an export that it tries to read is unreadable, or the parser finds a mistake in it, the command
@@ -102,8 +103,8 @@ that each driver who is looked up has a log.
 **Only tested, against a minute-by-minute model.** Generated days go through the command as CSV
 files, and every line of the report is compared with the model's, though not the lines' order or
 padding. That covers what the proofs leave out: the reason that's given for a finding, that it lists
-no unrelated entries, the entries under a berth period, the number of findings, total rest, and all
-of the report's text. Another test shuffles the entries, and expects the same audit.
+no unrelated entries, the entries under a berth period, the number of findings, and all of the
+report's text. Another test shuffles the entries, and expects the same audit.
 
 **Only tested, by examples:** which files are exports, which rows are invalid, dates and time zones,
 and the report's layout. Simulations reorder the readers and fail the disk, which tests that the

@@ -31,6 +31,13 @@ pub data Driver {
 
 pub data Audit { trucks: List<Truck>, drivers: List<Driver> }
 
+// At every minute, the timeline has just the truck's entries that cover it.
+spec fn Truck.has_right_timeline(self, entries: [Entry]) -> Bool {
+  every minute: Int {
+    is_permutation(@timeline.at(minute), covering(entries, minute))
+  }
+}
+
 // A minute is in a disagreement just if the truck's entries break a rule at that minute. It's then
 // in only one, which lists all of those entries.
 spec fn Truck.has_right_disagreements(self, entries: [Entry]) -> Bool {
@@ -63,6 +70,10 @@ pub fn of(fleet: Fleet) -> Audit {
   }
 
   claim every truck in result.trucks {
+    truck.has_right_timeline(on_truck(fleet.entries, truck.name))
+  }
+
+  claim every truck in result.trucks {
     truck.has_right_disagreements(on_truck(fleet.entries, truck.name))
   }
 
@@ -90,6 +101,7 @@ fn check_truck(group: Group, entries: ProofOnly<List<Entry>>) -> Truck {
   proved require group.holds(on_truck(entries, group.name))
   claim result.name == group.name
   claim shift.are_shifts_of(result.shifts, on_truck(entries, group.name))
+  claim result.has_right_timeline(on_truck(entries, group.name))
   claim result.has_right_disagreements(on_truck(entries, group.name))
 
   shifts = shift.find_all(group.entries)

@@ -143,9 +143,8 @@ proof fn rest_is_watched(entries: [Entry], driver: Text, minute: Int) {
 // Whatever the findings, nobody gets more rest than that, or less driving than they logged.
 pub proof fn hours_never_flatter(fleet: Fleet, driver: Driver) {
   require of(fleet).drivers.has(driver)
-  claim driver.hours.off_duty + driver.hours.berth_rest
-    <= range_list(first_minute, last_minute)
-      .count(minute => could_be_rest(fleet.entries, driver.name, minute))
+  claim driver.hours.rest() <= range_list(first_minute, last_minute)
+    .count(minute => could_be_rest(fleet.entries, driver.name, minute))
   claim driver.hours.driving
     >= range_list(first_minute, last_minute).count(minute => fleet.entries.any(own => {
       own.driver == driver.name and is_at(own, minute) and own.status is :driving

@@ -27,13 +27,14 @@ pub spec fn count_between(from: Int, to: Int, kind: Kind, entries: [Entry], driv
   range_list(from, to).count(minute => kind_at(entries, driver, minute) == kind)
 }
 
-// Each total is the number of minutes of its kind, in the whole calendar.
+// Each total is the number of minutes of its kind, in the whole calendar. Rest is two of them.
 pub spec fn Hours.are_right(self, entries: [Entry], driver: Text) -> Bool {
   @driving == count_between(first_minute, last_minute, :driving, entries, driver)
     and @on_duty == count_between(first_minute, last_minute, :on_duty, entries, driver)
     and @off_duty == count_between(first_minute, last_minute, :off_duty, entries, driver)
     and @berth_rest == count_between(first_minute, last_minute, :berth_rest, entries, driver)
     and @invalid_berth == count_between(first_minute, last_minute, :invalid_berth, entries, driver)
+    and @rest() == @off_duty + @berth_rest
 }
 
 pub fn add_up(
