@@ -1,4 +1,5 @@
 // These tests run the real main on a simulated machine.
+import tasks
 import server/scenarios { CommandResult, remove_file, run_command, start_command, write_file }
 import ./model
 import ./model_report
@@ -243,6 +244,20 @@ test "if only the readers' order changes, the report is exactly the same" with s
     expected = run_command("--timeline day")
     expect expected.exit_code == 1
     expect simulate(only: [], () => run_command("--timeline day")) == expected
+  })
+}
+
+test "a slow export doesn't hold up the reading of another" with scenarios {
+  with_logs(() => {
+    (slow, quick) = each(("day/ann.csv", "day/bob.CSV"), ("day/bob.CSV", "day/ann.csv"))
+    scenarios.main_host().edit_disk(disk => { expect disk.stall(slow) })
+    process = start_command("day")
+    _ = tasks.sleep(1s)
+
+    // This would have the day refused, unless the quick one has been read already.
+    write_file(quick, "")
+    scenarios.main_host().edit_disk(disk => { _ = disk.stall(none) })
+    expect process.wait_for_exit(1m) == 0
   })
 }
 
