@@ -50,3 +50,5 @@
 - Where a driver's entries overlap, the minute counts once, as the first of these that one of them
   says: driving, on duty, berth (which is then invalid), off duty.
 - A truck's or a driver's times are printed with the UTC offset of its earliest entry.
+- Under a truck or a driver, the shifts, each kind of finding and a finding's reasons are listed in
+  order of time.

@@ -101,10 +101,10 @@ report: that numbers and indexes stay in range, that a timeline's entries come i
 that each driver who is looked up has a log.
 
 **Only tested, against a minute-by-minute model.** Generated days go through the command as CSV
-files, and every line of the report is compared with the model's, though not the lines' order or
-padding. That covers what the proofs leave out: the reason that's given for a finding, that it lists
-no unrelated entries, the entries under a berth period, the number of findings, and all of the
-report's text. Another test shuffles the entries, and expects the same audit.
+files, and every line of the report is compared with the model's, apart from its padding. That
+covers what the proofs leave out: the reason that's given for a finding, that it lists no unrelated
+entries, the entries under a berth period, the number of findings, that they come in order of time,
+and all of the report's text. Another test shuffles the entries, and expects the same audit.
 
 **Only tested, by examples:** which files are exports, which rows are invalid, dates and time zones,
 and the report's layout. Simulations reorder the readers and fail the disk, which tests that the

@@ -167,7 +167,9 @@ test "the report and the exit code match the model" (
     }
 
     expected = model_report.of(entries, shows_timelines)
-    expect model_report.outline(result.stdout) == expected.lines.sorted()
+    lines = model_report.outline(result.stdout)
+    expect lines.sorted() == expected.lines.sorted()
+    model_report.expect_in_order_of_time(lines)
     expect result.exit_code == min(expected.finding_count, 1) and result.stderr == ""
   })
 }

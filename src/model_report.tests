@@ -9,7 +9,7 @@ import ./span { Span }
 // Each line comes after the headings that it's under, as in "HOURS > ann 0:04 …".
 pub data Report { lines: List<Text> = [], finding_count: Int = 0 }
 
-// Puts a real report in that form, sorted and without its padding.
+// Puts a real report in that form, without its padding.
 pub fn outline(report: Str) -> List<Text> {
   var lines = List<Text>(), path = List<Text>()
   for line in report.lines() {
@@ -19,7 +19,25 @@ pub fn outline(report: Str) -> List<Text> {
     lines.push(path.join(" > "))
   }
 
-  lines.sorted()
+  lines
+}
+
+// Under each heading, the shifts, each kind of finding, the reasons and the timeline go by time.
+pub fn expect_in_order_of_time(outline: [Text]) {
+  var latest = Map<Text, Text>()
+  for line in outline {
+    (headings, some(own)) = line.cut_last('>') else continue
+    kind = own.words().first() else continue
+    (_, some(time)) = own.cut_text("1970-01-01 ") else continue
+    if kind is not "Shift" | "DISAGREEMENT" | "OVERLAP" | "INVALID" | "-" | "1970-01-01" {
+      continue
+    }
+
+    start = time.first_bytes("00:00".size)
+    edit before = latest.get_or_insert("{headings}{kind}", start)
+    expect before <= start
+    before = start
+  }
 }
 
 // Returns the name and the text of each file that the entries came from.
