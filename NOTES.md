@@ -9,11 +9,26 @@
   no source for the truck's motion either, so each entry says whether the truck was moving.
 - **When does a shift begin and end?** There's no roster, so it runs from its first entry to its
   last, in either log. Time that both logs leave out at its start or end can't be noticed.
+- **Can one name stand for two shifts?** It can't, so an honest day with the end of last night's
+  `night` and the start of tonight's has a false disagreement for all the time between. Splitting a
+  shift at a long break would mend that, but would hide a gap that both logs share.
 - **Do disputed minutes count toward hours?** They do, as each driver logged them. So berth time
   counts while the co-driver is logged on duty in the truck, even if the two logs differ on whether
   it was moving. The disagreement is still reported.
 - **Is off-duty time rest?** It's counted as rest, in the truck or away from it. The report shows it
   apart from berth rest, so that an officer can leave it out.
+- **Which entries go with a gap?** The spec wants "both drivers' entries". Only those that cover the
+  gap are shown, so there are none of the missing driver's, and none at all if both logs have the
+  gap. The entries on either side of it could be added.
+- **Are `Ann` and `ann` one driver?** They're two, so a slip of that kind can hide a driver who is
+  on two trucks, or let one pass as their own co-driver. Case could be ignored, or a roster checked.
+- **Is an export with no entries a finding?** It's only listed, and a file that isn't a `.csv` isn't
+  even that. If both of a team's logs are like that, the day can pass without their truck.
+- **Can a driver join or leave a moving truck?** Nothing objects if `aboard` changes with no stop
+  logged. It could be a disagreement.
+- **Does a third person count as "aboard"?** Only the co-driver is looked at. So the report can say
+  "parked with nobody else aboard" while a driver from another shift is in the truck. Those minutes
+  are also reported as two shifts having the truck.
 
 ## Rules that must always hold
 1. No minute passes the check unless exactly one driver is driving while the truck moves, and
@@ -34,6 +49,7 @@
   case.
 - A shift's name stands for one shift of its truck. If a folder has `day` on two dates, that's one
   shift with a gap.
+- Midnight is `00:00` of the next day. A row with `24:00` is invalid.
 - Time between a driver's shifts isn't a gap, and isn't rest unless it's logged.
 - A log may be split over several files, and a file may hold several logs, in any order. A repeated
   row is an overlap.

@@ -41,7 +41,7 @@ The first run prints:
 
 It exits with 0 if there are no findings, and 1 if there are some. If any export is unreadable or
 has an invalid row, it lists the mistakes, makes no report and exits with 2. It exits with 3 if the
-report couldn't be written.
+report couldn't be written, or with 141 if it was piped to a program that stopped reading.
 
 ## The exports
 Each `.csv` file in the folder is UTF-8 and has a header with these columns, in any order. Others
@@ -106,7 +106,12 @@ covers what the proofs leave out: the reason that's given for a finding, that it
 entries, the entries under a berth period, the number of findings, that they come in order of time,
 and all of the report's text. Another test shuffles the entries, and expects the same audit.
 
-**Only tested, by examples:** which files are exports, which rows are invalid, dates and time zones,
-and the report's layout. Simulations reorder the readers and fail the disk, which tests that the
-order of reading changes nothing and that every entry that's read reaches the fleet. A script runs a
-day of 2,000 trucks (384,000 entries, which take about a second and 140 MB).
+**Only tested, by examples and generated rows:** which files are exports, which rows are invalid,
+which names are the same, dates and time zones, and the report's layout. Simulations reorder the
+readers, stall one and fail the disk, which tests that the exports are read at once, that the order
+of reading changes nothing and that every entry that's read reaches the fleet. Scripts run a day of
+2,000 trucks (384,000 entries, which take about a second and 140 MB), and days with thousands of
+drivers on one truck.
+
+One kind of day is known to be slow. If a single name stands for the co-driver of a whole fleet, the
+time grows as the square of the fleet, to 10 or 20 seconds for 2,000 trucks.
