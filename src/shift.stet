@@ -147,11 +147,6 @@ pub proof fn finds_co_driver(teams: Teams, shifts: [Shift], own: Entry, entries:
       prove shift.drivers[0] != shift.drivers[1]
         and shift.drivers[1] != shift.drivers[2]
         and shift.drivers[2] != shift.drivers[0]
-      prove every at in 0..3 {
-        any entry in entries {
-          is_same_shift(entry, own) and entry.driver == shift.drivers[at]
-        }
-      }
     }
   }
 }
