@@ -25,6 +25,12 @@ fn with_logs(scene: fn()) {
   scenarios.run(main, autostart: false, files: files, scene)
 }
 
+// Writes an export in the folder day.
+fn write_export(file: Str, rows: [Str]) {
+  header = "driver,truck,shift,start,end,status,aboard,motion\n"
+  write_file("day/{file}", header + rows.map(row => "{row}\n").join(""))
+}
+
 fn refusal(reasons: [Str]) -> CommandResult {
   CommandResult { exit_code: 2, stderr: reasons.map(reason => "crosscheck: {reason}\n").join("") }
 }
@@ -147,6 +153,79 @@ test "a driver whose name is typed in two ways that look the same is one driver"
     expect result.stdout.contains(
       "DRIVER {first} (times are UTC-06:00)\n  OVERLAP 2027-01-06 06:00 to 14:00 (8:00)\n"
     )
+  })
+}
+
+test "a driver can't be her own co-driver by dropping a capital" with scenarios {
+  scenarios.run(main, autostart: false, () => {
+    write_export("a.csv", [
+      "Ann,T1,day,2027-01-06T06:00-06:00,2027-01-06T12:00-06:00,driving,yes,moving",
+    ])
+    write_export("b.csv", [
+      "ann,T1,day,2027-01-06T06:00-06:00,2027-01-06T12:00-06:00,sleeper,yes,moving",
+    ])
+    expect run_command("day") == CommandResult {
+      exit_code: 1,
+      stdout: """
+        TEAM TRUCK CROSS-CHECK
+        Checked 1 truck: 3 findings.
+
+        TRUCK T1 (times are UTC-06:00)
+          Shift day, 2027-01-06 06:00 to 12:00 (6:00): Ann
+            NOT A TEAM: there's no log from a co-driver
+          DISAGREEMENT 2027-01-06 06:00 to 12:00 (6:00)
+            - Ann's entries overlap
+            Ann  T1  2027-01-06 06:00 to 12:00 (6:00)  driving, moving       a.csv:2
+            Ann  T1  2027-01-06 06:00 to 12:00 (6:00)  in the berth, moving  b.csv:2
+
+        DRIVER Ann (times are UTC-06:00)
+          INVALID BERTH PERIOD 2027-01-06 06:00 to 12:00 (6:00)
+            - not rest: the driver's own entries overlap
+            Ann  T1  2027-01-06 06:00 to 12:00 (6:00)  driving, moving       a.csv:2
+            Ann  T1  2027-01-06 06:00 to 12:00 (6:00)  in the berth, moving  b.csv:2
+
+        HOURS
+          Driver  Driving  On duty  Off duty  Berth rest  Invalid berth  Total rest
+          Ann        6:00     0:00      0:00        0:00           0:00        0:00
+
+        EXPORTS READ
+          a.csv  1 entry
+          b.csv  1 entry
+
+        """,
+    }
+  })
+}
+
+test "a name is printed as its earliest entry spells it" with scenarios {
+  scenarios.run(main, autostart: false, () => {
+    write_export("a.csv", [
+      "JOSÉ,T1,DAY,2027-01-06T10:00-06:00,2027-01-06T14:00-06:00,sleeper,yes,moving",
+      "José,t1,Day,2027-01-06T06:00-06:00,2027-01-06T10:00-06:00,driving,yes,moving",
+    ])
+    write_export("b.csv", [
+      "Bob,T1,day,2027-01-06T06:00-06:00,2027-01-06T10:00-06:00,sleeper,yes,moving",
+      "bob,T1,day,2027-01-06T10:00-06:00,2027-01-06T14:00-06:00,driving,yes,moving",
+    ])
+    expect run_command("day") == CommandResult {
+      stdout: """
+        TEAM TRUCK CROSS-CHECK
+        Checked 1 truck: no findings.
+
+        TRUCK t1 (times are UTC-06:00)
+          Shift Day, 2027-01-06 06:00 to 14:00 (8:00): Bob and José
+
+        HOURS
+          Driver  Driving  On duty  Off duty  Berth rest  Invalid berth  Total rest
+          Bob        4:00     0:00      0:00        4:00           0:00        4:00
+          José       4:00     0:00      0:00        4:00           0:00        4:00
+
+        EXPORTS READ
+          a.csv  2 entries
+          b.csv  2 entries
+
+        """,
+    }
   })
 }
 
