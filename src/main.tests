@@ -1,6 +1,9 @@
 // These tests run the real main on a simulated machine.
+import random
 import tasks
+import unicode
 import server/scenarios { CommandResult, remove_file, run_command, start_command, write_file }
+import ./entry { Entry, Row }
 import ./model
 import ./model_report
 
@@ -251,6 +254,50 @@ test "the report and the exit code match the model" (
     model_report.expect_in_order_of_time(lines)
     expect result.exit_code == min(expected.finding_count, 1) and result.stderr == ""
   })
+}
+
+// Gives one of the model's names some letters beyond ASCII, and puts about half in capitals.
+fn miscapitalized(name: Str, edit generator: random.Rng) -> Text {
+  var typed = ""
+  for letter in "{name}éßσı".chars {
+    typed.add(if generator.below(2) == 0 { "{letter}" } else { unicode.upper("{letter}") })
+  }
+
+  typed
+}
+
+fn run_on(entries: [Entry]) -> CommandResult {
+  for (file, text) in model_report.exports(entries) { write_file("day/{file}", text) }
+  run_command("--timeline day")
+}
+
+test "capitals change nothing but how a name is printed" (
+  first: model.Log,
+  second: model.Log,
+  strays: model.Strays,
+  seed: u64,
+) with scenarios {
+  entries = model.entries_for(first, second, strays)
+  var generator = random.new(seed)
+  typed = entries.map(entry => Frozen.of(Row {
+    ..entry,
+    driver: miscapitalized(entry.driver, edit generator),
+    truck: miscapitalized(entry.truck, edit generator),
+    shift: miscapitalized(entry.shift, edit generator),
+  }))
+
+  // The same day, with each name spelled throughout as it's to be printed.
+  by_time = List
+    .filled_by(entries.size, at => at)
+    .sorted_by(at => (entries[at].span.start, entries[at].file[..], entries[at].line))
+  printed = entries.map(entry => Frozen.of(Row {
+    ..entry,
+    driver: typed[by_time.filter(at => entries[at].driver == entry.driver)[0]].driver,
+    truck: typed[by_time.filter(at => entries[at].truck == entry.truck)[0]].truck,
+    shift: typed[by_time.filter(at => entries[at].shift == entry.shift)[0]].shift,
+  }))
+
+  scenarios.run(main, autostart: false, () => { expect run_on(typed) == run_on(printed) })
 }
 
 test "a name can't add a line to the report" with scenarios {
