@@ -20,8 +20,6 @@
 - **Which entries go with a gap?** The spec wants "both drivers' entries". Only those that cover the
   gap are shown, so there are none of the missing driver's, and none at all if both logs have the
   gap. The entries on either side of it could be added.
-- **Are `Ann` and `ann` one driver?** They're two, so a slip of that kind can hide a driver who is
-  on two trucks, or let one pass as their own co-driver. Case could be ignored, or a roster checked.
 - **Is an export with no entries a finding?** It's only listed, and a file that isn't a `.csv` isn't
   even that. If both of a team's logs are like that, the day can pass without their truck.
 - **Can a driver join or leave a moving truck?** Nothing objects if `aboard` changes with no stop
@@ -41,12 +39,16 @@
    credited as rest.
 6. The same exports give the same report, whichever log is read first.
 7. No report is made from part of the exports.
+8. Changing the capitals in any name changes nobody's hours, and adds or removes no finding.
 
 ## Other rules
 - A cell is read as it looks: it's trimmed, invisible characters are dropped, any kind of space is a
-  space, and an accent is the same however it was typed. Names are then compared exactly, so `T1`
-  and `t1` are two trucks. Headers and the words in `status`, `aboard` and `motion` may be in any
-  case.
+  space, and an accent is the same however it was typed. Headers and the words in `status`,
+  `aboard` and `motion` may be in any case.
+- Letters that share a capital are the same in a name. So `ß` is `ss`, and Turkish `ı` and `İ` are
+  `i`.
+- A name is printed everywhere as the earliest entry in the folder spells it in that column. Ties go
+  by file name, and then by line. Trucks and drivers are sorted by the printed name.
 - A shift's name stands for one shift of its truck. If a folder has `day` on two dates, that's one
   shift with a gap.
 - Midnight is `00:00` of the next day. A row with `24:00` is invalid.

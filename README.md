@@ -56,6 +56,8 @@ are ignored. See [example/ann.csv](example/ann.csv).
 | `aboard` | `yes` if the driver was in the truck, or else `no` |
 | `motion` | `moving` or `stopped`: what the truck was doing |
 
+Names that differ only in capitals are the same name: `JOSÉ` is `José`, but `Jose` isn't.
+
 ## What it reports
 - **Disagreement:** an unbroken run of minutes in which the logs differ on the truck's motion, more
   than one driver is driving, nobody is driving a moving truck, somebody is driving a stopped one, a
@@ -89,6 +91,10 @@ are ignored. See [example/ann.csv](example/ann.csv).
 - Whatever the findings, no logged driving is left out of the hours, and nobody has more total rest
   than the minutes that they logged only as off duty or in an attended berth.
 
+**Proved of the names** ([src/names.stet](src/names.stet)): giving each name one spelling loses no
+entry and changes nothing else in it, and two names end up the same just if they have the same key.
+That the key ignores capitals and nothing more, and which spelling is printed, are only tested.
+
 **Proved of the command:**
 - If an export that it tries to read is unreadable, or the parser finds a mistake in it, the command
   exits with 2 and makes no report.
@@ -98,13 +104,14 @@ are ignored. See [example/ann.csv](example/ann.csv).
 The proofs begin with the entries that reach the fleet, and end before the audit is put into words.
 They're about runs that finish. These are checked at run time, and would stop the command with no
 report: that numbers and indexes stay in range, that a timeline's entries come in order of time, and
-that each driver who is looked up has a log.
+that each driver who is looked up has a log, and each name a spelling.
 
 **Only tested, against a minute-by-minute model.** Generated days go through the command as CSV
 files, and every line of the report is compared with the model's, apart from its padding. That
 covers what the proofs leave out: the reason that's given for a finding, that it lists no unrelated
 entries, the entries under a berth period, the number of findings, that they come in order of time,
-and all of the report's text. Another test shuffles the entries, and expects the same audit.
+and all of the report's text. Other tests shuffle the entries or change the capitals in their
+names, and expect the same audit.
 
 **Only tested, by examples and generated rows:** which files are exports, which rows are invalid,
 which names are the same, dates and time zones, and the report's layout. Simulations reorder the

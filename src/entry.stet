@@ -1,6 +1,6 @@
 // One row of a driver's duty log.
 import time
-import ./span { Span }
+import ./span { Minute, Span }
 
 pub type Status = driving | on_duty | sleeper | off_duty
 pub type Motion = moving | stopped
@@ -17,6 +17,9 @@ pub data Row {
   file: Text,
   line: Int,
 }
+
+// Entries go by their start, and then by file and line, which no two of them share.
+pub fn Row.order(self) -> (Minute, Str, Int) { (@span.start, @file, @line) }
 
 // Timelines and findings refer to the same row many times, so they share it.
 pub type Entry = Frozen<Row>

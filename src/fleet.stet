@@ -86,9 +86,6 @@ fn in_order(groups: Map<Text, List<Entry>>) -> List<Group> {
   }
 
   groups
-    .map((name, entries) => Group {
-      name,
-      entries: entries.sorted_by(entry => (entry.span.start, entry.file[..], entry.line)),
-    })
+    .map((name, entries) => Group { name, entries: entries.sorted_by(entry => entry.order()) })
     .sorted_by(group => group.name[..])
 }

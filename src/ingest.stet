@@ -6,6 +6,7 @@ import server/mailbox
 import ./entry { Entry }
 import ./export
 import ./fleet { Fleet }
+import ./names
 
 // A large fleet has more logs than a process may have open.
 const max_open_files = 64
@@ -24,9 +25,9 @@ type Outcome = filed(Source) | refused(Refused) | subfolder
 pub fn read_folder(folder: Path) -> (List<Source>, Fleet) {
   claim if succeeds { read_export never failed }
 
-  names = io.list_names(folder) catch e { fail Refused { reasons: [e.unquoted()] } }
+  listed = io.list_names(folder) catch e { fail Refused { reasons: [e.unquoted()] } }
   (fleet, outcomes) = with Inbox = mailbox.new() {
-    tasks.all(() => own_fleet(), () => read_exports(folder, names.filter(name => is_export(name))))
+    tasks.all(() => own_fleet(), () => read_exports(folder, listed.filter(name => is_export(name))))
   }
 
   var sources = List<Source>(), reasons = List<Text>()
@@ -55,14 +56,16 @@ fn is_export(name: Str) -> Bool {
   name.lower_ascii().ends_with(".csv") and not name.starts_with(".")
 }
 
-// Returns once the inbox is closed.
+// Returns once the inbox is closed. No name's spelling is known until then.
 fn own_fleet() -> Fleet {
-  var fleet = Fleet.new()
+  var received = List<Entry>()
   mailbox.serve(Inbox, entries => {
-    fleet.add(entries)
+    received.extend(entries)
     entries.size
   })
 
+  var fleet = Fleet.new()
+  fleet.add(names.unify(received))
   fleet
 }
 

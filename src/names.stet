@@ -1,0 +1,80 @@
+// Gives each driver, truck and shift one spelling, so that the audit can compare names exactly.
+import unicode
+import ./entry { Entry, Row }
+
+type Column = driver | truck | shift
+
+fn name_in(entry: Entry, column: Column) -> Str {
+  match column {
+    :driver => entry.driver
+    :truck => entry.truck
+    :shift => entry.shift
+  }
+}
+
+// Names that differ only in capitals have the same key. Turkish pairs ı with I and i with İ, which
+// `name_key` alone would keep apart.
+fn key(name: Str) -> Text {
+  unicode.name_key(unicode.upper(name)).replace("i\u{307}", "i")
+}
+
+// Respells each name as the earliest entry spells it in that column. It needs the whole folder's.
+pub fn unify(entries: [Entry]) -> List<Entry> {
+  // No entry is lost, and only its names can change.
+  claim result.size == entries.size
+  claim every at, entry in entries {
+    Row { ..result[at], driver: entry.driver, truck: entry.truck, shift: entry.shift }
+      == Row { ..entry }
+  }
+
+  // Two names end up the same just if they have the same key.
+  claim every column: Column {
+    every i in 0..entries.size {
+      every j in 0..entries.size {
+        (name_in(result[i], column) == name_in(result[j], column))
+          == (key(name_in(entries[i], column)) == key(name_in(entries[j], column)))
+      }
+    }
+  }
+
+  drivers = spellings(entries, :driver)
+  trucks = spellings(entries, :truck)
+  shifts = spellings(entries, :shift)
+  entries.map(entry => {
+    driver = printed(drivers, entry.driver)
+    truck = printed(trucks, entry.truck)
+    shift = printed(shifts, entry.shift)
+    is_unchanged = driver == entry.driver and truck == entry.truck and shift == entry.shift
+    if is_unchanged { entry } else { Frozen.of(Row { ..entry, driver, truck, shift }) }
+  })
+}
+
+fn printed(spellings: Map<Text, Text>, typed: Str) -> Str {
+  spellings.get(typed) else panic("every name in the entries has a spelling")
+}
+
+// Maps each way that a name was typed to the way that it's printed.
+fn spellings(entries: [Entry], column: Column) -> Map<Text, Text> {
+  claim every typed, shown in result { key(shown) == key(typed) }
+  claim every a, shown_a in result {
+    every b, shown_b in result { key(a) != key(b) or shown_a == shown_b }
+  }
+
+  // A key is slow to work out, so that's done once for each spelling and not for each entry.
+  var firsts = Map<Str, Entry>()
+  for entry in entries {
+    edit first = firsts.get_or_insert(name_in(entry, column), entry)
+    if entry.order() < first.order() { first = entry }
+  }
+
+  var by_key = Map<Text, Text>(), by_typed = Map<Text, Text>()
+  for first in firsts.values().sorted_by(entry => entry.order()) {
+    invariant every known, shown in by_key { key(shown) == known }
+    invariant every known, shown in by_typed { by_key.get(key(known)) == shown }
+
+    typed = name_in(first, column)
+    by_typed[typed] = by_key.get_or_insert(key(typed), typed)
+  }
+
+  by_typed
+}
