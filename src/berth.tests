@@ -50,6 +50,15 @@ test "the berth counts only in a team of two" {
   expect invalid([asleep(), entry("B", 0, 9), entry("C", 0, 9)]) == ["0-9: 0-9 no_co_driver"]
 }
 
+test "each shift of one name has its own co-driver" {
+  earlier = [entry("A", -600, -480, :sleeper), entry("B", -600, -480)]
+  later = [entry("A", 489, 500, :sleeper), entry("D", 489, 500)]
+  expect invalid(earlier + [asleep(), entry("C", 0, 9)] + later).is_empty()
+
+  // B is in the truck, but for another shift.
+  expect invalid(earlier + [asleep(), entry("B", 0, 9, shift: "yard")]) == ["0-9: 0-9 no_co_driver"]
+}
+
 test "a period is reported once, however many rows it has" {
   away = entry("B", 0, 9, is_aboard: false)
   expect invalid([entry("A", 0, 4, :sleeper), entry("A", 4, 9, :sleeper), away])

@@ -68,3 +68,15 @@ test "time between shifts isn't a gap, but two shifts can't share the truck" {
   expect found(day + [entry("C", 4, 9, shift: "night"), entry("D", 4, 9, shift: "night")])
     == ["4-5: 4-5 shifts_overlap; 4 entries"]
 }
+
+test "a hole in both logs is a gap up to 7:59, and from 8 hours it ends the shift" {
+  before = [entry("A", 0, 60), entry("B", 0, 60)]
+  expect found(before + [entry("A", 539, 600), entry("B", 539, 600)])
+    == ["60-539: 60-539 gap(A), 60-539 gap(B); 0 entries"]
+  expect found(before + [entry("A", 540, 600), entry("B", 540, 600)]).is_empty()
+}
+
+test "a hole that the co-driver's entries cover is a gap, however long" {
+  expect found([entry("A", 0, 2000), entry("B", 0, 10), entry("B", 1990, 2000)])
+    == ["10-1990: 10-1990 gap(B); 1 entries"]
+}

@@ -232,6 +232,52 @@ test "a name is printed as its earliest entry spells it" with scenarios {
   })
 }
 
+test "last night's shift and tonight's may have the same name" with scenarios {
+  scenarios.run(main, autostart: false, () => {
+    write_export("ann.csv", [
+      "Ann,T1,night,2027-01-06T00:00-06:00,2027-01-06T06:00-06:00,driving,yes,moving",
+      "Ann,T1,night,2027-01-06T18:00-06:00,2027-01-07T00:00-06:00,sleeper,yes,moving",
+    ])
+    write_export("bob.csv", [
+      "Bob,T1,night,2027-01-06T00:00-06:00,2027-01-06T06:00-06:00,sleeper,yes,moving",
+      "Bob,T1,night,2027-01-06T18:00-06:00,2027-01-07T00:00-06:00,driving,yes,moving",
+    ])
+    write_export("cy.csv", [
+      "Cy,T1,day,2027-01-06T06:00-06:00,2027-01-06T12:00-06:00,driving,yes,moving",
+      "Cy,T1,day,2027-01-06T12:00-06:00,2027-01-06T18:00-06:00,sleeper,yes,moving",
+    ])
+    write_export("di.csv", [
+      "Di,T1,day,2027-01-06T06:00-06:00,2027-01-06T12:00-06:00,sleeper,yes,moving",
+      "Di,T1,day,2027-01-06T12:00-06:00,2027-01-06T18:00-06:00,driving,yes,moving",
+    ])
+    expect run_command("day") == CommandResult {
+      stdout: """
+        TEAM TRUCK CROSS-CHECK
+        Checked 1 truck: no findings.
+
+        TRUCK T1 (times are UTC-06:00)
+          Shift night, 2027-01-06 00:00 to 06:00 (6:00): Ann and Bob
+          Shift day, 2027-01-06 06:00 to 18:00 (12:00): Cy and Di
+          Shift night, 2027-01-06 18:00 to 2027-01-07 00:00 (6:00): Ann and Bob
+
+        HOURS
+          Driver  Driving  On duty  Off duty  Berth rest  Invalid berth  Total rest
+          Ann        6:00     0:00      0:00        6:00           0:00        6:00
+          Bob        6:00     0:00      0:00        6:00           0:00        6:00
+          Cy         6:00     0:00      0:00        6:00           0:00        6:00
+          Di         6:00     0:00      0:00        6:00           0:00        6:00
+
+        EXPORTS READ
+          ann.csv  2 entries
+          bob.csv  2 entries
+          cy.csv   2 entries
+          di.csv   2 entries
+
+        """,
+    }
+  })
+}
+
 test "the report and the exit code match the model" (
   first: model.Log,
   second: model.Log,
