@@ -42,9 +42,10 @@ test "shifts and disagreements match the model" (ann: Log, bob: Log, strays: Str
     == Set.of(entries.map(entry => entry.truck)).keys().sorted()
   for truck in trucks {
     on_truck = entries.filter(entry => entry.truck == truck.name)
-    expect truck.shifts.sorted_by(shift => shift.name[..]) == model.shifts_of(on_truck)
+    shifts = model.shifts_of(on_truck)
+    expect truck.shifts.sorted_by(shift => shift.name[..]) == shifts
     for minute in 0..day_length {
-      expected = model.problems_at(on_truck, minute)
+      expected = model.problems_at(on_truck, shifts, minute)
       reasons = reasons_at(truck.disagreements, minute)
       expect Set.of(reasons) == expected and reasons.size == expected.size
       expect truck.disagreements.count(found => found.span.has(minute)) == min(expected.size, 1)

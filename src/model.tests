@@ -16,9 +16,20 @@ pub type Start = Int where 0 <= it <= 10
 pub data Step { length: Length, status: Status, is_away: Bool, motion: Motion }
 pub type Log = List<Step> where it.size <= 6
 pub data Stray { person: Person, vehicle: Vehicle, turn: Turn, start: Start, step: Step }
-pub type Strays = List<Stray> where it.size <= 5
+pub type FewStrays = List<Stray> where it.size <= 5
 
-pub const day_length = 24
+// The late ones start 8 or 16 hours on, and the long ones last 8 hours more, so that a hole is
+// often within a minute or two of ending a shift, or is covered by somebody else.
+pub data Strays { early: FewStrays, far: FarStrays }
+pub type FarStrays = List<(Reach, Stray)> where it.size <= 5
+
+pub table Reach | delay: Int | extra: Int {
+  late          | 480        | 0
+  later         | 960        | 0
+  long          | 0          | 480
+}
+
+pub const day_length = 984
 
 // Ann and Bob each keep an unbroken log of one shift, and the strays may fall anywhere.
 pub fn entries_for(ann: Log, bob: Log, strays: Strays) -> List<Entry> {
@@ -26,24 +37,21 @@ pub fn entries_for(ann: Log, bob: Log, strays: Strays) -> List<Entry> {
   for (person, log) in [(Person.ann, ann), (Person.bob, bob)] {
     var start = 0
     for step in log {
-      add_entry(edit entries, "{person}.csv", person, :t1, :day, start, step)
+      span = Span { start, end: start + step.length }
+      add_entry(edit entries, "{person}.csv", person, :t1, :day, span, step)
       start += step.length
     }
   }
 
-  for stray in strays {
-    add_entry(
-      edit entries,
-      "strays.csv",
-      stray.person,
-      stray.vehicle,
-      stray.turn,
-      stray.start,
-      stray.step,
-    )
-  }
-
+  for stray in strays.early { add_stray(edit entries, stray, 0, 0) }
+  for (reach, stray) in strays.far { add_stray(edit entries, stray, reach.delay, reach.extra) }
   entries
+}
+
+fn add_stray(edit entries: List<Entry>, stray: Stray, delay: Int, extra: Int) {
+  start = stray.start + delay
+  span = Span { start, end: start + stray.step.length + extra }
+  add_entry(edit entries, "strays.csv", stray.person, stray.vehicle, stray.turn, span, stray.step)
 }
 
 fn add_entry(
@@ -52,18 +60,18 @@ fn add_entry(
   person: Person,
   vehicle: Vehicle,
   turn: Turn,
-  start: Int,
+  span: Span,
   step: Step,
 ) {
   entries.push(Frozen.of(Row {
     driver: person.name,
     truck: vehicle.name,
     shift: turn.name,
-    span: Span { start, end: start + step.length },
+    span,
     status: step.status,
     is_aboard: not step.is_away or step.status is :driving | :sleeper,
     motion: step.motion,
-    utc_offset: start,
+    utc_offset: span.start % 60,
     file,
     line: entries.count(entry => entry.file == file) + 2,
   }))
@@ -75,15 +83,13 @@ pub fn at(entries: [Entry], minute: Int) -> List<Entry> {
 
 pub fn drivers_in(entries: [Entry]) -> Set<Text> { Set.of(entries.map(entry => entry.driver)) }
 
-pub fn problems_at(on_truck: [Entry], minute: Int) -> Set<Problem> {
+pub fn problems_at(on_truck: [Entry], shifts: [Shift], minute: Int) -> Set<Problem> {
   now = at(on_truck, minute)
   var problems = Set<Problem>(), shift_count = 0
-  for turn in Turn.all {
-    in_shift = on_truck.filter(entry => entry.shift == turn.name)
-    has_begun = in_shift.any(entry => entry.span.start <= minute)
-    if not has_begun or in_shift.all(entry => entry.span.end <= minute) { continue }
+  for shift in shifts {
+    if minute < shift.span.start or shift.span.end <= minute { continue }
     shift_count += 1
-    for driver in drivers_in(in_shift) {
+    for driver in shift.drivers {
       if not drivers_in(now).has(driver) { problems.add(:gap(driver)) }
       if now.count(entry => entry.driver == driver) > 1 { problems.add(:overlap(driver)) }
     }
@@ -99,17 +105,30 @@ pub fn problems_at(on_truck: [Entry], minute: Int) -> Set<Problem> {
   problems
 }
 
+// Counts the minutes that no entry with the name covers, and ends the shift once there are 8 hours.
 pub fn shifts_of(on_truck: [Entry]) -> List<Shift> {
-  Turn.all.filter_map(turn => {
-    in_shift = on_truck.filter(entry => entry.shift == turn.name)
-    start = try in_shift.map(entry => entry.span.start).min()
-    end = try in_shift.map(entry => entry.span.end).max()
-    Shift {
-      name: turn.name,
-      span: Span { start, end },
-      drivers: drivers_in(in_shift).keys().sorted(),
+  var shifts = List<Shift>()
+  for turn in Turn.all {
+    named = on_truck.filter(entry => entry.shift == turn.name)
+    var idle = 8 * 60
+    for minute in 0..day_length {
+      now = at(named, minute)
+      if now.is_empty() {
+        idle += 1
+        continue
+      }
+
+      span = Span { start: minute, end: minute + 1 }
+      if idle >= 8 * 60 { shifts.push(Shift { name: turn.name, span, drivers: [] }) }
+      idle = 0
+      edit shift = shifts[shifts.size - 1]
+      shift.span.end = span.end
+      for entry in now { _ = shift.drivers.push_unique(entry.driver) }
+      shift.drivers.sort()
     }
-  })
+  }
+
+  shifts
 }
 
 pub fn own_at(entries: [Entry], driver: Str, minute: Int) -> List<Entry> {
@@ -117,8 +136,18 @@ pub fn own_at(entries: [Entry], driver: Str, minute: Int) -> List<Entry> {
 }
 
 pub fn partner_of(entries: [Entry], own: Entry) -> Text? {
-  crew = drivers_in(entries.filter(entry => entry.truck == own.truck and entry.shift == own.shift))
-  [partner] = crew.keys().filter(name => name != own.driver) else return none
+  // Takes in each entry that's less than 8 hours from those found so far, until there are no more.
+  var crew: List<Entry> = [own], size = 0
+  while crew.size > size {
+    size = crew.size
+    crew = entries.filter(entry => {
+      entry.truck == own.truck and entry.shift == own.shift and crew.any(known => {
+        entry.span.start < known.span.end + 8 * 60 and known.span.start < entry.span.end + 8 * 60
+      })
+    })
+  }
+
+  [partner] = drivers_in(crew).keys().filter(name => name != own.driver) else return none
   partner
 }
 

@@ -98,7 +98,8 @@ pub fn of(entries: [Entry], shows_timelines: Bool) -> Report {
 fn Report.add_truck(edit self, on_truck: [Entry], shows_timeline: Bool) {
   section = section_for("TRUCK {on_truck[0].truck}", on_truck)
   @lines.push(section.heading)
-  for shift in model.shifts_of(on_truck) {
+  shifts = model.shifts_of(on_truck)
+  for shift in shifts {
     (names, complaint) = match shift.drivers {
       [a] => ("{a}", "there's no log from a co-driver")
       [a, b] => ("{a} and {b}", "")
@@ -114,7 +115,7 @@ fn Report.add_truck(edit self, on_truck: [Entry], shows_timeline: Bool) {
   }
 
   minutes = List.filled_by(day_length, minute => {
-    reasons = model.problems_at(on_truck, minute).map(problem => problem_words(problem))
+    reasons = model.problems_at(on_truck, shifts, minute).map(problem => problem_words(problem))
     Minute { is_included: not reasons.is_empty(), reasons, entries: at(on_truck, minute) }
   })
 
@@ -224,9 +225,9 @@ fn Section.period(self, span: Span) -> Text {
   "1970-01-01 {start} to {end} ({length(span.end - span.start)})"
 }
 
-// The model's day is over within an hour, at any of its offsets.
-fn hour_and_minute(minute: Int) -> Text { "00:{minute.zero_pad(2)}" }
-fn length(minutes: Int) -> Text { "0:{minutes.zero_pad(2)}" }
+// The model's day is over before midnight, at any of its offsets.
+fn hour_and_minute(minute: Int) -> Text { length(minute).pad_start(5, '0') }
+fn length(minutes: Int) -> Text { "{minutes / 60}:{(minutes % 60).zero_pad(2)}" }
 
 fn problem_words(problem: Problem) -> Text {
   match problem {
