@@ -9,9 +9,6 @@
   no source for the truck's motion either, so each entry says whether the truck was moving.
 - **When does a shift begin and end?** There's no roster, so it runs from its first entry to its
   last, in either log. Time that both logs leave out at its start or end can't be noticed.
-- **Can one name stand for two shifts?** It can't, so an honest day with the end of last night's
-  `night` and the start of tonight's has a false disagreement for all the time between. Splitting a
-  shift at a long break would mend that, but would hide a gap that both logs share.
 - **Do disputed minutes count toward hours?** They do, as each driver logged them. So berth time
   counts while the co-driver is logged on duty in the truck, even if the two logs differ on whether
   it was moving. The disagreement is still reported.
@@ -31,9 +28,9 @@
 ## Rules that must always hold
 1. No minute passes the check unless exactly one driver is driving while the truck moves, and
    neither is while it's stopped.
-2. Berth time is credited as rest only while the other driver is on duty in the truck. Every berth
-   period with any other minute in it is reported.
-3. No gap or overlap in a driver's log goes unreported.
+2. Berth time is credited as rest only while that same shift's co-driver is on duty in the truck.
+   Every berth period with any other minute in it is reported.
+3. No gap within a shift goes unreported, and nor does any overlap in a driver's log.
 4. Each disagreement is reported once, with both drivers' entries.
 5. No minute is counted twice in a driver's hours, and no minute logged as driving is left out or
    credited as rest.
@@ -49,8 +46,6 @@
   `i`.
 - A name is printed everywhere as the earliest entry in the folder spells it in that column. Ties go
   by file name, and then by line. Trucks and drivers are sorted by the printed name.
-- A shift's name stands for one shift of its truck. If a folder has `day` on two dates, that's one
-  shift with a gap.
 - Midnight is `00:00` of the next day. A row with `24:00` is invalid.
 - Time between a driver's shifts isn't a gap, and isn't rest unless it's logged.
 - A log may be split over several files, and a file may hold several logs, in any order. A repeated

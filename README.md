@@ -50,13 +50,18 @@ are ignored. See [example/ann.csv](example/ann.csv).
 | Column | Holds |
 |-|-|
 | `driver` | a name or number that no other driver has |
-| `truck`, `shift` | names. Drivers whose entries share both are co-drivers |
+| `truck`, `shift` | names. Drivers with entries in the same shift of a truck are co-drivers |
 | `start`, `end` | whole minutes with a UTC offset, as in `2027-01-06T06:00-06:00` or `2027-01-06T12:00Z`. The entry stops just before `end` |
 | `status` | `driving`, `on_duty`, `sleeper` or `off_duty` |
 | `aboard` | `yes` if the driver was in the truck, or else `no` |
 | `motion` | `moving` or `stopped`: what the truck was doing |
 
 Names that differ only in capitals are the same name: `JOSÉ` is `José`, but `Jose` isn't.
+
+A shift ends once 8 hours or more pass that no entry with its truck and shift name covers. Later
+entries with that name are another shift, with its own drivers. So **a gap of 8 hours or more in both
+logs shows only as two shifts,** and isn't a finding. A shorter one is a gap, and so is a hole of any
+length that the co-driver's entries for that shift cover.
 
 ## What it reports
 - **Disagreement:** an unbroken run of minutes in which the logs differ on the truck's motion, more
@@ -73,7 +78,9 @@ Names that differ only in capitals are the same name: `JOSÉ` is `José`, but `J
 ## What's proved and what's tested
 **Proved of the audit,** for any entries and at every minute ([src/audit.stet](src/audit.stet)):
 - Each entry is kept once under its truck and once under its driver. Each truck and each driver is
-  checked once, and a shift has just the drivers and the time of the entries that name it.
+  checked once.
+- Each entry is in one shift, which has just the drivers and the time of its entries. A shift has no
+  break of 8 hours in it, and has one on either side.
 - A truck's timeline has just the entries that cover each minute.
 - A truck's minute is in a disagreement if it has one of the faults listed above, and only then.
   It's in just one, which lists all of that minute's entries, and so are the bad minutes next to it.

@@ -143,7 +143,7 @@ fn pair_up(trucks: [Truck], entries: ProofOnly<List<Entry>>) -> Teams {
   for at, truck in trucks {
     invariant every earlier in trucks[..at] { teams.knows(earlier.name, earlier.shifts) }
     invariant every later in trucks[at..] {
-      every name: Text { teams.pair(later.name, name) is none }
+      every name: Text { teams.named(later.name, name).is_empty() }
     }
 
     teams.add(truck.name, truck.shifts)

@@ -58,7 +58,7 @@ pub proof fn clean_logs_are_whole(fleet: Fleet, own: Entry, minute: Minute) {
   counts_on_one_truck(fleet.entries, own, minute)
   if audit.trucks.first_where(truck => truck.name == own.truck) is some(truck) {
     prove disagreement.is_in_order(now, truck.shifts, minute)
-    if truck.shifts.first_where(shift => shift.name == own.shift) is some(team) {
+    if truck.shifts.first_where(shift => shift.has(own)) is some(team) {
       prove team.span.has(minute) and team.drivers.has(own.driver) and team.drivers.size == 2
       prove now.count(entry => entry.driver == own.driver) == 1
       prove team.drivers[0] != team.drivers[1]
@@ -77,6 +77,21 @@ proof fn counts_on_one_truck(entries: [Entry], own: Entry, minute: Int) {
     == covering(on_truck(entries, own.truck), minute).count(entry => entry.driver == own.driver)
 }
 
+// From the start of either to the start of the other, no 8 hours pass without an entry for their
+// truck and shift name.
+spec fn are_linked(a: Entry, b: Entry, entries: [Entry]) -> Bool {
+  a.truck == b.truck
+    and a.shift == b.shift
+    and every from in min(a.span.start, b.span.start)..max(a.span.start, b.span.start) {
+      any entry in entries {
+        entry.truck == b.truck
+          and entry.shift == b.shift
+          and entry.span.start < from + 480
+          and from < entry.span.end
+      }
+    }
+}
+
 // With no findings, a driver has logged every minute between any two entries of their shift.
 pub proof fn clean_logs_have_no_gap(
   fleet: Fleet,
@@ -87,7 +102,7 @@ pub proof fn clean_logs_have_no_gap(
 ) {
   require of(fleet).is_clean() and first.span.start <= minute < last.span.end
   require every entry in [own, first, last] {
-    fleet.entries.has(entry) and entry.truck == own.truck and entry.shift == own.shift
+    fleet.entries.has(entry) and are_linked(entry, own, fleet.entries)
   }
 
   claim any entry in fleet.entries {
@@ -99,11 +114,21 @@ pub proof fn clean_logs_have_no_gap(
   prove all.has(own) and all.has(first) and all.has(last)
   if audit.trucks.first_where(truck => truck.name == own.truck) is some(truck) {
     prove disagreement.is_in_order(covering(all, minute), truck.shifts, minute)
-    if truck.shifts.first_where(shift => shift.name == own.shift) is some(team) {
+    if truck.shifts.first_where(shift => shift.has(own)) is some(team) {
+      linked_is_in_shift(team, first, own, fleet.entries)
+      linked_is_in_shift(team, last, own, fleet.entries)
       prove team.span.has(minute) and team.drivers.has(own.driver)
       prove any entry in covering(all, minute) { entry.driver == own.driver }
     }
   }
+}
+
+proof fn linked_is_in_shift(team: Shift, other: Entry, own: Entry, entries: [Entry]) {
+  require entries.has(other) and are_linked(other, own, entries)
+  require team.has(own) and team.sums_up(on_truck(entries, own.truck))
+  claim team.has(other)
+
+  shift.has_the_same_shift(team, other, own, entries)
 }
 
 // With no findings, nobody is in a berth without somebody else at work in that truck.

@@ -1,78 +1,137 @@
-// Pairs co-drivers: those whose entries name the same truck and the same shift.
+// Pairs co-drivers: those whose entries name the same truck and the same shift, with no long break
+// between them.
+part proofs/shift
+
 import ./entry { Entry }
 import ./fleet
 import ./span { Span }
 
+// A shift ends once this many minutes pass that no entry with its truck and name covers.
+const break_minutes = 8 * 60
+
 // `span` runs from the shift's first entry to its last, in any of its drivers' logs.
 pub data Shift { name: Text, span: Span, drivers: List<Text> }
 
-// The shift has the drivers of the entries that name it, each once, and just spans those entries.
+// `entry` is one of the truck's.
+pub spec fn Shift.has(self, entry: Entry) -> Bool {
+  entry.shift == @name and @span.has(entry.span.start)
+}
+
+// The entry covers none of the 8 hours that begin at `from`.
+spec fn misses(entry: Entry, from: Int) -> Bool {
+  entry.span.end <= from or from + 8 * 60 <= entry.span.start
+}
+
+// Nor does any other of a truck's entries with this shift name.
+pub spec fn is_break(entries: [Entry], name: Text, from: Int) -> Bool {
+  every entry in entries { entry.shift != name or misses(entry, from) }
+}
+
+// The shift has the drivers of its entries, each once, and just spans those entries. There's a
+// break on either side of it, and none in it.
 pub spec fn Shift.sums_up(self, entries: [Entry]) -> Bool {
   @drivers.all_distinct(driver => driver)
     and every entry in entries {
-      if entry.shift == @name {
-        @drivers.has(entry.driver)
-          and @span.start <= entry.span.start
-          and entry.span.end <= @span.end
-      }
+      if @has(entry) { @drivers.has(entry.driver) and entry.span.end <= @span.end }
     }
     and every driver in @drivers {
-      any entry in entries { entry.shift == @name and entry.driver == driver }
+      any entry in entries { @has(entry) and entry.driver == driver }
     }
-    and any entry in entries { entry.shift == @name and entry.span.start == @span.start }
-    and any entry in entries { entry.shift == @name and entry.span.end == @span.end }
+    and any entry in entries { @has(entry) and entry.span.start == @span.start }
+    and any entry in entries { @has(entry) and entry.span.end == @span.end }
+    and is_break(entries, @name, @span.start - 8 * 60)
+    and is_break(entries, @name, @span.end)
+    and every from in @span.start..@span.end { not is_break(entries, @name, from) }
 }
 
-// There's one shift for each name in a truck's entries, and no other.
+// Shifts with the same name follow one another, so none is there twice.
+pub spec fn are_apart(shifts: [Shift]) -> Bool {
+  every later in 0..shifts.size {
+    every first in 0..later {
+      if shifts[first].name == shifts[later].name {
+        shifts[first].span.end <= shifts[later].span.start
+      }
+    }
+  }
+}
+
+// Each of a truck's entries is in just one shift, and there's no other shift.
 pub spec fn are_shifts_of(shifts: [Shift], entries: [Entry]) -> Bool {
-  shifts.all_distinct(shift => shift.name)
+  are_apart(shifts)
     and every entry in entries {
-      any shift in shifts { shift.name == entry.shift }
+      any shift in shifts { shift.has(entry) }
     }
     and every shift in shifts { shift.sums_up(entries) }
 }
 
 // Returns the shifts in one truck's entries, in order of first mention.
 pub fn find_all(entries: [Entry]) -> List<Shift> {
+  proved require every i in 1..entries.size { entries[i - 1].span.start <= entries[i].span.start }
   claim are_shifts_of(result, entries)
 
-  var shifts = Map<Text, Shift>(), listed = Set<(Str, Str)>()
-  for at, entry in entries {
-    invariant every earlier in entries[..at] { shifts.has(earlier.shift) }
-    invariant every name, known in shifts { known.name == name and known.sums_up(entries[..at]) }
-    invariant every later in entries {
-      listed.has((later.shift, later.driver))
-        == (shifts.get(later.shift) is some(known) and known.drivers.has(later.driver))
+  var shifts = List<Shift>(), latest = Map<Text, Size>(), listed = Set<(Size, Str)>()
+  for done, entry in entries {
+    invariant are_shifts_of(shifts, entries[..done])
+    invariant are_latest(latest, shifts)
+    invariant every at: Size {
+      every later in entries {
+        listed.has((at, later.driver))
+          == (at < shifts.size and shifts[at].drivers.has(later.driver))
+      }
     }
 
-    edit shift = shifts.get_or_insert_by(entry.shift, () => Shift {
-      name: entry.shift,
-      span: entry.span,
-      drivers: [],
-    })
-
-    shift.span = shift.span.joined(entry.span)
-    if listed.add((entry.shift, entry.driver)) { shift.drivers.push(entry.driver) }
+    if latest.get(entry.shift) is some(at)
+        and entry.span.start - shifts[at].span.end < break_minutes {
+      spec before = shifts
+      shifts[at].span = shifts[at].span.joined(entry.span)
+      if listed.add((at, entry.driver)) { shifts[at].drivers.push(entry.driver) }
+      proof carries_on(before, shifts, at, entries[..done], entry)
+    } else {
+      shift = Shift { name: entry.shift, span: entry.span, drivers: [entry.driver] }
+      proof begins(shifts, shift, entries[..done], entry)
+      latest[entry.shift] = shifts.size
+      listed.add((shifts.size, entry.driver))
+      shifts.push(shift)
+    }
   }
 
-  shifts.map((_, shift) => Shift { ..shift, drivers: shift.drivers.sorted() })
+  sorted = shifts.map(shift => Shift { ..shift, drivers: shift.drivers.sorted() })
+  prove every at in 0..shifts.size { sorted[at].sums_up(entries) } by {
+    order_is_ignored(shifts[at], sorted[at], entries)
+  }
+
+  sorted
 }
 
 pub fn Shift.is_team(self) -> Bool { @drivers.size == 2 }
 
-pub spec fn is_same_shift(a: Entry, b: Entry) -> Bool { a.truck == b.truck and a.shift == b.shift }
+// They name the same truck and shift, and there's no break between them.
+pub spec fn is_same_shift(a: Entry, b: Entry, entries: [Entry]) -> Bool {
+  a.truck == b.truck
+    and a.shift == b.shift
+    and every from in min(a.span.start, b.span.start)..max(a.span.start, b.span.start) {
+      not is_break(fleet.on_truck(entries, b.truck), b.shift, from)
+    }
+}
 
-// `name` is the only other driver with an entry for the same truck and shift as `own`.
+// `name` is the only other driver with an entry for the same shift as `own`.
 pub spec fn is_co_driver(name: Text, own: Entry, entries: [Entry]) -> Bool {
   name != own.driver
-    and any entry in entries { is_same_shift(entry, own) and entry.driver == name }
+    and any entry in entries { is_same_shift(entry, own, entries) and entry.driver == name }
     and every entry in entries {
-      if is_same_shift(entry, own) { entry.driver == own.driver or entry.driver == name }
+      if is_same_shift(entry, own, entries) { entry.driver == own.driver or entry.driver == name }
     }
 }
 
 // Who shares a truck with whom, across the fleet.
-pub type Teams { by_truck_and_shift: Map<(Text, Text), (Text, Text)> = Map() }
+pub type Teams { by_truck_and_name: Map<(Text, Text), List<Shift>> = Map() }
+  claim every _, shifts in @by_truck_and_name { are_in_order(shifts) }
+
+spec fn are_in_order(shifts: [Shift]) -> Bool {
+  every later in 0..shifts.size {
+    every first in 0..later { shifts[first].span.end <= shifts[later].span.start }
+  }
+}
 
 // `co_driver` gives each entry's co-driver if it has one, and otherwise none.
 pub spec fn Teams.are_right_for(self, entries: [Entry]) -> Bool {
@@ -86,78 +145,45 @@ pub spec fn Teams.is_right_for(self, own: Entry, entries: [Entry]) -> Bool {
   }
 }
 
-pub spec fn Teams.pair(self, truck: Text, shift: Text) -> (Text, Text)? {
-  @by_truck_and_shift.get((truck, shift))
+pub spec fn Teams.named(self, truck: Text, name: Text) -> [Shift] {
+  @by_truck_and_name.get((truck, name)) else []
 }
 
-// It has the drivers of those of the truck's shifts that are teams, and none for the others.
 pub spec fn Teams.knows(self, truck: Text, shifts: [Shift]) -> Bool {
-  every shift in shifts {
-    match @pair(truck, shift.name) {
-      some((first, second)) => shift.drivers == [first, second]
-      none => shift.drivers.size != 2
-    }
-  }
+  every shift in shifts { @named(truck, shift.name).has(shift) }
 }
 
 pub fn Teams.new() -> Teams {
   claim every truck: Text {
-    every shift: Text { result.pair(truck, shift) is none }
+    every name: Text { result.named(truck, name).is_empty() }
   }
 
   Teams {}
 }
 
 pub fn Teams.add(edit self, truck: Text, shifts: [Shift]) {
-  proved require shifts.all_distinct(shift => shift.name)
-  proved require every shift in shifts { @pair(truck, shift.name) is none }
+  proved require are_apart(shifts)
+  proved require every shift in shifts { @named(truck, shift.name).is_empty() }
   claim @knows(truck, shifts)
   claim every other: Text {
-    every shift: Text {
-      other == truck or @pair(other, shift) == (old self).pair(other, shift)
+    every name: Text {
+      other == truck or @named(other, name) == (old self).named(other, name)
     }
   }
 
   for at, shift in shifts {
-    invariant every later in shifts[at..] { @pair(truck, later.name) is none }
-
-    if shift.drivers is [first, second] {
-      @by_truck_and_shift[(truck, shift.name)] = (first, second)
+    invariant every later in shifts[at..] {
+      every known in @named(truck, later.name) { known.span.end <= later.span.start }
     }
+
+    @by_truck_and_name.get_or_insert((truck, shift.name), []).push(shift)
   }
 }
 
 // Returns none unless the entry's shift has exactly two drivers.
 pub fn Teams.co_driver(self, entry: Entry) -> Text? {
-  (first, second) = try @by_truck_and_shift.get((entry.truck, entry.shift))
+  shifts = try @by_truck_and_name.get((entry.truck, entry.shift))
+  shift = try shifts.get(shifts.partition_point(shift => shift.span.end <= entry.span.start))
+  [first, second] = shift.drivers else return none
   if first == entry.driver { second } else { first }
-}
-
-pub proof fn finds_co_driver(teams: Teams, shifts: [Shift], own: Entry, entries: [Entry]) {
-  require entries.has(own)
-  require are_shifts_of(shifts, fleet.on_truck(entries, own.truck))
-    and teams.knows(own.truck, shifts)
-  claim teams.is_right_for(own, entries)
-
-  if shifts.first_where(shift => shift.name == own.shift) is some(shift) {
-    has_just_the_crew(shift, own, entries)
-    prove shift.drivers.has(own.driver)
-    prove shift.drivers.all_distinct(driver => driver)
-    if shift.drivers.size > 2 {
-      prove shift.drivers[0] != shift.drivers[1]
-        and shift.drivers[1] != shift.drivers[2]
-        and shift.drivers[2] != shift.drivers[0]
-    }
-  }
-}
-
-proof fn has_just_the_crew(shift: Shift, own: Entry, entries: [Entry]) {
-  require shift.name == own.shift and shift.sums_up(fleet.on_truck(entries, own.truck))
-  claim every entry in entries {
-    if is_same_shift(entry, own) { shift.drivers.has(entry.driver) }
-  }
-
-  claim every driver in shift.drivers {
-    any entry in entries { is_same_shift(entry, own) and entry.driver == driver }
-  }
 }

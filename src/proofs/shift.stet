@@ -1,0 +1,175 @@
+part of shift
+
+// `latest` has the position of the last shift with each name.
+spec fn are_latest(latest: Map<Text, Size>, shifts: [Shift]) -> Bool {
+  every name, at in latest { at < shifts.size and shifts[at].name == name }
+    and every first in 0..shifts.size { latest.get(shifts[first].name) is some(at) and first <= at }
+}
+
+// An entry that comes after a break, or has a new name, begins a shift.
+proof fn begins(shifts: [Shift], new: Shift, done: [Entry], entry: Entry) {
+  require are_shifts_of(shifts, done)
+  require every shift in shifts {
+    shift.name != entry.shift or shift.span.end + 8 * 60 <= entry.span.start
+  }
+
+  require new.name == entry.shift and new.span == entry.span and new.drivers == [entry.driver]
+  claim are_shifts_of(shifts + [new], done + [entry])
+
+  prove every shift in shifts { shift.sums_up(done + [entry]) } by { stays(shift, done, entry) }
+  prove every earlier in done {
+    earlier.shift != entry.shift or earlier.span.end + 8 * 60 <= entry.span.start
+  }
+
+  prove new.sums_up(done + [entry])
+}
+
+// Any other entry carries on the last shift with its name.
+proof fn carries_on(before: [Shift], after: [Shift], at: Int, done: [Entry], entry: Entry) {
+  require are_shifts_of(before, done)
+  require every earlier in done { earlier.span.start <= entry.span.start }
+  require 0 <= at < before.size and after.size == before.size
+  require every other in 0..before.size { other == at or after[other] == before[other] }
+  require every later in at + 1..before.size { before[later].name != entry.shift }
+  require is_extended(before[at], after[at], entry)
+  claim are_shifts_of(after, done + [entry])
+
+  prove before[at].sums_up(done)
+  prove before[at].span.start <= entry.span.start
+  prove every first in 0..at {
+    if before[first].name == entry.shift {
+      before[first].span.end + 8 * 60 <= before[at].span.start
+    }
+  } by {
+    prove before[first].sums_up(done)
+  }
+
+  prove every earlier in done {
+    if earlier.shift == entry.shift { earlier.span.end <= before[at].span.end }
+  }
+
+  grows(before[at], after[at], done, entry)
+  prove every other in 0..after.size { after[other].sums_up(done + [entry]) } by {
+    if other != at { stays(before[other], done, entry) }
+  }
+
+  prove after[at].has(entry)
+  prove every earlier in done {
+    any shift in after { shift.has(earlier) }
+  } by {
+    if before.find_where(shift => shift.has(earlier)) is some(place) {
+      prove after[place].has(earlier)
+    }
+  }
+}
+
+spec fn is_extended(before: Shift, after: Shift, entry: Entry) -> Bool {
+  before.name == entry.shift
+    and after.name == entry.shift
+    and entry.span.start < before.span.end + 8 * 60
+    and after.span == before.span.joined(entry.span)
+    and after.drivers
+      == if before.drivers.has(entry.driver) {
+        before.drivers
+      } else {
+        before.drivers + [entry.driver]
+      }
+}
+
+proof fn grows(before: Shift, after: Shift, done: [Entry], entry: Entry) {
+  require before.sums_up(done) and is_extended(before, after, entry)
+  require before.span.start <= entry.span.start
+  require every earlier in done {
+    if earlier.shift == entry.shift { earlier.span.end <= before.span.end }
+  }
+
+  claim after.sums_up(done + [entry])
+
+  prove (done + [entry]).has(entry)
+  prove every from in after.span.start..after.span.end {
+    not is_break(done + [entry], after.name, from)
+  } by {
+    if from < before.span.end {
+      prove not is_break(done, before.name, from)
+    } else {
+      prove not misses(entry, from)
+    }
+  }
+}
+
+proof fn stays(shift: Shift, done: [Entry], entry: Entry) {
+  require shift.sums_up(done)
+  require shift.name != entry.shift or shift.span.end + 8 * 60 <= entry.span.start
+  claim shift.sums_up(done + [entry])
+
+  prove every from in shift.span.start..shift.span.end {
+    not is_break(done + [entry], shift.name, from)
+  } by {
+    prove not is_break(done, shift.name, from)
+  }
+}
+
+proof fn order_is_ignored(shift: Shift, sorted: Shift, entries: [Entry]) {
+  require shift.sums_up(entries) and sorted.name == shift.name and sorted.span == shift.span
+  require is_permutation(sorted.drivers, shift.drivers)
+  claim sorted.sums_up(entries)
+}
+
+pub proof fn finds_co_driver(teams: Teams, shifts: [Shift], own: Entry, entries: [Entry]) {
+  require entries.has(own)
+  require are_shifts_of(shifts, fleet.on_truck(entries, own.truck))
+    and teams.knows(own.truck, shifts)
+  claim teams.is_right_for(own, entries)
+
+  if shifts.first_where(shift => shift.has(own)) is some(shift) {
+    has_just_the_crew(shift, own, entries)
+    looks_up(teams, shift, own)
+    prove shift.drivers.has(own.driver)
+    prove shift.drivers.all_distinct(driver => driver)
+    if shift.drivers.size > 2 {
+      prove shift.drivers[0] != shift.drivers[1]
+        and shift.drivers[1] != shift.drivers[2]
+        and shift.drivers[2] != shift.drivers[0]
+    }
+  }
+}
+
+proof fn looks_up(teams: Teams, shift: Shift, own: Entry) {
+  require shift.has(own) and teams.named(own.truck, own.shift).has(shift)
+  claim match teams.co_driver(own) {
+    some(name) => shift.drivers.size == 2
+      and name == shift.drivers[if shift.drivers[0] == own.driver { 1 } else { 0 }]
+    none => shift.drivers.size != 2
+  }
+}
+
+proof fn has_just_the_crew(shift: Shift, own: Entry, entries: [Entry]) {
+  require shift.has(own) and shift.sums_up(fleet.on_truck(entries, own.truck))
+  claim every entry in entries {
+    if is_same_shift(entry, own, entries) { shift.drivers.has(entry.driver) }
+  }
+
+  claim every driver in shift.drivers {
+    any entry in entries {
+      is_same_shift(entry, own, entries) and entry.driver == driver
+    }
+  }
+
+  prove every entry in entries {
+    is_same_shift(entry, own, entries) == (entry.truck == own.truck and shift.has(entry))
+  } by {
+    has_the_same_shift(shift, entry, own, entries)
+  }
+}
+
+// Another entry is in the shift that has `own` just if there's no break between the two.
+pub proof fn has_the_same_shift(shift: Shift, other: Entry, own: Entry, entries: [Entry]) {
+  require entries.has(other)
+  require shift.has(own) and shift.sums_up(fleet.on_truck(entries, own.truck))
+  claim is_same_shift(other, own, entries) == (other.truck == own.truck and shift.has(other))
+
+  if other.truck == own.truck and other.shift == own.shift {
+    prove fleet.on_truck(entries, own.truck).has(other)
+    prove misses(other, shift.span.start - 8 * 60) and misses(other, shift.span.end)
+  }
+}
