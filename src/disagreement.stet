@@ -1,4 +1,6 @@
 // The rules that the logs of one truck must meet at every minute.
+part proofs/disagreement
+
 import ./entry { Entry }
 import ./finding { Finding, Verdict }
 import ./shift { Shift }
@@ -53,6 +55,7 @@ pub proof fn order_is_ignored(a: [Entry], b: [Entry], shifts: [Shift], minute: I
 }
 
 pub fn find_all(timeline: Timeline, shifts: [Shift]) -> List<Finding<Problem>> {
+  proved require shift.are_by_start(shifts)
   proved require every shift in shifts { timeline.fits(shift.span) }
   claim finding.are_apart(result)
   claim every minute: Int {
@@ -62,44 +65,71 @@ pub fn find_all(timeline: Timeline, shifts: [Shift]) -> List<Finding<Problem>> {
   claim every minute: Int { finding.lists(result, minute, timeline.at(minute)) }
 
   proof segments_agree(timeline)
-  finding.gather(timeline.segments.map(segment => judge(segment, shifts)))
+  finding.gather(judge_all(timeline, shifts))
 }
 
-fn judge(segment: Segment, shifts: [Shift]) -> Verdict<Problem> {
-  // A shift starts and ends where an entry does, so it covers all of a segment or none.
-  proved require every shift in shifts { not segment.span.is_cut_by(shift.span) }
-  claim result.span == segment.span and result.entries == segment.entries
-  claim every minute in segment.span.start..segment.span.end {
-    result.reasons.is_empty() == is_in_order(segment.entries, shifts, minute)
+// Keeps the shifts that have the truck as it goes, since a long log has a great many others.
+fn judge_all(timeline: Timeline, shifts: [Shift]) -> List<Verdict<Problem>> {
+  proved require shift.are_by_start(shifts)
+  proved require every shift in shifts { timeline.fits(shift.span) }
+  claim result.size == timeline.segments.size
+  claim every at, verdict in result { is_verdict_on(verdict, timeline.segments[at], shifts) }
+
+  var verdicts = List<Verdict<Problem>>(), current = List<Shift>(), next = 0
+  spec var reached = Int.min_value()
+  for at, segment in timeline.segments {
+    invariant current == unfinished(shifts[..next], reached)
+    invariant at == timeline.segments.size or reached <= timeline.segments[at].span.start
+    invariant every begun in shifts[..next] { begun.span.start <= reached }
+    invariant every later in shifts[next..] { reached < later.span.start }
+    invariant verdicts.size == at
+    invariant every done, verdict in verdicts {
+      is_verdict_on(verdict, timeline.segments[done], shifts)
+    }
+
+    now = segment.span.start
+    while next < shifts.size and shifts[next].span.start <= now {
+      invariant current == unfinished(shifts[..next], reached)
+      invariant every begun in shifts[..next] { begun.span.start <= now }
+
+      current.push(shifts[next])
+      next += 1
+    }
+
+    current.retain(shift => shift.span.end > now)
+    proof unfinished_later(shifts[..next], reached, now)
+    spec reached = now
+    proof begun_are_enough(segment, shifts, next)
+    verdicts.push(judge(segment, current))
   }
 
-  var on_shift = Set<Text>(), shift_count = 0
+  verdicts
+}
+
+// `shifts` are those that have the truck throughout the segment.
+fn judge(segment: Segment, shifts: [Shift]) -> Verdict<Problem> {
+  proved require every shift in shifts {
+    shift.span.start <= segment.span.start and segment.span.end <= shift.span.end
+  }
+
+  claim is_verdict_on(result, segment, shifts)
+
+  var on_shift = Set<Text>()
   for at, shift in shifts {
     invariant every earlier in shifts[..at] {
-      if earlier.span.has(segment.span.start) {
-        every driver in earlier.drivers { on_shift.has(driver) }
-      }
+      every driver in earlier.drivers { on_shift.has(driver) }
     }
 
     invariant every driver in on_shift {
-      any earlier in shifts[..at] {
-        earlier.span.has(segment.span.start) and earlier.drivers.has(driver)
-      }
+      any earlier in shifts[..at] { earlier.drivers.has(driver) }
     }
 
-    invariant shift_count == shifts[..at].count(earlier => earlier.span.has(segment.span.start))
-
-    if not shift.span.has(segment.span.start) { continue }
     on_shift.extend(shift.drivers)
-    shift_count += 1
   }
 
   var reasons =
     coverage_problems(segment.entries, on_shift.keys()) + driving_problems(segment.entries)
-  if shift_count > 1 { reasons.push(:shifts_overlap) }
-
-  // The same shifts have every minute of the segment, so its first minute stands for the rest.
-  prove reasons.is_empty() == is_in_order(segment.entries, shifts, segment.span.start)
+  if shifts.size > 1 { reasons.push(:shifts_overlap) }
 
   Verdict { span: segment.span, reasons, entries: segment.entries }
 }

@@ -64,14 +64,20 @@ pub spec fn are_shifts_of(shifts: [Shift], entries: [Entry]) -> Bool {
     and every shift in shifts { shift.sums_up(entries) }
 }
 
+pub spec fn are_by_start(shifts: [Shift]) -> Bool {
+  every i in 1..shifts.size { shifts[i - 1].span.start <= shifts[i].span.start }
+}
+
 // Returns the shifts in one truck's entries, in order of first mention.
 pub fn find_all(entries: [Entry]) -> List<Shift> {
   proved require every i in 1..entries.size { entries[i - 1].span.start <= entries[i].span.start }
   claim are_shifts_of(result, entries)
+  claim are_by_start(result)
 
   var shifts = List<Shift>(), latest = Map<Text, Size>(), listed = Set<(Size, Str)>()
   for done, entry in entries {
     invariant are_shifts_of(shifts, entries[..done])
+    invariant are_by_start(shifts)
     invariant are_latest(latest, shifts)
     invariant every at: Size {
       every later in entries {
