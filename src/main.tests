@@ -278,6 +278,102 @@ test "last night's shift and tonight's may have the same name" with scenarios {
   })
 }
 
+test "a hole of 8 hours makes two shifts, and a shorter one shows the entries around it"
+    with scenarios {
+  scenarios.run(main, autostart: false, () => {
+    write_export("t1.csv", [
+      "Ann,T1,night,2027-01-06T00:00-06:00,2027-01-06T06:00-06:00,driving,yes,moving",
+      "Bob,T1,night,2027-01-06T00:00-06:00,2027-01-06T06:00-06:00,sleeper,yes,moving",
+      "Ann,T1,night,2027-01-06T14:00-06:00,2027-01-06T18:00-06:00,sleeper,yes,moving",
+      "Cy,T1,night,2027-01-06T14:00-06:00,2027-01-06T18:00-06:00,driving,yes,moving",
+    ])
+    write_export("t2.csv", [
+      "Di,T2,night,2027-01-06T00:00-06:00,2027-01-06T06:00-06:00,driving,yes,moving",
+      "Ed,T2,night,2027-01-06T00:00-06:00,2027-01-06T06:00-06:00,sleeper,yes,moving",
+      "Di,T2,night,2027-01-06T13:59-06:00,2027-01-06T18:00-06:00,sleeper,yes,moving",
+      "Ed,T2,night,2027-01-06T13:59-06:00,2027-01-06T18:00-06:00,driving,yes,moving",
+    ])
+    expect run_command("day") == CommandResult {
+      exit_code: 1,
+      stdout: """
+        TEAM TRUCK CROSS-CHECK
+        Checked 2 trucks: 1 finding.
+
+        TRUCK T1 (times are UTC-06:00)
+          Shift night, 2027-01-06 00:00 to 06:00 (6:00): Ann and Bob
+          Shift night, 2027-01-06 14:00 to 18:00 (4:00): Ann and Cy
+
+        TRUCK T2 (times are UTC-06:00)
+          Shift night, 2027-01-06 00:00 to 18:00 (18:00): Di and Ed
+          DISAGREEMENT 2027-01-06 06:00 to 13:59 (7:59)
+            - gap in Di's log
+            - gap in Ed's log
+            Di  T2  2027-01-06 00:00 to 06:00 (6:00)  driving, moving       t2.csv:2
+            Di  T2  2027-01-06 13:59 to 18:00 (4:01)  in the berth, moving  t2.csv:4
+            Ed  T2  2027-01-06 00:00 to 06:00 (6:00)  in the berth, moving  t2.csv:3
+            Ed  T2  2027-01-06 13:59 to 18:00 (4:01)  driving, moving       t2.csv:5
+
+        HOURS
+          Driver  Driving  On duty  Off duty  Berth rest  Invalid berth  Total rest
+          Ann        6:00     0:00      0:00        4:00           0:00        4:00
+          Bob        0:00     0:00      0:00        6:00           0:00        6:00
+          Cy         4:00     0:00      0:00        0:00           0:00        0:00
+          Di         6:00     0:00      0:00        4:01           0:00        4:01
+          Ed         4:01     0:00      0:00        6:00           0:00        6:00
+
+        EXPORTS READ
+          t1.csv  4 entries
+          t2.csv  4 entries
+
+        """,
+    }
+  })
+}
+
+test "a gap shows the missing driver's entries on either side of it" with scenarios {
+  scenarios.run(main, autostart: false, () => {
+    write_export("ann.csv", [
+      "Ann,T1,day,2027-01-06T06:00-06:00,2027-01-06T16:00-06:00,driving,yes,moving",
+      "Ann,T1,day,2027-01-06T16:00-06:00,2027-01-06T18:00-06:00,sleeper,yes,moving",
+    ])
+    write_export("bob.csv", [
+      "Bob,T1,day,2027-01-06T06:10-06:00,2027-01-06T06:30-06:00,on_duty,yes,moving",
+      "Bob,T1,day,2027-01-06T06:30-06:00,2027-01-06T07:00-06:00,sleeper,yes,moving",
+      "Bob,T1,day,2027-01-06T16:00-06:00,2027-01-06T17:00-06:00,driving,yes,moving",
+      "Bob,T1,day,2027-01-06T17:00-06:00,2027-01-06T18:00-06:00,driving,yes,moving",
+    ])
+    expect run_command("day") == CommandResult {
+      exit_code: 1,
+      stdout: """
+        TEAM TRUCK CROSS-CHECK
+        Checked 1 truck: 2 findings.
+
+        TRUCK T1 (times are UTC-06:00)
+          Shift day, 2027-01-06 06:00 to 18:00 (12:00): Ann and Bob
+          DISAGREEMENT 2027-01-06 06:00 to 06:10 (0:10)
+            - gap in Bob's log
+            Ann  T1  2027-01-06 06:00 to 16:00 (10:00)  driving, moving               ann.csv:2
+            Bob  T1  2027-01-06 06:10 to 06:30 (0:20)   on duty in the truck, moving  bob.csv:2
+          DISAGREEMENT 2027-01-06 07:00 to 16:00 (9:00)
+            - gap in Bob's log
+            Ann  T1  2027-01-06 06:00 to 16:00 (10:00)  driving, moving       ann.csv:2
+            Bob  T1  2027-01-06 06:30 to 07:00 (0:30)   in the berth, moving  bob.csv:3
+            Bob  T1  2027-01-06 16:00 to 17:00 (1:00)   driving, moving       bob.csv:4
+
+        HOURS
+          Driver  Driving  On duty  Off duty  Berth rest  Invalid berth  Total rest
+          Ann       10:00     0:00      0:00        2:00           0:00        2:00
+          Bob        2:00     0:20      0:00        0:30           0:00        0:30
+
+        EXPORTS READ
+          ann.csv  2 entries
+          bob.csv  4 entries
+
+        """,
+    }
+  })
+}
+
 test "the report and the exit code match the model" (
   first: model.Log,
   second: model.Log,
