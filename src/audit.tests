@@ -53,7 +53,17 @@ test "shifts and disagreements match the model" (ann: Log, bob: Log, strays: Str
 
     expect_each_once(truck.disagreements)
     for found in truck.disagreements {
-      expect Set.of(found.entries) == touching(on_truck, found.span)
+      var shown = touching(on_truck, found.span)
+      for minute in found.span.start..found.span.end {
+        problems = model.problems_at(on_truck, shifts, minute)
+        shown.extend(model.gap_edges_at(on_truck, problems, minute))
+      }
+
+      expect Set.of(found.entries) == shown
+      for driver in drivers_in(on_truck) {
+        own = found.entries.filter(entry => entry.driver == driver)
+        expect own == own.sorted_by(entry => (entry.span.start, entry.file[..], entry.line))
+      }
     }
   }
 }

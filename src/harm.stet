@@ -131,6 +131,20 @@ proof fn linked_is_in_shift(team: Shift, other: Entry, own: Entry, entries: [Ent
   shift.has_the_same_shift(team, other, own, entries)
 }
 
+// Whatever the disagreement, it has an entry from each driver of each shift that it touches.
+pub proof fn disagreements_show_every_driver(
+  fleet: Fleet,
+  truck: Truck,
+  found: Finding<Problem>,
+  team: Shift,
+  driver: Text,
+) {
+  require of(fleet).trucks.has(truck) and truck.disagreements.has(found)
+  require truck.shifts.has(team) and team.drivers.has(driver)
+  require team.span.start < found.span.end and found.span.start < team.span.end
+  claim any entry in found.entries { entry.driver == driver }
+}
+
 // With no findings, nobody is in a berth without somebody else at work in that truck.
 pub proof fn clean_berths_are_attended(fleet: Fleet, own: Entry, minute: Minute) {
   require of(fleet).is_clean() and fleet.entries.has(own) and is_at(own, minute)

@@ -105,6 +105,15 @@ pub fn problems_at(on_truck: [Entry], shifts: [Shift], minute: Int) -> Set<Probl
   problems
 }
 
+// The entries that end just as a gap in their driver's log starts, or start just as one ends, if
+// the gap has this minute.
+pub fn gap_edges_at(on_truck: [Entry], problems: Set<Problem>, minute: Int) -> List<Entry> {
+  on_truck.filter(entry => {
+    (entry.span.end == minute or entry.span.start == minute + 1)
+      and problems.has(:gap(entry.driver))
+  })
+}
+
 // Counts the minutes that no entry with the name covers, and ends the shift once there are 8 hours.
 pub fn shifts_of(on_truck: [Entry]) -> List<Shift> {
   var shifts = List<Shift>()

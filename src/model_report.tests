@@ -115,8 +115,12 @@ fn Report.add_truck(edit self, on_truck: [Entry], shows_timeline: Bool) {
   }
 
   minutes = List.filled_by(day_length, minute => {
-    reasons = model.problems_at(on_truck, shifts, minute).map(problem => problem_words(problem))
-    Minute { is_included: not reasons.is_empty(), reasons, entries: at(on_truck, minute) }
+    problems = model.problems_at(on_truck, shifts, minute)
+    Minute {
+      is_included: not problems.is_empty(),
+      reasons: problems.map(problem => problem_words(problem)),
+      entries: at(on_truck, minute) + model.gap_edges_at(on_truck, problems, minute),
+    }
   })
 
   @add_findings(section, "DISAGREEMENT", minutes)
