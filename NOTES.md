@@ -14,9 +14,6 @@
   it was moving. The disagreement is still reported.
 - **Is off-duty time rest?** It's counted as rest, in the truck or away from it. The report shows it
   apart from berth rest, so that an officer can leave it out.
-- **Which entries go with a gap?** The spec wants "both drivers' entries". Only those that cover the
-  gap are shown, so there are none of the missing driver's, and none at all if both logs have the
-  gap. The entries on either side of it could be added.
 - **Is an export with no entries a finding?** It's only listed, and a file that isn't a `.csv` isn't
   even that. If both of a team's logs are like that, the day can pass without their truck.
 - **Can a driver join or leave a moving truck?** Nothing objects if `aboard` changes with no stop
@@ -31,7 +28,7 @@
 2. Berth time is credited as rest only while that same shift's co-driver is on duty in the truck.
    Every berth period with any other minute in it is reported.
 3. No gap within a shift goes unreported, and nor does any overlap in a driver's log.
-4. Each disagreement is reported once, with both drivers' entries.
+4. Each disagreement is reported once, with at least one entry from each driver of its shift.
 5. No minute is counted twice in a driver's hours, and no minute logged as driving is left out or
    credited as rest.
 6. The same exports give the same report, whichever log is read first.
@@ -64,4 +61,5 @@
   says: driving, on duty, berth (which is then invalid), off duty.
 - A truck's or a driver's times are printed with the UTC offset of its earliest entry.
 - Under a truck or a driver, the shifts, each kind of finding and a finding's reasons are listed in
+  order of time. A finding lists each entry once, by driver, and a disagreement has each driver's in
   order of time.

@@ -66,7 +66,9 @@ length that the co-driver's entries for that shift cover.
 ## What it reports
 - **Disagreement:** an unbroken run of minutes in which the logs differ on the truck's motion, more
   than one driver is driving, nobody is driving a moving truck, somebody is driving a stopped one, a
-  log has a gap or an overlap, or two shifts have the truck.
+  log has a gap or an overlap, or two shifts have the truck. It lists the entries for those
+  minutes. For each gap, it also lists that driver's entries on the truck that end just as the gap
+  starts, or start just as it ends.
 - **Invalid berth period:** one with minutes in which the co-driver wasn't driving or on duty in the
   truck. Those minutes aren't rest, and the period's others are.
 - **Not a team:** a shift with one driver, or more than two.
@@ -84,6 +86,7 @@ length that the co-driver's entries for that shift cover.
 - A truck's timeline has just the entries that cover each minute.
 - A truck's minute is in a disagreement if it has one of the faults listed above, and only then.
   It's in just one, which lists all of that minute's entries, and so are the bad minutes next to it.
+- A disagreement also lists the driver's entries at the edges of each gap.
 - The same goes for the minutes at which a driver is logged on two trucks.
 - A berth minute is rest just if it's the driver's only entry, the shift has one other driver, and
   that driver's only entry is on duty or driving in the same truck. Each berth period with any other
@@ -97,6 +100,7 @@ length that the co-driver's entries for that shift cover.
   and nobody was in a berth without somebody else at work in the truck.
 - Whatever the findings, no logged driving is left out of the hours, and nobody has more total rest
   than the minutes that they logged only as off duty or in an attended berth.
+- Each disagreement has an entry from each driver of each shift that it touches.
 
 **Proved of the names** ([src/names.stet](src/names.stet)): giving each name one spelling loses no
 entry and changes nothing else in it, and two names end up the same just if they have the same key.

@@ -49,6 +49,14 @@ spec fn Truck.has_right_disagreements(self, entries: [Entry]) -> Bool {
   }
 }
 
+// It also lists a driver's entries that end just as a gap in their log starts, or start as it ends.
+spec fn Truck.shows_gap_edges(self, entries: [Entry], minute: Int) -> Bool {
+  now = covering(entries, minute)
+  (before, after) = (covering(entries, minute - 1), covering(entries, minute + 1))
+  disagreement.lists_gap_edges(@disagreements, minute, now, @shifts, before)
+    and disagreement.lists_gap_edges(@disagreements, minute, now, @shifts, after)
+}
+
 // The same, for the minutes at which a driver is logged on more than one truck.
 spec fn Driver.has_right_double_bookings(self, entries: [Entry]) -> Bool {
   finding.are_apart(@double_bookings) and every minute: Int {
@@ -77,6 +85,12 @@ pub fn of(fleet: Fleet) -> Audit {
     truck.has_right_disagreements(on_truck(fleet.entries, truck.name))
   }
 
+  claim every truck in result.trucks {
+    every minute: Minute {
+      truck.shows_gap_edges(on_truck(fleet.entries, truck.name), minute)
+    }
+  }
+
   // Each driver is checked once, across all trucks.
   claim result.drivers.all_distinct(driver => driver.name)
   claim every entry in fleet.entries {
@@ -103,6 +117,9 @@ fn check_truck(group: Group, entries: ProofOnly<List<Entry>>) -> Truck {
   claim shift.are_shifts_of(result.shifts, on_truck(entries, group.name))
   claim result.has_right_timeline(on_truck(entries, group.name))
   claim result.has_right_disagreements(on_truck(entries, group.name))
+  claim every minute: Minute {
+    result.shows_gap_edges(on_truck(entries, group.name), minute)
+  }
 
   shifts = shift.find_all(group.entries)
   timeline = timeline.of(group.entries)
@@ -118,13 +135,23 @@ fn check_truck(group: Group, entries: ProofOnly<List<Entry>>) -> Truck {
     disagreement.order_is_ignored(timeline.at(minute), covering(own, minute), shifts, minute)
   }
 
-  Truck {
+  truck = Truck {
     name: group.name,
     utc_offset: group.utc_offset(),
     shifts,
     timeline,
     disagreements: disagreement.find_all(timeline, shifts),
   }
+
+  prove every minute: Minute { truck.shows_gap_edges(own, minute) } by {
+    now = (truck.timeline.at(minute), covering(own, minute))
+    before = (truck.timeline.at(minute - 1), covering(own, minute - 1))
+    after = (truck.timeline.at(minute + 1), covering(own, minute + 1))
+    disagreement.edges_ignore_order(truck.disagreements, minute, truck.shifts, now, before)
+    disagreement.edges_ignore_order(truck.disagreements, minute, truck.shifts, now, after)
+  }
+
+  truck
 }
 
 fn pair_up(trucks: [Truck], entries: ProofOnly<List<Entry>>) -> Teams {

@@ -4,7 +4,8 @@ part proofs/disagreement
 import ./entry { Entry }
 import ./finding { Finding, Verdict }
 import ./shift { Shift }
-import ./timeline { Segment, Timeline, segments_agree }
+import ./span { Minute }
+import ./timeline { Segment, Timeline, is_in_or_beside, segments_agree, segments_are_in_order }
 
 pub type Problem =
   | gap(driver: Text)
@@ -49,9 +50,44 @@ pub spec fn is_in_order(entries: [Entry], shifts: [Shift], minute: Int) -> Bool 
     }
 }
 
+// The driver's shift has the minute, and none of `entries`, the truck's at that minute, is theirs.
+pub spec fn has_gap(driver: Text, entries: [Entry], shifts: [Shift], minute: Int) -> Bool {
+  any shift in shifts { shift.span.has(minute) and shift.drivers.has(driver) }
+    and every entry in entries { entry.driver != driver }
+}
+
+// Any finding that has the minute lists those of `nearby` whose driver has a gap there.
+pub spec fn lists_gap_edges(
+  findings: [Finding<Problem>],
+  minute: Int,
+  entries: [Entry],
+  shifts: [Shift],
+  nearby: [Entry],
+) -> Bool {
+  every found in findings {
+    if found.span.has(minute) {
+      every entry in nearby {
+        if has_gap(entry.driver, entries, shifts, minute) { found.entries.has(entry) }
+      }
+    }
+  }
+}
+
 pub proof fn order_is_ignored(a: [Entry], b: [Entry], shifts: [Shift], minute: Int) {
   require is_permutation(a, b)
   claim is_in_order(a, shifts, minute) == is_in_order(b, shifts, minute)
+}
+
+pub proof fn edges_ignore_order(
+  findings: [Finding<Problem>],
+  minute: Int,
+  shifts: [Shift],
+  now: ([Entry], [Entry]),
+  nearby: ([Entry], [Entry]),
+) {
+  require is_permutation(now.0, now.1) and is_permutation(nearby.0, nearby.1)
+  claim lists_gap_edges(findings, minute, now.0, shifts, nearby.0)
+    == lists_gap_edges(findings, minute, now.1, shifts, nearby.1)
 }
 
 pub fn find_all(timeline: Timeline, shifts: [Shift]) -> List<Finding<Problem>> {
@@ -63,9 +99,23 @@ pub fn find_all(timeline: Timeline, shifts: [Shift]) -> List<Finding<Problem>> {
   }
 
   claim every minute: Int { finding.lists(result, minute, timeline.at(minute)) }
+  claim every minute: Minute {
+    lists_gap_edges(result, minute, timeline.at(minute), shifts, timeline.at(minute - 1))
+      and lists_gap_edges(result, minute, timeline.at(minute), shifts, timeline.at(minute + 1))
+  }
 
   proof segments_agree(timeline)
-  finding.gather(judge_all(timeline, shifts))
+  verdicts = judge_all(timeline, shifts)
+  findings = finding.gather(verdicts)
+  prove every minute: Minute {
+    lists_gap_edges(findings, minute, timeline.at(minute), shifts, timeline.at(minute - 1))
+      and lists_gap_edges(findings, minute, timeline.at(minute), shifts, timeline.at(minute + 1))
+  } by {
+    edges_are_listed(findings, verdicts, timeline, shifts, minute, minute - 1)
+    edges_are_listed(findings, verdicts, timeline, shifts, minute, minute + 1)
+  }
+
+  findings
 }
 
 // Keeps the shifts that have the truck as it goes, since a long log has a great many others.
@@ -73,7 +123,9 @@ fn judge_all(timeline: Timeline, shifts: [Shift]) -> List<Verdict<Problem>> {
   proved require shift.are_by_start(shifts)
   proved require every shift in shifts { timeline.fits(shift.span) }
   claim result.size == timeline.segments.size
-  claim every at, verdict in result { is_verdict_on(verdict, timeline.segments[at], shifts) }
+  claim every at, verdict in result {
+    is_verdict_on(verdict, timeline.segments[at], timeline.beside(at), shifts)
+  }
 
   var verdicts = List<Verdict<Problem>>(), current = List<Shift>(), next = 0
   spec var reached = Int.min_value()
@@ -84,7 +136,7 @@ fn judge_all(timeline: Timeline, shifts: [Shift]) -> List<Verdict<Problem>> {
     invariant every later in shifts[next..] { reached < later.span.start }
     invariant verdicts.size == at
     invariant every done, verdict in verdicts {
-      is_verdict_on(verdict, timeline.segments[done], shifts)
+      is_verdict_on(verdict, timeline.segments[done], timeline.beside(done), shifts)
     }
 
     now = segment.span.start
@@ -100,20 +152,23 @@ fn judge_all(timeline: Timeline, shifts: [Shift]) -> List<Verdict<Problem>> {
     proof unfinished_later(shifts[..next], reached, now)
     spec reached = now
     proof begun_are_enough(segment, shifts, next)
-    verdicts.push(judge(segment, current))
+    verdicts.push(judge(timeline, at, current))
   }
 
   verdicts
 }
 
-// `shifts` are those that have the truck throughout the segment.
-fn judge(segment: Segment, shifts: [Shift]) -> Verdict<Problem> {
+// Judges the segment at `place`. `shifts` are those that have the truck throughout it.
+fn judge(timeline: Timeline, place: Size, shifts: [Shift]) -> Verdict<Problem> {
+  proved require place < timeline.segments.size
   proved require every shift in shifts {
-    shift.span.start <= segment.span.start and segment.span.end <= shift.span.end
+    shift.span.start <= timeline.segments[place].span.start
+      and timeline.segments[place].span.end <= shift.span.end
   }
 
-  claim is_verdict_on(result, segment, shifts)
+  claim is_verdict_on(result, timeline.segments[place], timeline.beside(place), shifts)
 
+  segment = timeline.segments[place]
   var on_shift = Set<Text>()
   for at, shift in shifts {
     invariant every earlier in shifts[..at] {
@@ -131,12 +186,32 @@ fn judge(segment: Segment, shifts: [Shift]) -> Verdict<Problem> {
     coverage_problems(segment.entries, on_shift.keys()) + driving_problems(segment.entries)
   if shifts.size > 1 { reasons.push(:shifts_overlap) }
 
-  Verdict { span: segment.span, reasons, entries: segment.entries }
+  entries = segment.entries + gap_edges(reasons, timeline, place)
+  Verdict { span: segment.span, reasons, entries }
+}
+
+// A driver with a gap has no entry in the segment, so any of theirs beside it is at the gap's edge.
+fn gap_edges(problems: [Problem], timeline: Timeline, place: Size) -> List<Entry> {
+  claim every entry in timeline.beside(place) {
+    if problems.has(:gap(entry.driver)) { result.has(entry) }
+  }
+
+  var missing = Set<Text>()
+  for problem in problems {
+    if problem is :gap(driver) { missing.add(driver) }
+  }
+
+  if missing.is_empty() { return [] }
+  timeline.entries_in(place - 1).filter(entry => missing.has(entry.driver))
+    + timeline.entries_in(place + 1).filter(entry => missing.has(entry.driver))
 }
 
 fn coverage_problems(entries: [Entry], drivers: [Text]) -> List<Problem> {
   claim result.is_empty()
     == every driver in drivers { entries.count(entry => entry.driver == driver) == 1 }
+  claim every driver in drivers {
+    result.has(:gap(driver)) or any entry in entries { entry.driver == driver }
+  }
 
   // Counted in one pass, since a whole fleet may name one truck, such as "none".
   var counts = Map<Str, Int>()

@@ -45,12 +45,12 @@ test "a disagreement that spans several rows and reasons is reported once" {
 
 test "a log has to cover the shift from its start to its end" {
   expect found([entry("A", 0, 9), entry("B", 1, 4), entry("B", 5, 8)])
-    == ["0-1: 0-1 gap(B); 1 entries", "4-5: 4-5 gap(B); 1 entries", "8-9: 8-9 gap(B); 1 entries"]
+    == ["0-1: 0-1 gap(B); 2 entries", "4-5: 4-5 gap(B); 3 entries", "8-9: 8-9 gap(B); 2 entries"]
 }
 
 test "a gap that both logs share is found" {
   expect found([entry("A", 0, 4), entry("A", 6, 9), entry("B", 0, 4), entry("B", 6, 9)])
-    == ["4-6: 4-6 gap(A), 4-6 gap(B); 0 entries"]
+    == ["4-6: 4-6 gap(A), 4-6 gap(B); 4 entries"]
 }
 
 test "a driver who overlaps their own driving isn't two drivers" {
@@ -72,11 +72,22 @@ test "time between shifts isn't a gap, but two shifts can't share the truck" {
 test "a hole in both logs is a gap up to 7:59, and from 8 hours it ends the shift" {
   before = [entry("A", 0, 60), entry("B", 0, 60)]
   expect found(before + [entry("A", 539, 600), entry("B", 539, 600)])
-    == ["60-539: 60-539 gap(A), 60-539 gap(B); 0 entries"]
+    == ["60-539: 60-539 gap(A), 60-539 gap(B); 4 entries"]
   expect found(before + [entry("A", 540, 600), entry("B", 540, 600)]).is_empty()
 }
 
 test "a hole that the co-driver's entries cover is a gap, however long" {
   expect found([entry("A", 0, 2000), entry("B", 0, 10), entry("B", 1990, 2000)])
-    == ["10-1990: 10-1990 gap(B); 1 entries"]
+    == ["10-1990: 10-1990 gap(B); 3 entries"]
+}
+
+test "an entry between two gaps is listed once" {
+  expect found([entry("A", 0, 9, :driving, :moving), entry("B", 3, 6, :driving, :moving)])
+    == ["0-9: 0-3 gap(B), 3-6 several_driving, 6-9 gap(B); 2 entries"]
+}
+
+test "a gap's edge may be in the driver's next shift" {
+  day = [entry("A", 0, 5), entry("B", 0, 3)]
+  expect found(day + [entry("B", 5, 9, shift: "night"), entry("C", 5, 9, shift: "night")])
+    == ["3-5: 3-5 gap(B); 3 entries"]
 }

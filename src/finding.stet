@@ -48,6 +48,22 @@ pub spec fn lists<R>(findings: [Finding<R>], minute: Int, entries: [Entry]) -> B
   }
 }
 
+// A reported minute that's next to one of a finding's is in the same finding.
+pub proof fn carries_on<R: Equal>(
+  findings: [Finding<R>],
+  found: Finding<R>,
+  minute: Int,
+  next: Int,
+) {
+  require are_apart(findings) and findings.has(found) and found.span.has(minute)
+  require minute - 1 <= next <= minute + 1 and is_reported(findings, next)
+  claim found.span.has(next)
+
+  prove every later in 0..findings.size {
+    every first in 0..later { findings[first].span.end < findings[later].span.start }
+  }
+}
+
 proof fn in_order<R>(verdicts: [Verdict<R>]) {
   claim if is_unbroken(verdicts) {
     every later in 0..verdicts.size {

@@ -143,6 +143,48 @@ pub proof fn disagreements_show_every_driver(
   require truck.shifts.has(team) and team.drivers.has(driver)
   require team.span.start < found.span.end and found.span.start < team.span.end
   claim any entry in found.entries { entry.driver == driver }
+
+  all = on_truck(fleet.entries, truck.name)
+  prove team.sums_up(all)
+  if all.first_where(entry => team.has(entry) and entry.driver == driver) is some(own) {
+    walks_to_an_entry(truck, all, found, team, own, max(team.span.start, found.span.start))
+  }
+}
+
+// Going from `minute` toward `own`, the finding lasts until it meets one of that driver's entries.
+proof fn walks_to_an_entry(
+  truck: Truck,
+  all: [Entry],
+  found: Finding<Problem>,
+  team: Shift,
+  own: Entry,
+  minute: Int,
+) {
+  require truck.has_right_disagreements(all)
+  require every each: Minute { truck.shows_gap_edges(all, each) }
+  require truck.disagreements.has(found) and truck.shifts.has(team)
+  require all.has(own) and team.has(own) and team.drivers.has(own.driver)
+  require found.span.has(minute) and team.span.has(minute)
+  decreases max(minute - own.span.start, own.span.start - minute)
+  claim any entry in found.entries { entry.driver == own.driver }
+
+  now = covering(all, minute)
+  if now.any(entry => entry.driver == own.driver) {
+    prove finding.lists(truck.disagreements, minute, now)
+    return
+  }
+
+  prove disagreement.has_gap(own.driver, now, truck.shifts, minute)
+  prove minute != own.span.start
+  next = if minute < own.span.start { minute + 1 } else { minute - 1 }
+  nearby = covering(all, next)
+  prove truck.shows_gap_edges(all, minute)
+  prove disagreement.lists_gap_edges(truck.disagreements, minute, now, truck.shifts, nearby)
+  if not nearby.any(entry => entry.driver == own.driver) {
+    prove not disagreement.is_in_order(nearby, truck.shifts, next)
+    finding.carries_on(truck.disagreements, found, minute, next)
+    walks_to_an_entry(truck, all, found, team, own, next)
+  }
 }
 
 // With no findings, nobody is in a berth without somebody else at work in that truck.

@@ -31,6 +31,26 @@ pub proof fn segments_agree(timeline: Timeline) {
   }
 }
 
+// The entries of the segment at this position. Outside the timeline there are none.
+pub fn Timeline.entries_in(self, at: Int) -> [Entry] {
+  segment = @segments.get(at) else return []
+  segment.entries
+}
+
+pub spec fn Timeline.beside(self, at: Size) -> [Entry] { @entries_in(at - 1) + @entries_in(at + 1) }
+
+// What's logged a minute before or after any of a segment's is in that segment, or beside it.
+pub proof fn is_in_or_beside(timeline: Timeline, at: Size, minute: Int) {
+  require at < timeline.segments.size
+  require timeline.segments[at].span.start - 1 <= minute <= timeline.segments[at].span.end
+  claim every entry in timeline.at(minute) {
+    timeline.segments[at].entries.has(entry) or timeline.beside(at).has(entry)
+  }
+
+  segments_agree(timeline)
+  segments_are_in_order(timeline)
+}
+
 // Each minute of `span` is in a segment, and no segment is partly in it.
 pub spec fn Timeline.fits(self, span: Span) -> Bool {
   every minute in span.start..span.end {

@@ -1,10 +1,18 @@
 part of disagreement
 
-spec fn is_verdict_on(verdict: Verdict<Problem>, segment: Segment, shifts: [Shift]) -> Bool {
+spec fn is_verdict_on(
+  verdict: Verdict<Problem>,
+  segment: Segment,
+  neighbors: [Entry],
+  shifts: [Shift],
+) -> Bool {
   verdict.span == segment.span
-    and verdict.entries == segment.entries
+    and every entry in segment.entries { verdict.entries.has(entry) }
     and every minute in segment.span.start..segment.span.end {
       verdict.reasons.is_empty() == is_in_order(segment.entries, shifts, minute)
+        and every entry in neighbors {
+          if has_gap(entry.driver, segment.entries, shifts, minute) { verdict.entries.has(entry) }
+        }
     }
 }
 
@@ -31,5 +39,43 @@ proof fn begun_are_enough(segment: Segment, shifts: [Shift], begun: Int) {
   } by {
     prove unfinished(shifts[..begun], segment.span.start)
       == shifts.filter(shift => shift.span.has(minute))
+  }
+}
+
+proof fn edges_are_listed(
+  findings: [Finding<Problem>],
+  verdicts: [Verdict<Problem>],
+  timeline: Timeline,
+  shifts: [Shift],
+  minute: Minute,
+  next: Int,
+) {
+  require minute - 1 <= next <= minute + 1 and verdicts.size == timeline.segments.size
+  require every at, verdict in verdicts {
+    is_verdict_on(verdict, timeline.segments[at], timeline.beside(at), shifts)
+  }
+
+  require every found in findings {
+    if found.span.has(minute) {
+      any verdict in verdicts {
+        verdict.span.has(minute) and finding.shows(found, verdict.span, verdict.entries)
+      }
+    }
+  }
+
+  claim lists_gap_edges(findings, minute, timeline.at(minute), shifts, timeline.at(next))
+
+  segments_agree(timeline)
+  if verdicts.find_where(verdict => verdict.span.has(minute)) is some(at) {
+    is_in_or_beside(timeline, at, next)
+    prove timeline.at(minute) == timeline.segments[at].entries
+    prove every entry in timeline.at(next) {
+      if has_gap(entry.driver, timeline.at(minute), shifts, minute) {
+        verdicts[at].entries.has(entry)
+      }
+    }
+
+    segments_are_in_order(timeline)
+    prove every other, verdict in verdicts { other == at or not verdict.span.has(minute) }
   }
 }
