@@ -374,6 +374,82 @@ test "a gap shows the missing driver's entries on either side of it" with scenar
   })
 }
 
+test "an export with no entries is a finding" with scenarios {
+  scenarios.run(main, autostart: false, () => {
+    write_export("ann.csv", [
+      "Ann,T1,day,2027-01-06T06:00-06:00,2027-01-06T12:00-06:00,driving,yes,moving",
+    ])
+    write_export("bob.csv", [
+      "Bob,T1,day,2027-01-06T06:00-06:00,2027-01-06T12:00-06:00,sleeper,yes,moving",
+    ])
+    write_export("cy.csv", [])
+    write_export("di.csv", [])
+    expect run_command("day") == CommandResult {
+      exit_code: 1,
+      stdout: """
+        TEAM TRUCK CROSS-CHECK
+        Checked 1 truck: 2 findings.
+
+        TRUCK T1 (times are UTC-06:00)
+          Shift day, 2027-01-06 06:00 to 12:00 (6:00): Ann and Bob
+
+        HOURS
+          Driver  Driving  On duty  Off duty  Berth rest  Invalid berth  Total rest
+          Ann        6:00     0:00      0:00        0:00           0:00        0:00
+          Bob        0:00     0:00      0:00        6:00           0:00        6:00
+
+        EXPORTS READ
+          ann.csv  1 entry
+          bob.csv  1 entry
+          cy.csv   EMPTY EXPORT
+          di.csv   EMPTY EXPORT
+
+        """,
+    }
+  })
+}
+
+test "whatever else is in the folder is listed, unless it's hidden" with scenarios {
+  scenarios.run(main, autostart: false, () => {
+    write_export("ann.csv", [
+      "Ann,T1,day,2027-01-06T06:00-06:00,2027-01-06T12:00-06:00,driving,yes,moving",
+    ])
+    write_export("bob.csv", [
+      "Bob,T1,day,2027-01-06T06:00-06:00,2027-01-06T12:00-06:00,sleeper,yes,moving",
+    ])
+    write_file("day/cy.xlsx", "x\n")
+    write_file("day/di.txt", "x\n")
+    write_file("day/.lock", "x\n")
+    write_export("backup/ed.csv", [
+      "Ed,T2,day,2027-01-06T06:00-06:00,2027-01-06T12:00-06:00,driving,yes,moving",
+    ])
+    expect run_command("day") == CommandResult {
+      stdout: """
+        TEAM TRUCK CROSS-CHECK
+        Checked 1 truck: no findings.
+
+        TRUCK T1 (times are UTC-06:00)
+          Shift day, 2027-01-06 06:00 to 12:00 (6:00): Ann and Bob
+
+        HOURS
+          Driver  Driving  On duty  Off duty  Berth rest  Invalid berth  Total rest
+          Ann        6:00     0:00      0:00        0:00           0:00        0:00
+          Bob        0:00     0:00      0:00        6:00           0:00        6:00
+
+        EXPORTS READ
+          ann.csv  1 entry
+          bob.csv  1 entry
+
+        NOT READ
+          backup
+          cy.xlsx
+          di.txt
+
+        """,
+    }
+  })
+}
+
 test "the report and the exit code match the model" (
   first: model.Log,
   second: model.Log,
