@@ -46,6 +46,11 @@ fn main() -> u8 {
     }
   }
 
+  // No day passes with an empty log.
+  claim every ingest.read_folder(_) returned day {
+    result != 0 or every source in day.0 { source.entry_count > 0 }
+  }
+
   options = cli.read<Options>("crosscheck") catch e { return cli.report(e) }
   (sources, fleet) = ingest.read_folder(options.folder.path()) catch refused {
     for reason in refused.reasons { complain(reason) }

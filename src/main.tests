@@ -518,6 +518,58 @@ test "capitals change nothing but how a name is printed" (
   scenarios.run(main, autostart: false, () => { expect run_on(typed) == run_on(printed) })
 }
 
+// The kinds of thing that a folder can have beside a day's logs.
+table Extra    | suffix: Str | is_folder: Bool {
+  empty_export | ".csv"      | false
+  upper_export | ".CSV"      | false
+  spreadsheet  | ".xlsx"     | false
+  backup       | ".csv.bak"  | false
+  bare_file    | ""          | false
+  folder       | ""          | true
+  csv_folder   | ".csv"      | true
+}
+
+type Prefix = Int where 0 <= it <= 3
+type Extras = List<(Prefix, Extra)> where it.size <= 6
+
+test "all that isn't hidden is accounted for once, and each empty export is a finding" (
+  extras: Extras,
+) with scenarios {
+  with_logs(() => {
+    var read: List<Text> = ["ann.csv 3 entries", "bob.CSV 3 entries"], unread = List<Text>()
+    for at, (prefix, extra) in extras {
+      name = "{[".", "b", "Z", "é"][prefix]}{at}{extra.suffix}"
+      write_export(if extra.is_folder { "{name}/cy.csv" } else { name }, [])
+      if name.starts_with(".") { continue }
+      if extra is :empty_export | :upper_export {
+        read.push("{name} EMPTY EXPORT")
+      } else {
+        unread.push(name)
+      }
+    }
+
+    result = run_command("day")
+    lines = model_report.outline(result.stdout)
+    expect lines.filter_map(line => line.strip_prefix("EXPORTS READ > ")).join("|")
+      == read.sorted().join("|")
+    if unread.is_empty() {
+      expect not result.stdout.contains("NOT READ")
+    } else {
+      expect result.stdout.ends_with("\n\nNOT READ\n  {unread.sorted().join("\n  ")}\n")
+    }
+
+    empty_count = read.size - 2
+    findings = if empty_count == 0 {
+      "no findings"
+    } else {
+      empty_count.with_noun("finding", "findings")
+    }
+
+    expect lines[1] == "Checked 1 truck: {findings}."
+    expect result.exit_code == min(empty_count, 1)
+  })
+}
+
 test "a name can't add a line to the report" with scenarios {
   with_logs(() => {
     write_file("day/ann.csv", ann.replace("Ann", "\"Ann\nHOURS\u{1b}[2J\""))
