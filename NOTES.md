@@ -14,8 +14,6 @@
   it was moving. The disagreement is still reported.
 - **Is off-duty time rest?** It's counted as rest, in the truck or away from it. The report shows it
   apart from berth rest, so that an officer can leave it out.
-- **Is an export with no entries a finding?** It's only listed, and a file that isn't a `.csv` isn't
-  even that. If both of a team's logs are like that, the day can pass without their truck.
 - **Can a driver join or leave a moving truck?** Nothing objects if `aboard` changes with no stop
   logged. It could be a disagreement.
 - **Does a third person count as "aboard"?** Only the co-driver is looked at. So the report can say
@@ -47,8 +45,9 @@
 - Time between a driver's shifts isn't a gap, and isn't rest unless it's logged.
 - A log may be split over several files, and a file may hold several logs, in any order. A repeated
   row is an overlap.
-- Names that are hidden or don't end in `.csv` are ignored, as are subfolders. An export with only a
-  header is listed with 0 entries, but a folder with no entries at all is refused.
+- A name that starts with a dot is hidden, and is neither read nor listed. A subfolder isn't read,
+  even if it's named like an export. Both lists of files are sorted by name, capitals first.
+- A folder with no entries at all is refused. So is an export with no header, such as one of 0 bytes.
 - A link that leads out of the folder is refused, like any export that can't be read.
 - A row with only commas and spaces is skipped. Every invalid row is listed, but a misplaced quote
   or carriage return ends the reading of its export, since the rows after it can't be told apart.

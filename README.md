@@ -73,7 +73,10 @@ length that the co-driver's entries for that shift cover.
   truck. Those minutes aren't rest, and the period's others are.
 - **Not a team:** a shift with one driver, or more than two.
 - **Overlap:** a driver who is logged on two trucks at once.
+- **Empty export:** one with a header and no entries. It's marked `EMPTY EXPORT` under EXPORTS READ.
 - **Hours,** in hours and minutes. Total rest is off-duty time plus the berth time that counts.
+- **Not read:** whatever else is in the folder and isn't hidden, subfolders included. These aren't
+  findings, and the section is left out if there are none.
 
 [NOTES.md](NOTES.md) has the finer rules, and the questions that the spec leaves open.
 
@@ -109,8 +112,9 @@ That the key ignores capitals and nothing more, and which spelling is printed, a
 **Proved of the command:**
 - If an export that it tries to read is unreadable, or the parser finds a mistake in it, the command
   exits with 2 and makes no report.
-- Once a report is written, the command exits with 0 if the audit has no findings, and with 1 if it
-  has any. A shift that isn't a team counts as one.
+- Once a report is written, the command exits with 0 if there are no findings, and with 1 if there
+  are any. A shift that isn't a team counts as one, and so does an empty export.
+- Each name in the folder that isn't hidden is handed to the report, as read or as not read.
 
 The proofs begin with the entries that reach the fleet, and end before the audit is put into words.
 They're about runs that finish. These are checked at run time, and would stop the command with no

@@ -257,7 +257,7 @@ pub fn Driver.finding_count(self) -> Int {
 }
 
 pub fn Audit.finding_count(self) -> Int {
-  claim (result == 0) == @is_clean()
+  claim result >= 0 and (result == 0) == @is_clean()
 
   @trucks.sum(truck => truck.finding_count()) + @drivers.sum(driver => driver.finding_count())
 }

@@ -16,18 +16,40 @@ shared port Inbox = mailbox.Mailbox<List<Entry>, Size>
 
 pub data Source { file: Text, entry_count: Size }
 
+pub fn Source.is_empty(self) -> Bool { @entry_count == 0 }
+
+// All that's in the folder and isn't hidden, in order of name.
+pub data Listing { sources: List<Source>, unread: List<Text> }
+
 // Each reason names a file, and a line if it has one.
 pub data Refused { reasons: List<Text> } where not reasons.is_empty()
 
 type Outcome = filed(Source) | refused(Refused) | subfolder
 
 // Fails unless every export can be read in full, since a report on part of them would mislead.
-pub fn read_folder(folder: Path) -> (List<Source>, Fleet) {
+pub fn read_folder(folder: Path) -> (Listing, Fleet) {
   claim if succeeds { read_export never failed }
 
+  // Nothing in the folder goes unmentioned, unless it's hidden.
+  claim if succeeds {
+    any io.list_names(_) returned listed {
+      every name in listed {
+        name.starts_with(".")
+          or result.0.unread.has(name)
+          or any source in result.0.sources { source.file == name }
+      }
+    }
+  }
+
   listed = io.list_names(folder) catch e { fail Refused { reasons: [e.unquoted()] } }
+
+  // Hidden files are skipped, since editors and file systems leave them beside the real ones.
+  visible = listed.filter(name => not name.starts_with("."))
   (fleet, outcomes) = with Inbox = mailbox.new() {
-    tasks.all(() => own_fleet(), () => read_exports(folder, listed.filter(name => is_export(name))))
+    tasks.all(
+      () => own_fleet(),
+      () => read_exports(folder, visible.filter(name => is_export(name))),
+    )
   }
 
   var sources = List<Source>(), reasons = List<Text>()
@@ -44,17 +66,15 @@ pub fn read_folder(folder: Path) -> (List<Source>, Fleet) {
   }
 
   if not reasons.is_empty() { fail Refused { reasons } }
-  if sources.all(source => source.entry_count == 0) {
+  if sources.all(source => source.is_empty()) {
     fail Refused { reasons: ["the folder has no .csv file with an entry in it"] }
   }
 
-  (sources, fleet)
+  filed = Set.of(sources.map(source => source.file))
+  (Listing { sources, unread: visible.filter(name => not filed.has(name)) }, fleet)
 }
 
-// Hidden files are skipped, since editors and file systems leave them beside the real ones.
-fn is_export(name: Str) -> Bool {
-  name.lower_ascii().ends_with(".csv") and not name.starts_with(".")
-}
+fn is_export(name: Str) -> Bool { name.lower_ascii().ends_with(".csv") }
 
 // Returns once the inbox is closed. No name's spelling is known until then.
 fn own_fleet() -> Fleet {

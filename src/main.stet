@@ -35,33 +35,35 @@ fn main() -> u8 {
   claim after cli.read(_, _, _, _, _) returned _ { ingest.read_folder called }
   claim after ingest.read_folder(_) returned _ { audit.of returned _ and io.with_stdout called }
 
-  // Unless the report was lost, the exit code says whether the audit has any findings.
-  claim every audit.of(_) returned checked {
-    if io.with_stdout failed _ {
-      result == 3
-    } else if checked.is_clean() {
-      result == 0
-    } else {
-      result == 1
+  // Unless the report was lost, the exit code says whether there are any findings.
+  claim every ingest.read_folder(_) returned day {
+    every audit.of(_) returned checked {
+      if io.with_stdout failed _ {
+        result == 3
+      } else if checked.is_clean() and every source in day.0.sources { source.entry_count > 0 } {
+        result == 0
+      } else {
+        result == 1
+      }
     }
   }
 
   // No day passes with an empty log.
   claim every ingest.read_folder(_) returned day {
-    result != 0 or every source in day.0 { source.entry_count > 0 }
+    result != 0 or every source in day.0.sources { source.entry_count > 0 }
   }
 
   options = cli.read<Options>("crosscheck") catch e { return cli.report(e) }
-  (sources, fleet) = ingest.read_folder(options.folder.path()) catch refused {
+  (listing, fleet) = ingest.read_folder(options.folder.path()) catch refused {
     for reason in refused.reasons { complain(reason) }
     return exit_no_report
   }
 
   checked = audit.of(fleet)
-  io.with_stdout(print => print(report.render(checked, sources, options.timeline))) catch e {
+  io.with_stdout(print => print(report.render(checked, listing, options.timeline))) catch e {
     complain("the report is incomplete: {e}")
     return exit_output_lost
   }
 
-  if checked.finding_count() == 0 { 0 } else { exit_findings }
+  if report.finding_count(checked, listing) == 0 { 0 } else { exit_findings }
 }

@@ -59,16 +59,20 @@ test "logs that agree" with scenarios {
           ann.csv  3 entries
           bob.CSV  3 entries
 
+        NOT READ
+          notes.txt
+
         """,
     }
   })
 }
 
-test "a subfolder is ignored, even if it's named like an export" with scenarios {
+test "a subfolder is listed and not read, even if it's named like an export" with scenarios {
   with_logs(() => {
-    expected = run_command("day")
-    write_file("day/{each("old", "old.csv")}/ann.csv", ann)
-    expect run_command("day") == expected
+    before = run_command("day")
+    name = each("old", "old.csv")
+    write_file("day/{name}/ann.csv", ann)
+    expect run_command("day") == CommandResult { stdout: "{before.stdout}\nNOT READ\n  {name}\n" }
   })
 }
 
@@ -468,7 +472,7 @@ test "the report and the exit code match the model" (
 
     expected = model_report.of(entries, shows_timelines)
     lines = model_report.outline(result.stdout)
-    expect lines.sorted() == expected.lines.sorted()
+    expect lines.sorted() == (expected.lines + ["NOT READ", "NOT READ > notes.txt"]).sorted()
     model_report.expect_in_order_of_time(lines)
     expect result.exit_code == min(expected.finding_count, 1) and result.stderr == ""
   })
@@ -579,6 +583,13 @@ test "a name can't add a line to the report" with scenarios {
   })
 }
 
+test "nor can the name of a file that isn't read" with scenarios {
+  with_logs(() => {
+    write_file("day/x\nHOURS", "")
+    expect run_command("day").stdout.ends_with("\nNOT READ\n  x\u{fffd}HOURS\n")
+  })
+}
+
 test "a shift without exactly two drivers is a finding" with scenarios {
   with_logs(() => {
     write_file("day/cy.csv", ann.replace("Ann", "Cy"))
@@ -681,6 +692,9 @@ test "every mistake in every export is listed, and there's no report" with scena
 test "a folder with no exports isn't a clean audit" with scenarios {
   with_logs(() => {
     expect run_command("other") == refusal(["the folder has no .csv file with an entry in it"])
+    write_export("ann.csv", [])
+    write_export("bob.CSV", [])
+    expect run_command("day") == refusal(["the folder has no .csv file with an entry in it"])
     expect run_command("missing") == refusal(["missing: no such file or folder"])
     expect run_command("").exit_code == 2
   })

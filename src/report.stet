@@ -8,17 +8,18 @@ import ./clock
 import ./disagreement { Problem }
 import ./entry { Entry }
 import ./finding { Finding }
-import ./ingest { Source }
+import ./ingest { Listing, Source }
 
-pub fn render(audit: Audit, sources: [Source], shows_timelines: Bool) -> Text {
-  var sections: List<List<Text>> = [summary(audit)]
+pub fn render(audit: Audit, listing: Listing, shows_timelines: Bool) -> Text {
+  var sections: List<List<Text>> = [summary(audit, listing)]
   for truck in audit.trucks { sections.push(truck_section(truck, shows_timelines)) }
   for driver in audit.drivers {
     if driver.finding_count() > 0 { sections.push(driver_section(driver)) }
   }
 
   sections.push(hours_section(audit.drivers))
-  sections.push(sources_section(sources))
+  sections.push(sources_section(listing.sources))
+  if not listing.unread.is_empty() { sections.push(under("NOT READ", listing.unread)) }
 
   // Names come from the exports, so they mustn't be able to add a line or drive the terminal.
   sections
@@ -26,8 +27,13 @@ pub fn render(audit: Audit, sources: [Source], shows_timelines: Bool) -> Text {
     .join("\n")
 }
 
-fn summary(audit: Audit) -> List<Text> {
-  count = audit.finding_count()
+// An empty export is a finding too, since a whole team's logs could be missing from the audit.
+pub fn finding_count(audit: Audit, listing: Listing) -> Int {
+  audit.finding_count() + listing.sources.count(source => source.is_empty())
+}
+
+fn summary(audit: Audit, listing: Listing) -> List<Text> {
+  count = finding_count(audit, listing)
   findings = if count == 0 { "no findings" } else { count.with_noun("finding", "findings") }
   [
     "TEAM TRUCK CROSS-CHECK",
@@ -160,8 +166,14 @@ fn hours_section(drivers: [Driver]) -> List<Text> {
 }
 
 fn sources_section(sources: [Source]) -> List<Text> {
-  rows: List<List<Text>> =
-    sources.map(source => [source.file, source.entry_count.with_noun("entry", "entries")])
+  rows: List<List<Text>> = sources.map(source => [
+    source.file,
+    if source.is_empty() {
+      "EMPTY EXPORT"
+    } else {
+      source.entry_count.with_noun("entry", "entries")
+    },
+  ])
   under("EXPORTS READ", columns(rows))
 }
 
