@@ -1,24 +1,7 @@
 # Notes
 
 ## Open questions
-- **Does an unattended stretch spoil a whole berth period?** The spec says that a period counts
-  "only while" the other driver is on duty in the truck, and also that "the period is reported as
-  invalid". The period is reported once, with the minutes that don't count. Its other minutes still
-  count as rest.
-- **What does an export look like?** The spec gives no format, so README.md defines a CSV. It names
-  no source for the truck's motion either, so each entry says whether the truck was moving.
-- **When does a shift begin and end?** There's no roster, so it runs from its first entry to its
-  last, in either log. Time that both logs leave out at its start or end can't be noticed.
-- **Do disputed minutes count toward hours?** They do, as each driver logged them. So berth time
-  counts while the co-driver is logged on duty in the truck, even if the two logs differ on whether
-  it was moving. The disagreement is still reported.
-- **Is off-duty time rest?** It's counted as rest, in the truck or away from it. The report shows it
-  apart from berth rest, so that an officer can leave it out.
-- **Can a driver join or leave a moving truck?** Nothing objects if `aboard` changes with no stop
-  logged. It could be a disagreement.
-- **Does a third person count as "aboard"?** Only the co-driver is looked at. So the report can say
-  "parked with nobody else aboard" while a driver from another shift is in the truck. Those minutes
-  are also reported as two shifts having the truck.
+None.
 
 ## Rules that must always hold
 1. No minute passes the check unless exactly one driver is driving while the truck moves, and
@@ -34,6 +17,20 @@
 8. Changing the capitals in any name changes nobody's hours, and adds or removes no finding.
 
 ## Other rules
+- An export is a CSV file in the form that README.md gives. Each entry says whether the truck was
+  moving, and there's no other source for that.
+- A shift runs from its first entry to its last, in any of its logs. Time that they all leave out at
+  its start or end isn't noticed.
+- Only a berth period's unattended minutes are withheld. The period is reported once, and its other
+  minutes count as rest.
+- Disputed minutes count as each driver logged them. So berth time counts while the co-driver is
+  logged on duty in the truck, even if the sleeper says "stopped" and the co-driver "moving". The
+  disagreement is still reported.
+- Off-duty time is rest, in the truck or away from it. It's shown apart from berth rest.
+- Only the co-driver counts as "aboard". So the report can say "parked with nobody else aboard" while
+  a driver from another shift is in the truck. Those minutes are also reported as two shifts having
+  the truck.
+- Boarding or leaving a moving truck isn't checked.
 - A cell is read as it looks: it's trimmed, invisible characters are dropped, any kind of space is a
   space, and an accent is the same however it was typed. Headers and the words in `status`,
   `aboard` and `motion` may be in any case.

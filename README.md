@@ -78,7 +78,8 @@ length that the co-driver's entries for that shift cover.
 - **Not read:** whatever else is in the folder and isn't hidden, subfolders included. These aren't
   findings, and the section is left out if there are none.
 
-[NOTES.md](NOTES.md) has the finer rules, and the questions that the spec leaves open.
+Boarding or leaving a moving truck isn't checked: `aboard` may change with no stop logged.
+[NOTES.md](NOTES.md) has the finer rules.
 
 ## What's proved and what's tested
 **Proved of the audit,** for any entries and at every minute ([src/audit.stet](src/audit.stet)):
@@ -132,8 +133,8 @@ names, and expect the same audit.
 which names are the same, dates and time zones, and the report's layout. Simulations reorder the
 readers, stall one and fail the disk, which tests that the exports are read at once, that the order
 of reading changes nothing and that every entry that's read reaches the fleet. Scripts run a day of
-2,000 trucks (384,000 entries, which take about a second and 140 MB), and days with thousands of
-drivers on one truck.
+2,000 trucks (384,000 entries, which take about a second and 150 MB), days with thousands of
+drivers on one truck, and a log of 200,000 shifts.
 
 One kind of day is known to be slow. If a single name stands for the co-driver of a whole fleet, the
 time grows as the square of the fleet, to 10 or 20 seconds for 2,000 trucks.
