@@ -143,13 +143,7 @@ fn check_truck(group: Group, entries: ProofOnly<List<Entry>>) -> Truck {
     disagreements: disagreement.find_all(timeline, shifts),
   }
 
-  prove every minute: Minute { truck.shows_gap_edges(own, minute) } by {
-    now = (truck.timeline.at(minute), covering(own, minute))
-    before = (truck.timeline.at(minute - 1), covering(own, minute - 1))
-    after = (truck.timeline.at(minute + 1), covering(own, minute + 1))
-    disagreement.edges_ignore_order(truck.disagreements, minute, truck.shifts, now, before)
-    disagreement.edges_ignore_order(truck.disagreements, minute, truck.shifts, now, after)
-  }
+  prove every minute: Minute { truck.shows_gap_edges(own, minute) }
 
   truck
 }

@@ -78,18 +78,6 @@ pub proof fn order_is_ignored(a: [Entry], b: [Entry], shifts: [Shift], minute: I
   claim is_in_order(a, shifts, minute) == is_in_order(b, shifts, minute)
 }
 
-pub proof fn edges_ignore_order(
-  findings: [Finding<Problem>],
-  minute: Int,
-  shifts: [Shift],
-  now: ([Entry], [Entry]),
-  nearby: ([Entry], [Entry]),
-) {
-  require is_permutation(now.0, now.1) and is_permutation(nearby.0, nearby.1)
-  claim lists_gap_edges(findings, minute, now.0, shifts, nearby.0)
-    == lists_gap_edges(findings, minute, now.1, shifts, nearby.1)
-}
-
 pub fn find_all(timeline: Timeline, shifts: [Shift]) -> List<Finding<Problem>> {
   proved require shift.are_by_start(shifts)
   proved require every shift in shifts { timeline.fits(shift.span) }

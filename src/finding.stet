@@ -58,10 +58,6 @@ pub proof fn carries_on<R: Equal>(
   require are_apart(findings) and findings.has(found) and found.span.has(minute)
   require minute - 1 <= next <= minute + 1 and is_reported(findings, next)
   claim found.span.has(next)
-
-  prove every later in 0..findings.size {
-    every first in 0..later { findings[first].span.end < findings[later].span.start }
-  }
 }
 
 proof fn in_order<R>(verdicts: [Verdict<R>]) {

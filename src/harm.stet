@@ -62,6 +62,7 @@ pub proof fn clean_logs_are_whole(fleet: Fleet, own: Entry, minute: Minute) {
       prove team.span.has(minute) and team.drivers.has(own.driver) and team.drivers.size == 2
       prove now.count(entry => entry.driver == own.driver) == 1
       prove team.drivers[0] != team.drivers[1]
+      prove every driver in team.drivers { now.count(entry => entry.driver == driver) == 1 }
       prove any entry in now { entry.driver == team.drivers[0] }
       prove any entry in now { entry.driver == team.drivers[1] }
     }
@@ -175,10 +176,8 @@ proof fn walks_to_an_entry(
   }
 
   prove disagreement.has_gap(own.driver, now, truck.shifts, minute)
-  prove minute != own.span.start
   next = if minute < own.span.start { minute + 1 } else { minute - 1 }
   nearby = covering(all, next)
-  prove truck.shows_gap_edges(all, minute)
   prove disagreement.lists_gap_edges(truck.disagreements, minute, now, truck.shifts, nearby)
   if not nearby.any(entry => entry.driver == own.driver) {
     prove not disagreement.is_in_order(nearby, truck.shifts, next)

@@ -46,9 +46,6 @@ pub proof fn is_in_or_beside(timeline: Timeline, at: Size, minute: Int) {
   claim every entry in timeline.at(minute) {
     timeline.segments[at].entries.has(entry) or timeline.beside(at).has(entry)
   }
-
-  segments_agree(timeline)
-  segments_are_in_order(timeline)
 }
 
 // Each minute of `span` is in a segment, and no segment is partly in it.

@@ -68,7 +68,6 @@ proof fn edges_are_listed(
   segments_agree(timeline)
   if verdicts.find_where(verdict => verdict.span.has(minute)) is some(at) {
     is_in_or_beside(timeline, at, next)
-    prove timeline.at(minute) == timeline.segments[at].entries
     prove every entry in timeline.at(next) {
       if has_gap(entry.driver, timeline.at(minute), shifts, minute) {
         verdicts[at].entries.has(entry)
@@ -76,6 +75,5 @@ proof fn edges_are_listed(
     }
 
     segments_are_in_order(timeline)
-    prove every other, verdict in verdicts { other == at or not verdict.span.has(minute) }
   }
 }

@@ -15,13 +15,6 @@ proof fn begins(shifts: [Shift], new: Shift, done: [Entry], entry: Entry) {
 
   require new.name == entry.shift and new.span == entry.span and new.drivers == [entry.driver]
   claim are_shifts_of(shifts + [new], done + [entry])
-
-  prove every shift in shifts { shift.sums_up(done + [entry]) } by { stays(shift, done, entry) }
-  prove every earlier in done {
-    earlier.shift != entry.shift or earlier.span.end + 8 * 60 <= entry.span.start
-  }
-
-  prove new.sums_up(done + [entry])
 }
 
 // Any other entry carries on the last shift with its name.
@@ -34,32 +27,8 @@ proof fn carries_on(before: [Shift], after: [Shift], at: Int, done: [Entry], ent
   require is_extended(before[at], after[at], entry)
   claim are_shifts_of(after, done + [entry])
 
-  prove before[at].sums_up(done)
-  prove before[at].span.start <= entry.span.start
-  prove every first in 0..at {
-    if before[first].name == entry.shift {
-      before[first].span.end + 8 * 60 <= before[at].span.start
-    }
-  } by {
-    prove before[first].sums_up(done)
-  }
-
-  prove every earlier in done {
-    if earlier.shift == entry.shift { earlier.span.end <= before[at].span.end }
-  }
-
-  grows(before[at], after[at], done, entry)
   prove every other in 0..after.size { after[other].sums_up(done + [entry]) } by {
     if other != at { stays(before[other], done, entry) }
-  }
-
-  prove after[at].has(entry)
-  prove every earlier in done {
-    any shift in after { shift.has(earlier) }
-  } by {
-    if before.find_where(shift => shift.has(earlier)) is some(place) {
-      prove after[place].has(earlier)
-    }
   }
 }
 
@@ -76,37 +45,10 @@ spec fn is_extended(before: Shift, after: Shift, entry: Entry) -> Bool {
       }
 }
 
-proof fn grows(before: Shift, after: Shift, done: [Entry], entry: Entry) {
-  require before.sums_up(done) and is_extended(before, after, entry)
-  require before.span.start <= entry.span.start
-  require every earlier in done {
-    if earlier.shift == entry.shift { earlier.span.end <= before.span.end }
-  }
-
-  claim after.sums_up(done + [entry])
-
-  prove (done + [entry]).has(entry)
-  prove every from in after.span.start..after.span.end {
-    not is_break(done + [entry], after.name, from)
-  } by {
-    if from < before.span.end {
-      prove not is_break(done, before.name, from)
-    } else {
-      prove not misses(entry, from)
-    }
-  }
-}
-
 proof fn stays(shift: Shift, done: [Entry], entry: Entry) {
   require shift.sums_up(done)
   require shift.name != entry.shift or shift.span.end + 8 * 60 <= entry.span.start
   claim shift.sums_up(done + [entry])
-
-  prove every from in shift.span.start..shift.span.end {
-    not is_break(done + [entry], shift.name, from)
-  } by {
-    prove not is_break(done, shift.name, from)
-  }
 }
 
 proof fn order_is_ignored(shift: Shift, sorted: Shift, entries: [Entry]) {
@@ -157,8 +99,6 @@ proof fn has_just_the_crew(shift: Shift, own: Entry, entries: [Entry]) {
 
   prove every entry in entries {
     is_same_shift(entry, own, entries) == (entry.truck == own.truck and shift.has(entry))
-  } by {
-    has_the_same_shift(shift, entry, own, entries)
   }
 }
 
@@ -167,9 +107,4 @@ pub proof fn has_the_same_shift(shift: Shift, other: Entry, own: Entry, entries:
   require entries.has(other)
   require shift.has(own) and shift.sums_up(fleet.on_truck(entries, own.truck))
   claim is_same_shift(other, own, entries) == (other.truck == own.truck and shift.has(other))
-
-  if other.truck == own.truck and other.shift == own.shift {
-    prove fleet.on_truck(entries, own.truck).has(other)
-    prove misses(other, shift.span.start - 8 * 60) and misses(other, shift.span.end)
-  }
 }
