@@ -156,6 +156,12 @@ fn judge(timeline: Timeline, place: Size, shifts: [Shift]) -> Verdict<Problem> {
 
   claim is_verdict_on(result, timeline.segments[place], timeline.beside(place), shifts)
 
+  // It has no entry but the segment's own, and those at the edges of its gaps.
+  claim every entry in result.entries {
+    timeline.entries_in(place).has(entry)
+      or (timeline.beside(place).has(entry) and result.reasons.has(:gap(entry.driver)))
+  }
+
   segment = timeline.segments[place]
   var on_shift = Set<Text>()
   for at, shift in shifts {
@@ -182,6 +188,10 @@ fn judge(timeline: Timeline, place: Size, shifts: [Shift]) -> Verdict<Problem> {
 fn gap_edges(problems: [Problem], timeline: Timeline, place: Size) -> List<Entry> {
   claim every entry in timeline.beside(place) {
     if problems.has(:gap(entry.driver)) { result.has(entry) }
+  }
+
+  claim every entry in result {
+    timeline.beside(place).has(entry) and problems.has(:gap(entry.driver))
   }
 
   var missing = Set<Text>()
