@@ -27,9 +27,9 @@ None.
   logged on duty in the truck, even if the sleeper says "stopped" and the co-driver "moving". The
   disagreement is still reported.
 - Off-duty time is rest, in the truck or away from it. It's shown apart from berth rest.
-- Only the co-driver counts as "aboard". So the report can say "parked with nobody else aboard" while
-  a driver from another shift is in the truck. Those minutes are also reported as two shifts having
-  the truck.
+- Only the co-driver counts as "aboard". So the report can say "parked with nobody else aboard"
+  while a driver from another shift is in the truck. Those minutes are also reported as two shifts
+  having the truck.
 - Boarding or leaving a moving truck isn't checked.
 - A cell is read as it looks: it's trimmed, invisible characters are dropped, any kind of space is a
   space, and an accent is the same however it was typed. Headers and the words in `status`,
@@ -44,7 +44,8 @@ None.
   row is an overlap.
 - A name that starts with a dot is hidden, and is neither read nor listed. A subfolder isn't read,
   even if it's named like an export. Both lists of files are sorted by name, capitals first.
-- A folder with no entries at all is refused. So is an export with no header, such as one of 0 bytes.
+- A folder with no entries at all is refused. So is one with an export that has no header, such
+  as a file of 0 bytes.
 - A link that leads out of the folder is refused, like any export that can't be read.
 - A row with only commas and spaces is skipped. Every invalid row is listed, but a misplaced quote
   or carriage return ends the reading of its export, since the rows after it can't be told apart.

@@ -59,9 +59,9 @@ are ignored. See [example/ann.csv](example/ann.csv).
 Names that differ only in capitals are the same name: `JOSÉ` is `José`, but `Jose` isn't.
 
 A shift ends once 8 hours or more pass that no entry with its truck and shift name covers. Later
-entries with that name are another shift, with its own drivers. So **a gap of 8 hours or more in both
-logs shows only as two shifts,** and isn't a finding. A shorter one is a gap, and so is a hole of any
-length that the co-driver's entries for that shift cover.
+entries with that name are another shift, with its own drivers. So **a gap of 8 hours or more in
+both logs shows only as two shifts,** and isn't a finding. A shorter one is a gap, and so is a hole
+of any length that the co-driver's entries for that shift cover.
 
 ## What it reports
 - **Disagreement:** an unbroken run of minutes in which the logs differ on the truck's motion, more
@@ -90,8 +90,8 @@ Boarding or leaving a moving truck isn't checked: `aboard` may change with no st
 - A truck's timeline has just the entries that cover each minute.
 - A truck's minute is in a disagreement if it has one of the faults listed above, and only then.
   It's in just one, which lists all of that minute's entries, and so are the bad minutes next to it.
-- A disagreement also lists the driver's entries at the edges of each gap.
 - The same goes for the minutes at which a driver is logged on two trucks.
+- A disagreement also lists the missing driver's entries at the edges of each gap.
 - A berth minute is rest just if it's the driver's only entry, the shift has one other driver, and
   that driver's only entry is on duty or driving in the same truck. Each berth period with any other
   minute is reported whole and once, with just those minutes marked, and no other period is.
@@ -108,14 +108,16 @@ Boarding or leaving a moving truck isn't checked: `aboard` may change with no st
 
 **Proved of the names** ([src/names.stet](src/names.stet)): giving each name one spelling loses no
 entry and changes nothing else in it, and two names end up the same just if they have the same key.
-That the key ignores capitals and nothing more, and which spelling is printed, are only tested.
+That the key ignores just capitals, which spelling is printed, and that the audit is given the
+respelled entries are only tested.
 
 **Proved of the command:**
 - If an export that it tries to read is unreadable, or the parser finds a mistake in it, the command
   exits with 2 and makes no report.
 - Once a report is written, the command exits with 0 if there are no findings, and with 1 if there
   are any. A shift that isn't a team counts as one, and so does an empty export.
-- Each name in the folder that isn't hidden is handed to the report, as read or as not read.
+- Reading the folder lists each name that isn't hidden, as read or as not read. That it's in the
+  right list is only tested.
 
 The proofs begin with the entries that reach the fleet, and end before the audit is put into words.
 They're about runs that finish. These are checked at run time, and would stop the command with no
