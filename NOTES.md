@@ -15,6 +15,10 @@ None.
 6. The same exports give the same report, whichever log is read first.
 7. No report is made from part of the exports.
 8. Changing the capitals in any name changes nobody's hours, and adds or removes no finding.
+9. With `--limits`, every driving minute past a limit is reported once, and no other minute is
+   reported as over the limit.
+10. No invalid berth minute and no gap ever counts toward a rest.
+11. `--limits` changes no other finding, and nothing in HOURS.
 
 ## Other rules
 - An export is a CSV file in the form that README.md gives. Each entry says whether the truck was
@@ -39,7 +43,18 @@ None.
 - A name is printed everywhere as the earliest entry in the folder spells it in that column. Ties go
   by file name, and then by line. Trucks and drivers are sorted by the printed name.
 - Midnight is `00:00` of the next day. A row with `24:00` is invalid.
-- Time between a driver's shifts isn't a gap, and isn't rest unless it's logged.
+- Time between a driver's shifts isn't a gap. It's off duty for the limits, and isn't in HOURS.
+- For the limits, a gap is a minute of a driver's shift that they've logged on no truck. One that's
+  logged on another truck counts as it does in HOURS, though the first truck still reports a gap.
+- A rest before the driver's first work can't begin a pair, and nor can one that counts 10:00, since
+  neither began after the count's start. Either can be the longest rest.
+- A pair takes its rests out of the 14 hours even for driving that came before it was completed, but
+  the 11 hours start again only for driving after it.
+- Every paired rest since the count's start is left out of the 14 hours, even one whose partner is
+  from before that start. Its invalid berth minutes aren't left out.
+- On-duty time and invalid berth time can be part of a break.
+- An OVER THE LIMIT finding lists all of the driver's entries for its minutes, even one that only
+  overlaps the driving.
 - A log may be split over several files, and a file may hold several logs, in any order. A repeated
   row is an overlap.
 - A name that starts with a dot is hidden, and is neither read nor listed. A subfolder isn't read,
