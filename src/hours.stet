@@ -84,7 +84,7 @@ fn minutes_of(stretches: [Stretch], kind: Kind) -> Int {
 }
 
 // Where a driver's own entries overlap, the least restful one decides.
-fn kind_of(stretch: Stretch) -> Kind {
+pub fn kind_of(stretch: Stretch) -> Kind {
   if stretch.own.is_empty() { return :unlogged }
   if stretch.own.any(entry => entry.status is :driving) { return :driving }
   if stretch.own.any(entry => entry.status is :on_duty) { return :on_duty }
