@@ -5,12 +5,14 @@ import time
 import ./berth { Objection }
 import ./disagreement { Problem }
 import ./double_booking { Conflict }
+import ./duty
 import ./entry { Entry }
 import ./finding { Finding }
 import ./fleet { Fleet, Group, by_driver, on_truck }
 import ./hours { Hours }
+import ./limits { Limits }
 import ./shift { Shift, Teams }
-import ./span { Minute, first_minute, last_minute }
+import ./span { Minute, Span, first_minute, last_minute }
 import ./timeline { Timeline, covering, logged }
 
 pub data Truck {
@@ -27,6 +29,7 @@ pub data Driver {
   double_bookings: List<Finding<Conflict>>,
   invalid_berth: List<Finding<Objection>>,
   hours: Hours,
+  limits: Limits?,  // if they were checked
 }
 
 pub data Audit { trucks: List<Truck>, drivers: List<Driver> }
@@ -66,7 +69,7 @@ spec fn Driver.has_right_double_bookings(self, entries: [Entry]) -> Bool {
   }
 }
 
-pub fn of(fleet: Fleet) -> Audit {
+pub fn of(fleet: Fleet, checks_limits: Bool = false) -> Audit {
   // Each truck is checked once, with the shifts that its entries name.
   claim result.trucks.all_distinct(truck => truck.name)
   claim every entry in fleet.entries {
@@ -108,7 +111,16 @@ pub fn of(fleet: Fleet) -> Audit {
   teams = pair_up(trucks, fleet.entries)
   drivers = fleet.drivers()
   logs = lay_out(drivers, fleet.entries)
-  Audit { trucks, drivers: drivers.map(group => check_driver(group, teams, logs, fleet.entries)) }
+  shifts = if checks_limits {
+    shift.by_driver(trucks.flat_map(truck => truck.shifts))
+  } else {
+    none
+  }
+
+  Audit {
+    trucks,
+    drivers: drivers.map(group => check_driver(group, teams, logs, shifts, fleet.entries)),
+  }
 }
 
 fn check_truck(group: Group, entries: ProofOnly<List<Entry>>) -> Truck {
@@ -195,10 +207,12 @@ fn log_of(driver: Group, entries: ProofOnly<List<Entry>>) -> Timeline {
 }
 
 // A driver is checked across all trucks, since one who changes trucks still has only one day.
+// The limits are checked just if there are `shifts`, which has every driver's.
 fn check_driver(
   group: Group,
   teams: Teams,
   logs: Map<Text, Timeline>,
+  shifts: Map<Text, List<Span>>?,
   entries: ProofOnly<List<Entry>>,
 ) -> Driver {
   proved require teams.are_right_for(entries)
@@ -225,6 +239,10 @@ fn check_driver(
     double_bookings: double_booking.find_all(log),
     invalid_berth: berth.invalid_periods(stretches, entries, proof_only(group.name)),
     hours: hours.add_up(stretches, entries, proof_only(group.name)),
+    limits: shifts.map(by_name => {
+      own = by_name.get(group.name) else panic("every driver has a shift")
+      limits.check(duty.of(stretches, own))
+    }),
   }
 }
 

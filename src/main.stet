@@ -1,4 +1,4 @@
-// crosscheck [--timeline] FOLDER
+// crosscheck [--timeline] [--limits] FOLDER
 import cli
 import io
 import system
@@ -14,6 +14,7 @@ const exit_output_lost: u8 = 3
 data Options {
   folder: cli.File,  // the day's exports, as .csv files
   timeline: Bool,    // also print each truck's whole timeline
+  limits: Bool,      // also check each driver against the driving limits
 }
 
 Options is cli.Cli { folder as "FOLDER" }
@@ -22,7 +23,7 @@ fn complain(message: Str) { Log.line("crosscheck: {system.unquoted_line(message)
 
 fn main() -> u8 {
   // The audit is of the fleet that was read, and there's no report if the folder was refused.
-  claim before audit.of(audited) {
+  claim before audit.of(audited, _) {
     last ingest.read_folder returned day and identical(audited, day.1)
   }
 
@@ -37,7 +38,7 @@ fn main() -> u8 {
 
   // Unless the report was lost, the exit code says whether there are any findings.
   claim every ingest.read_folder(_) returned day {
-    every audit.of(_) returned checked {
+    every audit.of(_, _) returned checked {
       if io.with_stdout failed _ {
         result == 3
       } else if checked.is_clean() and every source in day.0.sources { source.entry_count > 0 } {
@@ -59,7 +60,7 @@ fn main() -> u8 {
     return exit_no_report
   }
 
-  checked = audit.of(fleet)
+  checked = audit.of(fleet, options.limits)
   io.with_stdout(print => print(report.render(checked, listing, options.timeline))) catch e {
     complain("the report is incomplete: {e}")
     return exit_output_lost

@@ -88,6 +88,24 @@ test "--timeline sets the two logs side by side" with scenarios {
   })
 }
 
+test "--limits adds a section after the hours" with scenarios {
+  with_logs(() => {
+    expect run_command("--limits day") == CommandResult {
+      stdout: run_command("day").stdout.replace(
+        "EXPORTS READ",
+        """
+          LIMITS
+            Driver  Longest rest
+            Ann             3:30
+            Bob             4:30
+
+          EXPORTS READ
+          """,
+      ),
+    }
+  })
+}
+
 test "a disagreement is shown with both drivers' entries" with scenarios {
   with_logs(() => {
     write_file("day/bob.CSV", bob.replace("16:30Z", "16:20Z"))

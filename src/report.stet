@@ -18,6 +18,10 @@ pub fn render(audit: Audit, listing: Listing, shows_timelines: Bool) -> Text {
   }
 
   sections.push(hours_section(audit.drivers))
+  if audit.drivers.any(driver => driver.limits is not none) {
+    sections.push(limits_section(audit.drivers))
+  }
+
   sections.push(sources_section(listing.sources))
   if not listing.unread.is_empty() { sections.push(under("NOT READ", listing.unread)) }
 
@@ -163,6 +167,16 @@ fn hours_section(drivers: [Driver]) -> List<Text> {
   }
 
   under("HOURS", columns(rows, [:left, :right, :right, :right, :right, :right, :right]))
+}
+
+fn limits_section(drivers: [Driver]) -> List<Text> {
+  var rows: List<List<Text>> = [["Driver", "Longest rest"]]
+  for driver in drivers {
+    limits = driver.limits else panic("the limits are checked for every driver or for none")
+    rows.push([driver.name, clock.length(limits.longest_rest)])
+  }
+
+  under("LIMITS", columns(rows, [:left, :right]))
 }
 
 fn sources_section(sources: [Source]) -> List<Text> {

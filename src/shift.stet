@@ -111,6 +111,16 @@ pub fn find_all(entries: [Entry]) -> List<Shift> {
 
 pub fn Shift.is_team(self) -> Bool { @drivers.size == 2 }
 
+// Returns the times of each driver's shifts.
+pub fn by_driver(shifts: [Shift]) -> Map<Text, List<Span>> {
+  var spans = Map<Text, List<Span>>()
+  for shift in shifts {
+    for driver in shift.drivers { spans.get_or_insert(driver, []).push(shift.span) }
+  }
+
+  spans
+}
+
 // They name the same truck and shift, and there's no break between them.
 pub spec fn is_same_shift(a: Entry, b: Entry, entries: [Entry]) -> Bool {
   a.truck == b.truck
