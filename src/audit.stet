@@ -10,7 +10,7 @@ import ./entry { Entry }
 import ./finding { Finding }
 import ./fleet { Fleet, Group, by_driver, on_truck }
 import ./hours { Hours }
-import ./limits { Limits }
+import ./limits { Excess, Limits }
 import ./shift { Shift, Teams }
 import ./span { Minute, Span, first_minute, last_minute }
 import ./timeline { Timeline, covering, logged }
@@ -241,7 +241,7 @@ fn check_driver(
     hours: hours.add_up(stretches, entries, proof_only(group.name)),
     limits: shifts.map(by_name => {
       own = by_name.get(group.name) else panic("every driver has a shift")
-      limits.check(duty.of(stretches, own))
+      limits.check(duty.of(stretches, own), log)
     }),
   }
 }
@@ -254,7 +254,14 @@ spec fn Truck.is_clean(self) -> Bool {
   @disagreements.is_empty() and every shift in @shifts { shift.drivers.size == 2 }
 }
 
-spec fn Driver.is_clean(self) -> Bool { @double_bookings.is_empty() and @invalid_berth.is_empty() }
+spec fn Driver.is_clean(self) -> Bool {
+  @double_bookings.is_empty() and @invalid_berth.is_empty() and @over_limit().is_empty()
+}
+
+pub fn Driver.over_limit(self) -> [Finding<Excess>] {
+  limits = @limits else return []
+  limits.over
+}
 
 pub fn Truck.finding_count(self) -> Int {
   claim result >= 0 and (result == 0) == @is_clean()
@@ -265,7 +272,7 @@ pub fn Truck.finding_count(self) -> Int {
 pub fn Driver.finding_count(self) -> Int {
   claim result >= 0 and (result == 0) == @is_clean()
 
-  @double_bookings.size + @invalid_berth.size
+  @double_bookings.size + @invalid_berth.size + @over_limit().size
 }
 
 pub fn Audit.finding_count(self) -> Int {

@@ -19,6 +19,12 @@ pub fn period(span: Span, utc_offset: time.Offset) -> Text {
   "{start_date} {start_time} to {end} ({length(span.minutes())})"
 }
 
+// As in 2027-01-06 06:00.
+pub fn instant(minute: Int, utc_offset: time.Offset) -> Text {
+  (date, time_of_day) = local(minute + utc_offset)
+  "{date} {time_of_day}"
+}
+
 fn local(minute: Int) -> (time.Date, Text) {
   moment = Moment.from_seconds(minute * 60)
   of_day = time.time_of_day(moment)
@@ -27,5 +33,6 @@ fn local(minute: Int) -> (time.Date, Text) {
 
 expect length(0) == "0:00" and length(1505) == "25:05"
 expect zone(0) == "UTC" and zone(-360) == "UTC-06:00" and zone(345) == "UTC+05:45"
+expect instant(30, -60) == "1969-12-31 23:30"
 expect period(Span { start: 60, end: 90 }, 0) == "1970-01-01 01:00 to 01:30 (0:30)"
 expect period(Span { start: 0, end: 90 }, -60) == "1969-12-31 23:00 to 1970-01-01 00:30 (1:30)"

@@ -1,10 +1,79 @@
 // Checks a driver against the driving limits.
 import ./duty { Duty }
+import ./finding { Cause, Finding }
 import ./rest
+import ./span { Minute, Span }
+import ./tally { Tally }
+import ./timeline { Timeline }
 
-// All in minutes.
-pub data Limits { longest_rest: Int }
+// The shortest time with no driving and no gap that's a break.
+const break_minutes = 30
 
-pub fn check(duty: Duty) -> Limits {
-  Limits { longest_rest: rest.find_all(duty).map(rest => rest.counted).max() else 0 }
+pub table Limit | allowed: Int {
+  without_break | 8 * 60
+}
+
+// A limit that has been reached, and the time that it was counted from.
+pub data Excess { limit: Limit, from: Minute }
+
+// The numbers are in minutes. What's left is as of the end of the driver's last shift.
+pub data Limits { over: List<Finding<Excess>>, longest_rest: Int, until_break: Int }
+
+pub fn Limits.minutes_over(self) -> Int { @over.sum(found => found.span.minutes()) }
+
+pub fn check(duty: Duty, log: Timeline) -> Limits {
+  clocks = Clocks.new(duty)
+  Limits {
+    over: duty.runs([:driving]).filter_map(drive => judge(drive, clocks, log)),
+    longest_rest: rest.find_all(duty).map(rest => rest.counted).max() else 0,
+    until_break: clocks.left(:without_break, duty.span.end),
+  }
+}
+
+// No clock stops or starts again during an unbroken drive, so a limit that's reached stays reached.
+fn judge(drive: Span, clocks: Clocks, log: Timeline) -> Finding<Excess>? {
+  var causes = List<Cause<Excess>>()
+  for limit in Limit.all {
+    left = clocks.left(limit, drive.start)
+    if left >= drive.minutes() { continue }
+    reason = Excess { limit, from: clocks.counted_from(limit, drive.start) }
+    causes.push(Cause { span: Span { ..drive, start: drive.start + left }, reason })
+  }
+
+  causes.sort_by(cause => cause.span.start)
+  span = (try causes.first()).span
+  Finding { span, causes, entries: Set.of(log.during(span).flat_map(part => part.entries)).keys() }
+}
+
+// Says how a driver stands against each limit as a minute begins.
+type Clocks { start: Minute, driving: Tally, breaks: List<Span> }
+
+fn Clocks.new(duty: Duty) -> Clocks {
+  pauses = duty.runs([:on_duty, :off_duty, :berth_rest, :invalid_berth])
+  Clocks {
+    start: duty.span.start,
+    driving: tally.of(duty.runs([:driving])),
+    breaks: pauses.filter(pause => pause.minutes() >= break_minutes),
+  }
+}
+
+fn Clocks.left(self, limit: Limit, minute: Minute) -> Int {
+  used = match limit {
+    :without_break => @driving.between(@last_break(minute), minute)
+  }
+
+  max(limit.allowed - used, 0)
+}
+
+// `minute` is one of driving.
+fn Clocks.counted_from(self, limit: Limit, minute: Minute) -> Minute {
+  match limit {
+    :without_break => @driving.first_from(@last_break(minute)) else panic("the driver is driving")
+  }
+}
+
+// Returns when the last break ended, or else when the log began.
+fn Clocks.last_break(self, minute: Minute) -> Minute {
+  ended = @breaks.partition_point(pause => pause.end <= minute)
+  if ended == 0 { @start } else { @breaks[ended - 1].end }
 }

@@ -40,3 +40,45 @@ test "a minute of work ends a rest" {
 }
 
 expect limits_of([(:on_duty, 1h), (:gap, 11h)]).longest_rest == 0
+
+// A limit that's counted from `from`, and is exceeded from `start` to `end`.
+fn past(limit: Limit, from: Duration, start: Duration, end: Duration) -> Cause<Excess> {
+  span = Span { start: minutes(start), end: minutes(end) }
+  Cause { span, reason: Excess { limit, from: minutes(from) } }
+}
+
+fn Limits.causes(self) -> List<Cause<Excess>> { @over.flat_map(found => found.causes) }
+
+test "exactly 8 hours of driving is allowed, and so is other work after it" {
+  limits = limits_of([(:driving, 8h), (:on_duty, 29m)])
+  expect limits.over.is_empty() and limits.until_break == 0
+}
+
+test "a break may be made of anything but driving and gaps" {
+  limits = limits_of([
+    (:driving, 8h),
+    (:on_duty, 10m),
+    (:invalid_berth, 10m),
+    (:berth_rest, 5m),
+    (:off_duty, 5m),
+    (:driving, 1h),
+  ])
+  expect limits.over.is_empty() and limits.until_break == minutes(7h)
+}
+
+test "29 minutes aren't a break, and a gap doesn't complete one" {
+  limits = limits_of([
+    (:on_duty, 10m),
+    (:driving, 470m),
+    (:off_duty, 29m),
+    (:gap, 2m),
+    (:off_duty, 29m),
+    (:driving, 1h),
+  ])
+  expect limits.causes() == [past(:without_break, 10m, 9h + 10m, 10h)]
+}
+
+test "each unbroken run of minutes over the limit is one finding" {
+  limits = limits_of([(:driving, 8h), (:driving, 1h), (:on_duty, 1m), (:driving, 59m)])
+  expect limits.over.size == 2 and limits.minutes_over() == minutes(119m)
+}

@@ -95,14 +95,37 @@ test "--limits adds a section after the hours" with scenarios {
         "EXPORTS READ",
         """
           LIMITS
-            Driver  Longest rest
-            Ann             3:30
-            Bob             4:30
+            Driver  Longest rest  Over limit  Until break
+            Ann             3:30        0:00         8:00
+            Bob             4:30        0:00         4:30
 
           EXPORTS READ
           """,
       ),
     }
+  })
+}
+
+test "driving past a limit is a finding, with the driver's own entries" with scenarios {
+  scenarios.run(main, autostart: false, () => {
+    write_export("t1.csv", [
+      "Ann,T1,day,2027-01-06T06:00-06:00,2027-01-06T14:00-06:00,driving,yes,moving",
+      "Ann,T1,day,2027-01-06T14:00-06:00,2027-01-06T14:10-06:00,driving,yes,moving",
+      "Ann,T1,day,2027-01-06T14:10-06:00,2027-01-06T14:30-06:00,driving,yes,moving",
+      "Bob,T1,day,2027-01-06T06:00-06:00,2027-01-06T14:30-06:00,sleeper,yes,moving",
+    ])
+    expect run_command("day").exit_code == 0
+    result = run_command("--limits day")
+    expect result.exit_code == 1 and result.stdout.contains("Checked 1 truck: 1 finding.")
+    expect result.stdout.contains("""
+      DRIVER Ann (times are UTC-06:00)
+        OVER THE LIMIT 2027-01-06 14:00 to 14:30 (0:30)
+          - past 8 hours of driving with no break (from 2027-01-06 06:00)
+          Ann  T1  2027-01-06 14:00 to 14:10 (0:10)  driving, moving  t1.csv:3
+          Ann  T1  2027-01-06 14:10 to 14:30 (0:20)  driving, moving  t1.csv:4
+
+      HOURS
+      """)
   })
 }
 

@@ -9,6 +9,7 @@ import ./disagreement { Problem }
 import ./entry { Entry }
 import ./finding { Finding }
 import ./ingest { Listing, Source }
+import ./limits { Excess }
 
 pub fn render(audit: Audit, listing: Listing, shows_timelines: Bool) -> Text {
   var sections: List<List<Text>> = [summary(audit, listing)]
@@ -89,6 +90,15 @@ fn driver_section(driver: Driver) -> List<Text> {
     lines += finding_lines("INVALID BERTH PERIOD", period, driver.utc_offset, describe_objection)
   }
 
+  for found in driver.over_limit() {
+    lines += finding_lines(
+      "OVER THE LIMIT",
+      found,
+      driver.utc_offset,
+      excess => describe_excess(excess, driver.utc_offset),
+    )
+  }
+
   under("DRIVER {driver.name} (times are {clock.zone(driver.utc_offset)})", lines)
 }
 
@@ -102,6 +112,14 @@ fn describe_objection(objection: Objection) -> Text {
     :co_driver_away => "the co-driver isn't in the truck"
     :co_driver_not_on_duty => "the co-driver is aboard but not on duty"
   }
+}
+
+fn describe_excess(excess: Excess, utc_offset: time.Offset) -> Text {
+  limit = match excess.limit {
+    :without_break => "8 hours of driving with no break"
+  }
+
+  "past {limit} (from {clock.instant(excess.from, utc_offset)})"
 }
 
 fn finding_lines<R>(
@@ -170,13 +188,14 @@ fn hours_section(drivers: [Driver]) -> List<Text> {
 }
 
 fn limits_section(drivers: [Driver]) -> List<Text> {
-  var rows: List<List<Text>> = [["Driver", "Longest rest"]]
+  var rows: List<List<Text>> = [["Driver", "Longest rest", "Over limit", "Until break"]]
   for driver in drivers {
     limits = driver.limits else panic("the limits are checked for every driver or for none")
-    rows.push([driver.name, clock.length(limits.longest_rest)])
+    figures = [limits.longest_rest, limits.minutes_over(), limits.until_break]
+    rows.push([driver.name] + figures.map(minutes => clock.length(minutes)))
   }
 
-  under("LIMITS", columns(rows, [:left, :right]))
+  under("LIMITS", columns(rows, [:left, :right, :right, :right]))
 }
 
 fn sources_section(sources: [Source]) -> List<Text> {

@@ -1,5 +1,5 @@
 // Counts some of a driver's minutes between any two times, without going through them.
-import ./span { Span }
+import ./span { Minute, Span }
 
 // `totals[at]` is the number of minutes in the spans before position `at`.
 pub type Tally { spans: List<Span>, totals: List<Int> }
@@ -19,6 +19,12 @@ fn Tally.before(self, minute: Int) -> Int {
   @totals[at] + max(minute - next.start, 0)
 }
 
+// Returns the first of the tally's minutes that isn't before `from`.
+pub fn Tally.first_from(self, from: Minute) -> Minute? {
+  next = try @spans.get(@spans.partition_point(span => span.end <= from))
+  max(next.start, from)
+}
+
 test "a tally counts the minutes of its spans" {
   spans: List<Span> = [
     Span { start: 1, end: 3 },
@@ -27,7 +33,9 @@ test "a tally counts the minutes of its spans" {
   ]
   tally = of(spans)
   from = each(0..11)
+  minutes = [1, 2, 3, 6, 7, 8]
+  expect tally.first_from(from) == minutes.filter(minute => from <= minute).min()
   for to in from..11 {
-    expect tally.between(from, to) == [1, 2, 3, 6, 7, 8].count(minute => from <= minute < to)
+    expect tally.between(from, to) == minutes.count(minute => from <= minute < to)
   }
 }
