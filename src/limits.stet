@@ -1,7 +1,7 @@
 // Checks a driver against the driving limits.
 import ./duty { Duty }
 import ./finding { Cause, Finding }
-import ./rest
+import ./rest { Count, Rest }
 import ./span { Minute, Span }
 import ./tally { Tally }
 import ./timeline { Timeline }
@@ -9,7 +9,10 @@ import ./timeline { Timeline }
 // The shortest time with no driving and no gap that's a break.
 const break_minutes = 30
 
+// Reasons that begin together are listed in this order.
 pub table Limit | allowed: Int {
+  driving       | 11 * 60
+  window        | 14 * 60
   without_break | 8 * 60
 }
 
@@ -17,15 +20,24 @@ pub table Limit | allowed: Int {
 pub data Excess { limit: Limit, from: Minute }
 
 // The numbers are in minutes. What's left is as of the end of the driver's last shift.
-pub data Limits { over: List<Finding<Excess>>, longest_rest: Int, until_break: Int }
+pub data Limits {
+  over: List<Finding<Excess>>,
+  longest_rest: Int,
+  driving_left: Int,
+  window_left: Int,
+  until_break: Int,
+}
 
 pub fn Limits.minutes_over(self) -> Int { @over.sum(found => found.span.minutes()) }
 
 pub fn check(duty: Duty, log: Timeline) -> Limits {
-  clocks = Clocks.new(duty)
+  rests = rest.find_all(duty)
+  clocks = Clocks.new(duty, rests)
   Limits {
     over: duty.runs([:driving]).filter_map(drive => judge(drive, clocks, log)),
-    longest_rest: rest.find_all(duty).map(rest => rest.counted).max() else 0,
+    longest_rest: rests.map(rest => rest.counted).max() else 0,
+    driving_left: clocks.left(:driving, duty.span.end),
+    window_left: clocks.left(:window, duty.span.end),
     until_break: clocks.left(:without_break, duty.span.end),
   }
 }
@@ -46,12 +58,13 @@ fn judge(drive: Span, clocks: Clocks, log: Timeline) -> Finding<Excess>? {
 }
 
 // Says how a driver stands against each limit as a minute begins.
-type Clocks { start: Minute, driving: Tally, breaks: List<Span> }
+type Clocks { began: Minute, count: Count, driving: Tally, breaks: List<Span> }
 
-fn Clocks.new(duty: Duty) -> Clocks {
+fn Clocks.new(duty: Duty, rests: List<Rest>) -> Clocks {
   pauses = duty.runs([:on_duty, :off_duty, :berth_rest, :invalid_berth])
   Clocks {
-    start: duty.span.start,
+    began: duty.span.start,
+    count: Count.new(rests, duty.span.start),
     driving: tally.of(duty.runs([:driving])),
     breaks: pauses.filter(pause => pause.minutes() >= break_minutes),
   }
@@ -59,6 +72,8 @@ fn Clocks.new(duty: Duty) -> Clocks {
 
 fn Clocks.left(self, limit: Limit, minute: Minute) -> Int {
   used = match limit {
+    :driving => @driving.between(@count.start(minute), minute)
+    :window => minute - @count.start(minute)
     :without_break => @driving.between(@last_break(minute), minute)
   }
 
@@ -68,6 +83,7 @@ fn Clocks.left(self, limit: Limit, minute: Minute) -> Int {
 // `minute` is one of driving.
 fn Clocks.counted_from(self, limit: Limit, minute: Minute) -> Minute {
   match limit {
+    :driving | :window => @count.start(minute)
     :without_break => @driving.first_from(@last_break(minute)) else panic("the driver is driving")
   }
 }
@@ -75,5 +91,5 @@ fn Clocks.counted_from(self, limit: Limit, minute: Minute) -> Minute {
 // Returns when the last break ended, or else when the log began.
 fn Clocks.last_break(self, minute: Minute) -> Minute {
   ended = @breaks.partition_point(pause => pause.end <= minute)
-  if ended == 0 { @start } else { @breaks[ended - 1].end }
+  if ended == 0 { @began } else { @breaks[ended - 1].end }
 }

@@ -82,3 +82,37 @@ test "each unbroken run of minutes over the limit is one finding" {
   limits = limits_of([(:driving, 8h), (:driving, 1h), (:on_duty, 1m), (:driving, 59m)])
   expect limits.over.size == 2 and limits.minutes_over() == minutes(119m)
 }
+
+fn Limits.left(self) -> [Int; 3] { [@driving_left, @window_left, @until_break] }
+
+const in_full = [11 * 60, 14 * 60, 8 * 60]
+
+test "a driver with no work has all three limits in full" {
+  expect limits_of([(:berth_rest, 3h), (:invalid_berth, 20h)]).left() == in_full
+}
+
+test "the count starts at the first work, of whatever kind" {
+  work = each(Activity.on_duty, :gap)
+  limits = limits_of([(:off_duty, 3h), (work, 13h), (:driving, 2h), (:on_duty, 1h)])
+  expect limits.causes() == [past(:window, 3h, 17h, 18h)]
+}
+
+test "a rest of 10 hours starts the count again, and one a minute shorter doesn't" {
+  expect limits_of([(:driving, 8h), (:off_duty, 10h), (:driving, 4h)]).over.is_empty()
+  expect limits_of([(:driving, 8h), (:off_duty, 599m), (:invalid_berth, 1m), (:driving, 4h)])
+      .causes()
+    == [past(:window, 0h, 18h, 22h), past(:driving, 0h, 21h, 22h)]
+}
+
+test "a rest that runs to the end of the last shift ends there" {
+  expect limits_of([(:driving, 8h), (:berth_rest, 10h)]).left() == in_full
+}
+
+test "reasons that begin together come in the order of the limits" {
+  limits = limits_of([(:driving, 3h), (:on_duty, 3h), (:driving, 9h)])
+  expect limits.causes() == [
+    past(:driving, 0h, 14h, 15h),
+    past(:window, 0h, 14h, 15h),
+    past(:without_break, 6h, 14h, 15h),
+  ]
+}

@@ -95,9 +95,9 @@ test "--limits adds a section after the hours" with scenarios {
         "EXPORTS READ",
         """
           LIMITS
-            Driver  Longest rest  Over limit  Until break
-            Ann             3:30        0:00         8:00
-            Bob             4:30        0:00         4:30
+            Driver  Longest rest  Over limit  Driving left  Window left  Until break
+            Ann             3:30        0:00          7:00         6:00         8:00
+            Bob             4:30        0:00          7:30        10:30         4:30
 
           EXPORTS READ
           """,

@@ -116,6 +116,8 @@ fn describe_objection(objection: Objection) -> Text {
 
 fn describe_excess(excess: Excess, utc_offset: time.Offset) -> Text {
   limit = match excess.limit {
+    :driving => "11 hours of driving"
+    :window => "the 14th hour"
     :without_break => "8 hours of driving with no break"
   }
 
@@ -188,14 +190,22 @@ fn hours_section(drivers: [Driver]) -> List<Text> {
 }
 
 fn limits_section(drivers: [Driver]) -> List<Text> {
-  var rows: List<List<Text>> = [["Driver", "Longest rest", "Over limit", "Until break"]]
+  var rows: List<List<Text>> = [
+    ["Driver", "Longest rest", "Over limit", "Driving left", "Window left", "Until break"],
+  ]
   for driver in drivers {
     limits = driver.limits else panic("the limits are checked for every driver or for none")
-    figures = [limits.longest_rest, limits.minutes_over(), limits.until_break]
+    figures = [
+      limits.longest_rest,
+      limits.minutes_over(),
+      limits.driving_left,
+      limits.window_left,
+      limits.until_break,
+    ]
     rows.push([driver.name] + figures.map(minutes => clock.length(minutes)))
   }
 
-  under("LIMITS", columns(rows, [:left, :right, :right, :right]))
+  under("LIMITS", columns(rows, [:left, :right, :right, :right, :right, :right]))
 }
 
 fn sources_section(sources: [Source]) -> List<Text> {
