@@ -58,22 +58,32 @@ fn judge(drive: Span, clocks: Clocks, log: Timeline) -> Finding<Excess>? {
 }
 
 // Says how a driver stands against each limit as a minute begins.
-type Clocks { began: Minute, count: Count, driving: Tally, breaks: List<Span> }
+type Clocks {
+  began: Minute,
+  count: Count,
+  driving: Tally,
+  left_out: Tally,  // the minutes that paired rests count
+  breaks: List<Span>,
+}
 
 fn Clocks.new(duty: Duty, rests: List<Rest>) -> Clocks {
+  count = Count.new(rests, duty.span.start)
+  counted = duty.runs([:off_duty, :berth_rest])
   pauses = duty.runs([:on_duty, :off_duty, :berth_rest, :invalid_berth])
   Clocks {
     began: duty.span.start,
-    count: Count.new(rests, duty.span.start),
+    count,
     driving: tally.of(duty.runs([:driving])),
+    left_out: tally.of(counted.filter(run => count.is_in_paired_rest(run.start))),
     breaks: pauses.filter(pause => pause.minutes() >= break_minutes),
   }
 }
 
 fn Clocks.left(self, limit: Limit, minute: Minute) -> Int {
+  start = @count.start(minute)
   used = match limit {
-    :driving => @driving.between(@count.start(minute), minute)
-    :window => minute - @count.start(minute)
+    :driving => @driving.between(start, minute)
+    :window => minute - start - @left_out.between(start, minute)
     :without_break => @driving.between(@last_break(minute), minute)
   }
 

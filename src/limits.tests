@@ -116,3 +116,59 @@ test "reasons that begin together come in the order of the limits" {
     past(:without_break, 6h, 14h, 15h),
   ]
 }
+
+// What's left after 3 hours of driving, the first rest, 2 more hours and the second rest.
+fn left_after(first: [(Activity, Duration)], second: [(Activity, Duration)]) -> [Int; 3] {
+  limits_of([(Activity.driving, 3h)] + first + [(Activity.driving, 2h)] + second).left()
+}
+
+test "a pair that just meets the minimums starts the count from the first rest's end" {
+  (long, short) = each((7h, 3h), (8h, 2h))
+  expect left_after([(:berth_rest, long)], [(:off_duty, short)]) == [9 * 60, 12 * 60, 8 * 60]
+  expect left_after([(:off_duty, short)], [(:berth_rest, long)]) == [9 * 60, 12 * 60, 8 * 60]
+}
+
+test "rests that miss any minimum by a minute don't pair" {
+  expect left_after([(:berth_rest, 9h)], [(:off_duty, 119m), (:invalid_berth, 1m)])[0] == 6 * 60
+  expect left_after([(:berth_rest, 7h)], [(:off_duty, 179m), (:invalid_berth, 1m)])[0] == 6 * 60
+  expect left_after([(:berth_rest, 419m), (:off_duty, 1h)], [(:berth_rest, 4h)])[0] == 6 * 60
+}
+
+test "a paired rest's invalid minutes stay in the 14 hours" {
+  expect left_after([(:off_duty, 3h)], [(:berth_rest, 7h), (:invalid_berth, 1h)])[1] == 11 * 60
+}
+
+test "a rest of 10 hours can end a pair, which takes the first rest out of the 14 hours" {
+  day: List<(Activity, Duration)> = [(:on_duty, 10h), (:off_duty, 2h), (:driving, 4h)]
+  paired = limits_of(day + [(Activity.berth_rest, 10h)])
+  expect paired.over.is_empty() and paired.left() == in_full
+  expect limits_of(day + [(Activity.off_duty, 10h)]).causes() == [past(:window, 0h, 14h, 16h)]
+}
+
+test "a pair doesn't excuse 11 hours of driving from before it was completed" {
+  limits = limits_of([(:driving, 6h), (:off_duty, 3h), (:driving, 6h), (:berth_rest, 7h)])
+  expect limits.causes() == [past(:driving, 0h, 14h, 15h)]
+}
+
+test "neither a rest before the first work nor one of 10 hours begins a pair" {
+  expect limits_of([(:berth_rest, 8h), (:driving, 2h), (:off_duty, 2h)]).window_left == 10 * 60
+  expect left_after([(:berth_rest, 10h)], [(:off_duty, 2h)])[1] == 10 * 60
+}
+
+test "a rest pairs with the latest that meets the minimums, and can begin another pair" {
+  day: List<(Activity, Duration)> = [
+    (:driving, 1h),
+    (:off_duty, 4h),
+    (:driving, 1h),
+    (:off_duty, 3h),
+    (:driving, 1h),
+    (:off_duty, 2h),
+    (:driving, 1h),
+    (:berth_rest, 7h),
+  ]
+  expect limits_of(day).left() == [9 * 60, 10 * 60, 8 * 60]
+
+  // The 7 hours end one pair and begin another.
+  expect limits_of(day + [(Activity.driving, 1h), (Activity.off_duty, 3h)]).left()
+    == [10 * 60, 13 * 60, 8 * 60]
+}
