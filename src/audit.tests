@@ -4,10 +4,10 @@ import ./entry { Entry }
 import ./model { Log, Strays, at, day_length, drivers_in, entries_for }
 import ./span { Span }
 
-fn audit_of(entries: [Entry]) -> Audit {
+fn audit_of(entries: [Entry], checks_limits: Bool = false) -> Audit {
   var fleet = Fleet.new()
   for entry in entries { fleet.add([entry]) }
-  of(fleet)
+  of(fleet, checks_limits)
 }
 
 fn reasons_at<R: Copy>(findings: [Finding<R>], minute: Int) -> List<R> {
@@ -109,9 +109,17 @@ test "the order in which entries arrive changes nothing" (
   bob: Log,
   strays: Strays,
   seed: u64,
+  checks_limits: Bool,
 ) {
   entries = entries_for(ann, bob, strays)
   var shuffled = copy entries, generator = random.new(seed)
   generator.shuffle(edit shuffled)
-  expect audit_of(shuffled) == audit_of(entries)
+  expect audit_of(shuffled, checks_limits) == audit_of(entries, checks_limits)
+}
+
+test "checking the limits changes nothing else" (ann: Log, bob: Log, strays: Strays) {
+  entries = entries_for(ann, bob, strays)
+  var checked = audit_of(entries, checks_limits: true)
+  for edit driver in checked.drivers { driver.limits = none }
+  expect checked == audit_of(entries)
 }

@@ -1,7 +1,9 @@
+import random
 import ./audit
 import ./duty { Activity }
-import ./entry { Entry }
+import ./entry { Entry, Status }
 import ./fleet { Fleet }
+import ./model_limits
 import ./samples
 
 // Checks a driver who does these things in turn, from minute 0, beside a co-driver who's there for
@@ -171,4 +173,90 @@ test "a rest pairs with the latest that meets the minimums, and can begin anothe
   // The 7 hours end one pair and begin another.
   expect limits_of(day + [(Activity.driving, 1h), (Activity.off_duty, 3h)]).left()
     == [10 * 60, 13 * 60, 8 * 60]
+}
+
+test "a short rest can end one pair and begin the next" {
+  limits = limits_of([
+    (:driving, 1h),
+    (:berth_rest, 7h),
+    (:driving, 1h),
+    (:off_duty, 2h),
+    (:driving, 1h),
+    (:off_duty, 3h),
+    (:driving, 1h),
+    (:off_duty, 2h),
+    (:driving, 1h),
+    (:berth_rest, 7h),
+  ])
+
+  // The 3 hours end the first pair and begin the second, since 2 and 7 don't make 10.
+  expect limits.left() == [9 * 60, 10 * 60, 8 * 60]
+}
+
+// What a team does for a while. Two of the ways to sleep are invalid, and two leave a gap.
+table Leg      | ann: Status? | bob: Status? {
+  ann_drives   | :driving     | :sleeper
+  bob_drives   | :sleeper     | :driving
+  ann_works    | :on_duty     | :sleeper
+  both_work    | :on_duty     | :driving
+  both_off     | :off_duty    | :off_duty
+  both_sleep   | :sleeper     | :sleeper
+  ann_missing  | none         | :sleeper
+  both_missing | none         | none
+}
+
+// Each leg lasts for about one of these, so that the limits and the minimums are often just met.
+const leg_minutes = [2, 30, 60, 120, 180, 240, 420, 480, 600]
+
+// A few days of a team's work, in which it sometimes changes trucks.
+fn long_run(seed: u64) -> List<Entry> {
+  var generator = random.new(seed), entries = List<Entry>(), start = 0, truck = 1
+  legs: List<Leg> = Leg.all + [Leg.ann_drives, :ann_drives, :bob_drives, :bob_drives, :both_off]
+  for _ in 0..=generator.below(40) {
+    leg = legs[generator.below(legs.size)]
+    end = start + leg_minutes[generator.below(leg_minutes.size)] + [-1, 0, 0, 1][generator.below(4)]
+    if generator.below(6) == 0 { truck = 3 - truck }
+    for (driver, status) in [("ann", leg.ann), ("bob", leg.bob)] {
+      if status is some(logged) {
+        entries.push(samples.entry(driver, start, end, logged, truck: "T{truck}"))
+      }
+    }
+
+    start = end
+  }
+
+  entries
+}
+
+test "long runs match the model" (seed: u64) {
+  set_time_limit(120s)
+  entries = long_run(seed)
+  var fleet = Fleet.new()
+  fleet.add(entries)
+  for driver in audit.of(fleet, checks_limits: true).drivers {
+    limits = driver.limits else panic("they were asked for")
+    expected = model_limits.of(entries, driver.name)
+    expect limits.longest_rest == expected.longest_rest and limits.left() == expected.left
+    expect limits.minutes_over() == expected.excesses.count(over => not over.is_empty())
+    causes = limits.causes()
+    for minute, over in expected.excesses {
+      reasons = causes.filter(cause => cause.span.has(minute)).map(cause => cause.reason)
+      expect reasons.sorted_by(reason => Int(reason.limit)) == over
+      expect limits.over.count(found => found.span.has(minute)) == min(over.size, 1)
+    }
+
+    for i in 1..limits.over.size {
+      expect limits.over[i - 1].span.end < limits.over[i].span.start
+    }
+
+    for found in limits.over {
+      expect found.causes
+        == found.causes.sorted_by(cause => (cause.span.start, Int(cause.reason.limit)))
+      expect found.entries == entries.filter(entry => {
+        entry.driver == driver.name
+          and entry.span.start < found.span.end
+          and found.span.start < entry.span.end
+      })
+    }
+  }
 }

@@ -921,18 +921,20 @@ test "the report and the exit code match the model" (
   second: model.Log,
   strays: model.Strays,
   shows_timelines: Bool,
+  checks_limits: Bool,
 ) with scenarios {
   entries = model.entries_for(first, second, strays)
   scenarios.run(main, autostart: false, () => {
     write_file("day/notes.txt", "")
     for (file, text) in model_report.exports(entries) { write_file("day/{file}", text) }
-    result = run_command(if shows_timelines { "--timeline day" } else { "day" })
+    command = if shows_timelines { "--timeline day" } else { "day" }
+    result = run_command(if checks_limits { "--limits {command}" } else { command })
     if entries.is_empty() {
       expect result == refusal(["the folder has no .csv file with an entry in it"])
       return
     }
 
-    expected = model_report.of(entries, shows_timelines)
+    expected = model_report.of(entries, shows_timelines, checks_limits)
     lines = model_report.outline(result.stdout)
     expect lines.sorted() == (expected.lines + ["NOT READ", "NOT READ > notes.txt"]).sorted()
     model_report.expect_in_order_of_time(lines)
@@ -952,7 +954,7 @@ fn miscapitalized(name: Str, edit generator: random.Rng) -> Text {
 
 fn run_on(entries: [Entry]) -> CommandResult {
   for (file, text) in model_report.exports(entries) { write_file("day/{file}", text) }
-  run_command("--timeline day")
+  run_command("--timeline --limits day")
 }
 
 test "capitals change nothing but how a name is printed" (

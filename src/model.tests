@@ -120,7 +120,7 @@ pub fn shifts_of(on_truck: [Entry]) -> List<Shift> {
   for turn in Turn.all {
     named = on_truck.filter(entry => entry.shift == turn.name)
     var idle = 8 * 60
-    for minute in 0..day_length {
+    for minute in 0..(named.map(entry => entry.span.end).max() else 0) {
       now = at(named, minute)
       if now.is_empty() {
         idle += 1

@@ -3,7 +3,9 @@
 import ./berth { Objection }
 import ./disagreement { Problem }
 import ./entry { Entry }
+import ./limits { Limit }
 import ./model { at, day_length }
+import ./model_limits
 import ./span { Span }
 
 // Each line comes after the headings that it's under, as in "HOURS > ann 0:04 …".
@@ -28,8 +30,8 @@ pub fn expect_in_order_of_time(outline: [Text]) {
   for line in outline {
     (headings, some(own)) = line.cut_last('>') else continue
     kind = own.words().first() else continue
-    (_, some(time)) = own.cut_text("1970-01-01 ") else continue
-    if kind is not "Shift" | "DISAGREEMENT" | "OVERLAP" | "INVALID" | "-" | "1970-01-01" {
+    (_, some(time)) = without_origin(own).cut_text("1970-01-01 ") else continue
+    if kind is not "Shift" | "DISAGREEMENT" | "OVERLAP" | "INVALID" | "OVER" | "-" | "1970-01-01" {
       continue
     }
 
@@ -38,6 +40,12 @@ pub fn expect_in_order_of_time(outline: [Text]) {
     expect before <= start
     before = start
   }
+}
+
+// Drops the "(from …)" of a limit, which isn't the time of the line itself.
+fn without_origin(line: Str) -> Str {
+  (_, some(origin)) = line.cut_text("(from ") else return line
+  origin.cut(')').1 else panic("the bracket is closed")
 }
 
 // Returns the name and the text of each file that the entries came from.
@@ -58,7 +66,7 @@ pub fn exports(entries: [Entry]) -> List<(Text, Text)> {
   files.map((file, text) => (file, text))
 }
 
-pub fn of(entries: [Entry], shows_timelines: Bool) -> Report {
+pub fn of(entries: [Entry], shows_timelines: Bool, checks_limits: Bool) -> Report {
   var report = Report {}
   trucks = Set.of(entries.map(entry => entry.truck))
   for truck in trucks {
@@ -67,8 +75,15 @@ pub fn of(entries: [Entry], shows_timelines: Bool) -> Report {
 
   report.lines.push("HOURS")
   report.lines.push("HOURS > Driver Driving On duty Off duty Berth rest Invalid berth Total rest")
+  if checks_limits {
+    report.lines.push("LIMITS")
+    report.lines.push(
+      "LIMITS > Driver Longest rest Over limit Driving left Window left Until break"
+    )
+  }
+
   for driver in model.drivers_in(entries) {
-    report.add_driver(entries, driver)
+    report.add_driver(entries, driver, checks_limits)
     hours = model.hours_of(entries, driver)
     rest = hours.off_duty + hours.berth_rest
     totals = [
@@ -144,7 +159,7 @@ fn Report.add_timeline(edit self, section: Section, on_truck: [Entry]) {
   }
 }
 
-fn Report.add_driver(edit self, entries: [Entry], driver: Str) {
+fn Report.add_driver(edit self, entries: [Entry], driver: Str, checks_limits: Bool) {
   section = section_for("DRIVER {driver}", entries.filter(entry => entry.driver == driver))
   count_before = @finding_count
   @add_findings(section, "OVERLAP", List.filled_by(day_length, minute => Minute {
@@ -155,7 +170,27 @@ fn Report.add_driver(edit self, entries: [Entry], driver: Str) {
 
   berth_minutes = List.filled_by(day_length, minute => berth_minute(entries, driver, minute))
   @add_findings(section, "INVALID BERTH PERIOD", berth_minutes)
+  if checks_limits { @add_limits(section, entries, driver) }
   if @finding_count > count_before { @lines.push(section.heading) }
+}
+
+fn Report.add_limits(edit self, section: Section, entries: [Entry], driver: Str) {
+  verdicts = model_limits.of(entries, driver)
+  minutes = List.filled_by(day_length, minute => {
+    excesses = verdicts.excesses.get(minute) else []
+    Minute {
+      is_included: not excesses.is_empty(),
+      reasons: excesses.map(excess => {
+        from = hour_and_minute(excess.from + section.utc_offset)
+        "{limit_words(excess.limit)} (from 1970-01-01 {from})"
+      }),
+      entries: model.own_at(entries, driver, minute),
+    }
+  })
+
+  @add_findings(section, "OVER THE LIMIT", minutes)
+  figures = [verdicts.longest_rest, minutes.count(minute => minute.is_included)] + verdicts.left
+  @lines.push("LIMITS > {driver} {figures.map(figure => length(figure)).join(" ")}")
 }
 
 fn berth_minute(entries: [Entry], driver: Str, minute: Int) -> Minute {
@@ -253,6 +288,12 @@ table objection_words(objection: Objection) -> Str {
   :co_driver_overlaps    => "the co-driver's entries overlap"
   :no_co_driver          => "the shift doesn't have exactly one co-driver"
   :own_entries_overlap   => "the driver's own entries overlap"
+}
+
+table limit_words(limit: Limit) -> Str {
+  :driving       => "past 11 hours of driving"
+  :window        => "past the 14th hour"
+  :without_break => "past 8 hours of driving with no break"
 }
 
 fn activity_words(entry: Entry) -> Str {
