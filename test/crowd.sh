@@ -8,14 +8,18 @@ stamp='function stamp(minute) {
   return sprintf("2027-01-%02dT%02d:%02dZ", 6 + int(minute / 1440), minute % 1440 / 60, minute % 60)
 }'
 
-# Checks the rows on standard input, and expects the report to have this summary.
+# Checks the rows on standard input, and expects the report to have this summary. Any further
+# arguments are options.
 expect_summary() {
+  summary=$1
+  shift
   mkdir -p day
   { echo "$header"; cat; } > day/all.csv
   code=0
-  (ulimit -t 30; "$PROGRAM" day > report) || code=$?
-  [ "$code" = 1 ] || { echo "$1 expected exit code 1, but got $code"; exit 1; }
-  grep -qxF -- "$1" report || { echo "expected '$1', but got: $(head -n 2 report)"; exit 1; }
+  (ulimit -t 30; "$PROGRAM" "$@" day > report) || code=$?
+  [ "$code" = 1 ] || { echo "$summary expected exit code 1, but got $code"; exit 1; }
+  grep -qxF -- "$summary" report ||
+    { echo "expected '$summary', but got: $(head -n 2 report)"; exit 1; }
 }
 
 # A row has to name a truck, so a fleet logs its time at home under "none".
@@ -52,5 +56,6 @@ for crew in 2 1000 1000000; do
     findings=$(((crew != 2) * shifts + (shifts > 1)))
     noun=$([ "$findings" = 1 ] && echo finding || echo findings)
     expect_summary "Checked 1 truck: $findings $noun." < rows
+    expect_summary "Checked 1 truck: $findings $noun." --limits < rows
   done
 done

@@ -37,3 +37,13 @@ expect_count 200 'DISAGREEMENT 2027-01-06 12:00 to 12:30 \(0:30\)'
 expect_count 3800 '^  D[0-9-]+ +12:00 +0:00 +0:00 +12:00 +0:00 +12:00$'
 expect_count 200 '^  D[0-9-]+ +12:30 +0:00 +0:00 +11:30 +0:00 +11:30$'
 expect_count 4000 '\.csv +96 entries$'
+
+# Each driver is at the wheel for 12 hours or more without a break.
+code=0
+(ulimit -n 256; "$PROGRAM" --limits day > report) || code=$?
+[ "$code" = 1 ] || { echo "with --limits, expected exit code 1, but got $code"; exit 1; }
+
+expect_count 1 '^Checked 2,000 trucks: 4,200 findings\.$'
+expect_count 1800 'OVER THE LIMIT 2027-01-06 08:00 to 12:00 \(4:00\)'
+expect_count 200 'OVER THE LIMIT 2027-01-06 08:00 to 12:30 \(4:30\)'
+expect_count 2000 'OVER THE LIMIT 2027-01-06 20:00 to 2027-01-07 00:00 \(4:00\)'

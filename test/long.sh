@@ -22,3 +22,11 @@ code=0
 
 count=$(grep -c '^  Shift day, .* (10:00): Ann and Bob$' report)
 [ "$count" = 201600 ] || { echo "expected 201600 shifts, but got $count"; exit 1; }
+
+# Ann drives for 10 hours a day with no break.
+code=0
+(ulimit -t 20; "$PROGRAM" --limits day > report) || code=$?
+[ "$code" = 1 ] || { echo "with --limits, expected exit code 1, but got $code"; exit 1; }
+
+count=$(grep -c '^  OVER THE LIMIT .* 14:00 to 16:00 (2:00)$' report)
+[ "$count" = 201600 ] || { echo "expected 201600 findings, but got $count"; exit 1; }
