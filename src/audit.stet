@@ -111,11 +111,7 @@ pub fn of(fleet: Fleet, checks_limits: Bool = false) -> Audit {
   teams = pair_up(trucks, fleet.entries)
   drivers = fleet.drivers()
   logs = lay_out(drivers, fleet.entries)
-  shifts = if checks_limits {
-    shift.by_driver(trucks.flat_map(truck => truck.shifts))
-  } else {
-    none
-  }
+  shifts = if checks_limits { roster(trucks, fleet.entries) } else { none }
 
   Audit {
     trucks,
@@ -206,6 +202,44 @@ fn log_of(driver: Group, entries: ProofOnly<List<Entry>>) -> Timeline {
   timeline.of(driver.entries)
 }
 
+spec fn is_within(entry: Entry, shifts: [Span]) -> Bool {
+  any shift in shifts {
+    shift.start <= entry.span.start and entry.span.end <= shift.end
+  }
+}
+
+spec fn all_shifts(trucks: [Truck]) -> [Shift] { trucks.flat_map(truck => truck.shifts) }
+
+// Returns the times of each driver's shifts, on all trucks.
+fn roster(trucks: [Truck], entries: ProofOnly<List<Entry>>) -> Map<Text, List<Span>> {
+  proved require every entry in entries {
+    any truck in trucks { truck.name == entry.truck }
+  }
+
+  proved require every truck in trucks {
+    shift.are_shifts_of(truck.shifts, on_truck(entries, truck.name))
+  }
+
+  claim every name: Text {
+    (result.get(name) else []) == shift.times_of(all_shifts(trucks), name)
+  }
+
+  claim every entry in entries { is_within(entry, result.get(entry.driver) else []) }
+
+  shifts = trucks.flat_map(truck => truck.shifts)
+  prove every entry in entries { is_within(entry, shift.times_of(shifts, entry.driver)) } by {
+    if trucks.first_where(truck => truck.name == entry.truck) is some(truck) {
+      prove on_truck(entries, truck.name).has(entry)
+      if truck.shifts.first_where(team => team.has(entry)) is some(team) {
+        prove shifts.has(team) and team.drivers.has(entry.driver)
+        prove shift.times_of(shifts, entry.driver).has(team.span)
+      }
+    }
+  }
+
+  shift.by_driver(shifts)
+}
+
 // A driver is checked across all trucks, since one who changes trucks still has only one day.
 // The limits are checked just if there are `shifts`, which has every driver's.
 fn check_driver(
@@ -218,6 +252,10 @@ fn check_driver(
   proved require teams.are_right_for(entries)
   proved require every entry in entries { logs.has(entry.driver) }
   proved require every name, log in logs { log.is_log_of(name, entries) }
+  proved require if shifts is some(by_name) {
+    every entry in entries { is_within(entry, by_name.get(entry.driver) else []) }
+  }
+
   claim result.name == group.name
   claim result.has_right_double_bookings(entries)
   claim berth.are_invalid_periods(result.invalid_berth, entries, group.name)
@@ -233,16 +271,20 @@ fn check_driver(
 
   stretches = berth.review(log, teams, logs)
   proof berth.review_is_right(stretches, teams, logs, entries, group.name)
+  checked = if shifts is some(by_name) {
+    own = by_name.get(group.name) else panic("every driver has a shift")
+    limits.check(duty.of(stretches, own, entries, proof_only(group.name)), log)
+  } else {
+    none
+  }
+
   Driver {
     name: group.name,
     utc_offset: group.utc_offset(),
     double_bookings: double_booking.find_all(log),
     invalid_berth: berth.invalid_periods(stretches, entries, proof_only(group.name)),
     hours: hours.add_up(stretches, entries, proof_only(group.name)),
-    limits: shifts.map(by_name => {
-      own = by_name.get(group.name) else panic("every driver has a shift")
-      limits.check(duty.of(stretches, own), log)
-    }),
+    limits: checked,
   }
 }
 

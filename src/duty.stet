@@ -1,32 +1,91 @@
 // Follows a driver through all of their shifts, with the time that they didn't log filled in.
 import ./berth { Stretch }
+import ./entry { Entry }
 import ./finding
 import ./hours
-import ./span { Span }
+import ./span { Span, chain_is_in_order, cover, make_up }
+import ./timeline { logged }
 
 pub type Activity = driving | on_duty | gap | off_duty | berth_rest | invalid_berth
 
 data Period { span: Span, activity: Activity }
 
-// The periods make up `span`, which runs from the first shift's start to the last shift's end.
+// `span` runs from the first shift's start to the last shift's end.
 pub type Duty { pub readonly span: Span, periods: List<Period> }
+  claim make_up(@periods.map(period => period.span), @span)
+
+// The minute is spent in one of these activities. Outside the duty's span, none is.
+pub spec fn Duty.spends(self, minute: Int, activities: [Activity]) -> Bool {
+  any period in @periods { period.span.has(minute) and activities.has(period.activity) }
+}
+
+pub spec fn Duty.minutes(self, from: Int, to: Int, activities: [Activity]) -> Int {
+  range_list(from, to).count(minute => @spends(minute, activities))
+}
+
+// A logged minute has the kind that the hours give it. Any other is a gap just if it's in a shift.
+pub spec fn activity_at(entries: [Entry], driver: Text, shifts: [Span], minute: Int) -> Activity {
+  match hours.kind_at(entries, driver, minute) {
+    :driving => :driving
+    :on_duty => :on_duty
+    :off_duty => :off_duty
+    :berth_rest => :berth_rest
+    :invalid_berth => :invalid_berth
+    :unlogged => if cover(shifts, minute) { :gap } else { :off_duty }
+  }
+}
+
+// The duty just spans the driver's shifts, and has what they did at each minute.
+pub spec fn Duty.follows(self, entries: [Entry], driver: Text, shifts: [Span]) -> Bool {
+  cover(shifts, @span.start)
+    and cover(shifts, @span.end - 1)
+    and every shift in shifts { @span.start <= shift.start and shift.end <= @span.end }
+    and every period in @periods { period.is_right(entries, driver, shifts) }
+}
+
+spec fn Period.is_right(self, entries: [Entry], driver: Text, shifts: [Span]) -> Bool {
+  every minute in @span.start..@span.end {
+    @activity == activity_at(entries, driver, shifts, minute)
+  }
+}
 
 // `shifts` has the times of the driver's shifts on all trucks, which may overlap.
-pub fn of(stretches: [Stretch], shifts: [Span]) -> Duty {
+pub fn of(
+  stretches: [Stretch],
+  shifts: [Span],
+  entries: ProofOnly<List<Entry>>,
+  driver: ProofOnly<Text>,
+) -> Duty {
   require not shifts.is_empty()
+  proved require berth.account_for(stretches, entries, driver)
+  proved require every minute: Int {
+    logged(entries, driver, minute).is_empty() or cover(shifts, minute)
+  }
+
+  claim result.follows(entries, driver, shifts)
 
   by_start = shifts.sorted_by(shift => shift.start)
   start = by_start[0].start
   var periods = List<Period>(), now = start
-  for shift in by_start {
+  for done, shift in by_start {
+    invariant reach(periods, start, now)
+    invariant every period in periods { period.is_right(entries, driver, shifts) }
+    invariant every earlier in by_start[..done] { earlier.end <= now }
+    invariant if done == 0 { now == start } else { cover(shifts, now - 1) }
+
     // Every entry is in a shift, so nothing is logged between two of them.
     if now < shift.start {
       periods.push(Period { span: Span { start: now, end: shift.start }, activity: :off_duty })
       now = shift.start
     }
 
+    spec before = now
     while now < shift.end {
-      period = first_period(stretches, Span { start: now, end: shift.end })
+      invariant reach(periods, start, now)
+      invariant every period in periods { period.is_right(entries, driver, shifts) }
+      invariant now == before or before < now <= shift.end
+
+      period = first_period(stretches, Span { start: now, end: shift.end }, entries, driver)
       now = period.span.end
       periods.push(period)
     }
@@ -35,8 +94,36 @@ pub fn of(stretches: [Stretch], shifts: [Span]) -> Duty {
   Duty { span: Span { start, end: now }, periods }
 }
 
+spec fn reach(periods: [Period], start: Int, end: Int) -> Bool {
+  if periods.is_empty() { return start == end }
+  start < end
+    and span.is_chain(periods.map(period => period.span))
+    and periods[0].span.start == start
+    and periods[periods.size - 1].span.end == end
+}
+
 // `span` is in one of the driver's shifts.
-fn first_period(stretches: [Stretch], span: Span) -> Period {
+fn first_period(
+  stretches: [Stretch],
+  span: Span,
+  entries: ProofOnly<List<Entry>>,
+  driver: ProofOnly<Text>,
+) -> Period {
+  proved require berth.account_for(stretches, entries, driver)
+  claim result.span.start == span.start and result.span.end <= span.end
+  claim every minute in result.span.start..result.span.end {
+    result.activity == in_shift(hours.kind_at(entries, driver, minute))
+  }
+
+  proof chain_is_in_order(stretches.map(stretch => stretch.span))
+  prove every stretch in stretches {
+    every minute in stretch.span.start..stretch.span.end {
+      hours.kind_at(entries, driver, minute) == hours.kind_of(stretch)
+    }
+  } by {
+    hours.has_same_kind(stretch, minute, entries, driver)
+  }
+
   at = stretches.partition_point(stretch => stretch.span.end <= span.start)
   next = stretches.get(at) else return Period { span, activity: :gap }
   if span.start < next.span.start {
@@ -56,9 +143,35 @@ table in_shift(kind: hours.Kind) -> Activity {
   :unlogged      => :gap
 }
 
-// Returns each whole run of minutes that are spent in these activities, in order.
+// The spans are the whole runs of minutes that are spent in these activities, in order.
+pub spec fn Duty.has_runs(self, spans: [Span], activities: [Activity]) -> Bool {
+  every later in 0..spans.size {
+    every first in 0..later { spans[first].end < spans[later].start }
+  } and every minute: Int { cover(spans, minute) == @spends(minute, activities) }
+}
+
 pub fn Duty.runs(self, activities: [Activity]) -> List<Span> {
-  finding
-    .runs(@periods, period => activities.has(period.activity))
-    .map(run => @periods[run.from].span.joined(@periods[run.to - 1].span))
+  claim @has_runs(result, activities)
+
+  runs = finding.runs(@periods, period => activities.has(period.activity))
+  spans = runs.map(run => @periods[run.from].span.joined(@periods[run.to - 1].span))
+  spec all = @periods.map(period => period.span)
+  proof chain_is_in_order(all)
+  prove every later in 0..runs.size {
+    every first in 0..later { runs[first].to < runs[later].from }
+  }
+
+  prove every at in 0..runs.size {
+    spans[at].start == @periods[runs[at].from].span.start
+      and spans[at].end == @periods[runs[at].to - 1].span.end
+  }
+
+  prove every minute: Int {
+    if cover(spans, minute) { @spends(minute, activities) }
+  } by {
+    place = span.place_in_chain(all, minute)
+    prove @periods[place].span.has(minute)
+  }
+
+  spans
 }

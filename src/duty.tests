@@ -7,7 +7,12 @@ fn spans(times: [(Int, Int)]) -> List<Span> { times.map(((start, end)) => Span {
 
 // The driver has no co-driver, so all berth time is invalid.
 fn duty_of(entries: [Entry], shifts: [(Int, Int)]) -> Duty {
-  of(berth.review(timeline.of(entries), Teams.new(), Map()), spans(shifts))
+  of(
+    berth.review(timeline.of(entries), Teams.new(), Map()),
+    spans(shifts),
+    proof_only(entries),
+    proof_only("A"),
+  )
 }
 
 test "unlogged time is a gap within a shift, and off duty between shifts" {

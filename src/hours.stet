@@ -14,7 +14,7 @@ pub fn Hours.rest(self) -> Int { @off_duty + @berth_rest }
 pub type Kind = driving | on_duty | off_duty | berth_rest | invalid_berth | unlogged
 
 // Which total one minute of a driver's belongs in, going by the whole day's entries.
-spec fn kind_at(entries: [Entry], driver: Text, minute: Int) -> Kind {
+pub spec fn kind_at(entries: [Entry], driver: Text, minute: Int) -> Kind {
   now = logged(entries, driver, minute)
   if any entry in now { entry.status is :driving } { return :driving }
   if any entry in now { entry.status is :on_duty } { return :on_duty }

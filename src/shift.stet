@@ -111,11 +111,28 @@ pub fn find_all(entries: [Entry]) -> List<Shift> {
 
 pub fn Shift.is_team(self) -> Bool { @drivers.size == 2 }
 
+pub spec fn times_of(shifts: [Shift], driver: Text) -> [Span] {
+  shifts.filter(shift => shift.drivers.has(driver)).map(shift => shift.span)
+}
+
 // Returns the times of each driver's shifts.
 pub fn by_driver(shifts: [Shift]) -> Map<Text, List<Span>> {
+  proved require every shift in shifts { shift.drivers.all_distinct(driver => driver) }
+  claim every name: Text { (result.get(name) else []) == times_of(shifts, name) }
+
   var spans = Map<Text, List<Span>>()
-  for shift in shifts {
-    for driver in shift.drivers { spans.get_or_insert(driver, []).push(shift.span) }
+  for done, shift in shifts {
+    invariant every name: Text { (spans.get(name) else []) == times_of(shifts[..done], name) }
+
+    for nth, driver in shift.drivers {
+      invariant every name: Text {
+        (spans.get(name) else [])
+          == times_of(shifts[..done], name)
+            + if shift.drivers[..nth].has(name) { [shift.span] } else { [] }
+      }
+
+      spans.get_or_insert(driver, []).push(shift.span)
+    }
   }
 
   spans

@@ -29,6 +29,17 @@ pub spec fn is_chain(spans: [Span]) -> Bool {
   every i in 1..spans.size { spans[i - 1].end == spans[i].start }
 }
 
+// No span begins until all those before it have ended.
+pub spec fn are_in_order(spans: [Span]) -> Bool {
+  every later in 0..spans.size {
+    every first in 0..later { spans[first].end <= spans[later].start }
+  }
+}
+
+pub spec fn cover(spans: [Span], minute: Int) -> Bool {
+  any span in spans { span.start <= minute < span.end }
+}
+
 // The spans make up `whole`, in order, with each of its minutes in just one of them.
 pub spec fn make_up(spans: [Span], whole: Span) -> Bool {
   is_chain(spans)

@@ -28,7 +28,7 @@ proof fn counts_minutes(stretches: [Stretch], kind: Kind, entries: [Entry], driv
   }
 }
 
-proof fn has_same_kind(stretch: Stretch, minute: Int, entries: [Entry], driver: Text) {
+pub proof fn has_same_kind(stretch: Stretch, minute: Int, entries: [Entry], driver: Text) {
   require is_permutation(stretch.own, logged(entries, driver, minute))
   require (stretch.objection is not none) == berth.is_invalid(entries, driver, minute)
   claim kind_at(entries, driver, minute) == kind_of(stretch)
