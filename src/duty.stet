@@ -23,6 +23,19 @@ pub spec fn Duty.minutes(self, from: Int, to: Int, activities: [Activity]) -> In
   range_list(from, to).count(minute => @spends(minute, activities))
 }
 
+// Each minute of the duty's span is spent in just one activity, which is returned.
+pub spec fn Duty.at(self, minute: Int) -> Activity {
+  @periods[span.place_in_chain(@periods.map(period => period.span), minute)].activity
+}
+
+pub proof fn has_one_activity(duty: Duty, minute: Int) {
+  claim every activities: List<Activity> {
+    duty.spends(minute, activities) == (duty.span.has(minute) and activities.has(duty.at(minute)))
+  }
+
+  chain_is_in_order(duty.periods.map(period => period.span))
+}
+
 // A logged minute has the kind that the hours give it. Any other is a gap just if it's in a shift.
 pub spec fn activity_at(entries: [Entry], driver: Text, shifts: [Span], minute: Int) -> Activity {
   match hours.kind_at(entries, driver, minute) {
@@ -148,6 +161,12 @@ pub spec fn Duty.has_runs(self, spans: [Span], activities: [Activity]) -> Bool {
   every later in 0..spans.size {
     every first in 0..later { spans[first].end < spans[later].start }
   } and every minute: Int { cover(spans, minute) == @spends(minute, activities) }
+}
+
+pub proof fn counts_runs(duty: Duty, spans: [Span], activities: [Activity], from: Int, to: Int) {
+  require duty.has_runs(spans, activities)
+  claim range_list(from, to).count(minute => cover(spans, minute))
+    == duty.minutes(from, to, activities)
 }
 
 pub fn Duty.runs(self, activities: [Activity]) -> List<Span> {

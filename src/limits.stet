@@ -1,7 +1,7 @@
 // Checks a driver against the driving limits.
 import ./duty { Duty }
 import ./finding { Cause, Finding }
-import ./rest { Count, Rest }
+import ./rest { Count }
 import ./span { Minute, Span }
 import ./tally { Tally }
 import ./timeline { Timeline }
@@ -31,11 +31,10 @@ pub data Limits {
 pub fn Limits.minutes_over(self) -> Int { @over.sum(found => found.span.minutes()) }
 
 pub fn check(duty: Duty, log: Timeline) -> Limits {
-  rests = rest.find_all(duty)
-  clocks = Clocks.new(duty, rests)
+  clocks = Clocks.new(duty)
   Limits {
     over: duty.runs([:driving]).filter_map(drive => judge(drive, clocks, log)),
-    longest_rest: rests.map(rest => rest.counted).max() else 0,
+    longest_rest: clocks.count.rests.map(rest => rest.counted).max() else 0,
     driving_left: clocks.left(:driving, duty.span.end),
     window_left: clocks.left(:window, duty.span.end),
     until_break: clocks.left(:without_break, duty.span.end),
@@ -66,8 +65,8 @@ type Clocks {
   breaks: List<Span>,
 }
 
-fn Clocks.new(duty: Duty, rests: List<Rest>) -> Clocks {
-  count = Count.new(rests, duty.span.start)
+fn Clocks.new(duty: Duty) -> Clocks {
+  count = Count.new(duty)
   counted = duty.runs([:off_duty, :berth_rest])
   pauses = duty.runs([:on_duty, :off_duty, :berth_rest, :invalid_berth])
   Clocks {
