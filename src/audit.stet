@@ -5,7 +5,7 @@ import time
 import ./berth { Objection }
 import ./disagreement { Problem }
 import ./double_booking { Conflict }
-import ./duty
+import ./duty { Duty }
 import ./entry { Entry }
 import ./finding { Finding }
 import ./fleet { Fleet, Group, by_driver, on_truck }
@@ -69,6 +69,14 @@ spec fn Driver.has_right_double_bookings(self, entries: [Entry]) -> Bool {
   }
 }
 
+// `shifts` has the times of the driver's shifts. Only one duty follows them, but for where it's
+// cut.
+spec fn Driver.has_right_limits(self, entries: [Entry], shifts: [Span]) -> Bool {
+  @limits is some(checked) and any duty: Duty {
+    duty.follows(entries, @name, shifts) and checked.are_right_for(duty)
+  }
+}
+
 pub fn of(fleet: Fleet, checks_limits: Bool = false) -> Audit {
   // Each truck is checked once, with the shifts that its entries name.
   claim result.trucks.all_distinct(truck => truck.name)
@@ -106,6 +114,13 @@ pub fn of(fleet: Fleet, checks_limits: Bool = false) -> Audit {
   }
 
   claim every driver in result.drivers { driver.hours.are_right(fleet.entries, driver.name) }
+  claim every driver in result.drivers {
+    if checks_limits {
+      driver.has_right_limits(fleet.entries, shift.times_of(all_shifts(result.trucks), driver.name))
+    } else {
+      driver.limits is none
+    }
+  }
 
   trucks = fleet.trucks().map(group => check_truck(group, fleet.entries))
   teams = pair_up(trucks, fleet.entries)
@@ -260,6 +275,10 @@ fn check_driver(
   claim result.has_right_double_bookings(entries)
   claim berth.are_invalid_periods(result.invalid_berth, entries, group.name)
   claim result.hours.are_right(entries, group.name)
+  claim match shifts {
+    some(by_name) => result.has_right_limits(entries, by_name.get(group.name) else [])
+    none => result.limits is none
+  }
 
   log = logs.get(group.name) else panic("every driver has a log")
   prove every minute: Int {

@@ -16,7 +16,9 @@ pub type Duty { pub readonly span: Span, periods: List<Period> }
 
 // The minute is spent in one of these activities. Outside the duty's span, none is.
 pub spec fn Duty.spends(self, minute: Int, activities: [Activity]) -> Bool {
-  any period in @periods { period.span.has(minute) and activities.has(period.activity) }
+  any period in @periods {
+    period.span.start <= minute < period.span.end and activities.has(period.activity)
+  }
 }
 
 pub spec fn Duty.minutes(self, from: Int, to: Int, activities: [Activity]) -> Int {
@@ -30,7 +32,8 @@ pub spec fn Duty.at(self, minute: Int) -> Activity {
 
 pub proof fn has_one_activity(duty: Duty, minute: Int) {
   claim every activities: List<Activity> {
-    duty.spends(minute, activities) == (duty.span.has(minute) and activities.has(duty.at(minute)))
+    duty.spends(minute, activities)
+      == (duty.span.start <= minute < duty.span.end and activities.has(duty.at(minute)))
   }
 
   chain_is_in_order(duty.periods.map(period => period.span))

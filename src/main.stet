@@ -27,6 +27,10 @@ fn main() -> u8 {
     last ingest.read_folder returned day and identical(audited, day.1)
   }
 
+  claim before audit.of(_, checks_limits) {
+    last cli.read<Options> returned options and checks_limits == options.limits
+  }
+
   claim before io.with_stdout(_) { audit.of returned _ }
   claim never uses Stdout except [io.with_stdout, cli.read, cli.report]
   claim if ingest.read_folder failed _ { result == 2 }

@@ -114,7 +114,9 @@ spec fn Count.ended_at(self, minute: Int) -> Int {
 pub spec fn Count.start_at(self, minute: Int) -> Int { @starts[@ended_at(minute)] }
 
 pub spec fn Count.has_paired_rest_at(self, minute: Int) -> Bool {
-  any at in 0..@rests.size { @is_paired[at] and @rests[at].span.has(minute) }
+  any at in 0..@rests.size {
+    @is_paired[at] and @rests[at].span.start <= minute < @rests[at].span.end
+  }
 }
 
 pub fn Count.new(duty: Duty) -> Count {

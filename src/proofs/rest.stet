@@ -76,3 +76,45 @@ proof fn one_more_ends(rests: [Rest], before: [Minute], after: [Minute], at: Int
     == (is_in_pair(rests, before, at, second)
       or (partner(rests, second, before[second]) is some(first) and (at == first or at == second)))
 }
+
+// By the time of any work, or of the last shift's end, the count has started.
+pub proof fn has_started(count: Count, duty: Duty, minute: Int) {
+  require count.is_for(duty) and (duty.spends(minute, [:driving]) or minute == duty.span.end)
+  claim count.start_at(minute) <= minute
+
+  has_one_activity(duty, minute)
+  has_one_activity(duty, count.starts[0])
+  starts_by(count, count.ended_at(minute), minute)
+}
+
+proof fn starts_by(count: Count, ended: Int, minute: Int) {
+  require 0 <= ended <= count.rests.size and count.starts[0] <= minute
+  require every at in 0..ended { count.rests[at].span.end <= minute }
+  decreases ended
+  claim count.starts[ended] <= minute
+
+  if ended > 0 { starts_by(count, ended - 1, minute) }
+}
+
+pub proof fn stays_during_work(count: Count, duty: Duty, minute: Int) {
+  require count.is_for(duty) and duty.spends(minute, [:driving])
+  claim count.start_at(minute + 1) == count.start_at(minute)
+
+  has_one_activity(duty, minute)
+  prove not span.cover(count.rests.map(rest => rest.span), minute)
+  prove every rest in count.rests { rest.span.end != minute + 1 }
+}
+
+pub proof fn is_one_rest(count: Count, duty: Duty, from: Int, to: Int) {
+  require count.is_for(duty) and from <= to
+  require every minute in from..to + 1 { duty.spends(minute, [:off_duty, :berth_rest]) }
+  claim count.has_paired_rest_at(to) == count.has_paired_rest_at(from)
+
+  spans = count.rests.map(rest => rest.span)
+  has_one_activity(duty, from)
+  prove span.cover(spans, from)
+  if spans.find_where(own => own.has(from)) is some(at) {
+    has_one_activity(duty, spans[at].end)
+    prove not span.cover(spans, spans[at].end)
+  }
+}
