@@ -122,6 +122,17 @@ pub fn of(fleet: Fleet, checks_limits: Bool = false) -> Audit {
     }
   }
 
+  // Each driver is checked from the same teams and logs, with or without the limits.
+  claim result.drivers.size == fleet.drivers().size
+  spec known_teams = pair_up(result.trucks, fleet.entries)
+  spec known_logs = lay_out(fleet.drivers(), fleet.entries)
+  spec known_shifts = if checks_limits { roster(result.trucks, fleet.entries) } else { none }
+  claim every at, group in fleet.drivers() {
+    check_driver(group, known_teams, known_logs, known_shifts, fleet.entries) returns _
+      and result.drivers[at]
+        == check_driver(group, known_teams, known_logs, known_shifts, fleet.entries)
+  }
+
   trucks = fleet.trucks().map(group => check_truck(group, fleet.entries))
   teams = pair_up(trucks, fleet.entries)
   drivers = fleet.drivers()

@@ -56,7 +56,21 @@ pub spec fn Duty.follows(self, entries: [Entry], driver: Text, shifts: [Span]) -
   cover(shifts, @span.start)
     and cover(shifts, @span.end - 1)
     and every shift in shifts { @span.start <= shift.start and shift.end <= @span.end }
+    and every minute: Int {
+      logged(entries, driver, minute).is_empty() or @span.has(minute)
+    }
     and every period in @periods { period.is_right(entries, driver, shifts) }
+}
+
+pub proof fn is_followed(duty: Duty, entries: [Entry], driver: Text, shifts: [Span], minute: Int) {
+  require duty.follows(entries, driver, shifts)
+  claim every activities: List<Activity> {
+    duty.spends(minute, activities)
+      == (duty.span.start <= minute < duty.span.end
+        and activities.has(activity_at(entries, driver, shifts, minute)))
+  }
+
+  has_one_activity(duty, minute)
 }
 
 spec fn Period.is_right(self, entries: [Entry], driver: Text, shifts: [Span]) -> Bool {
@@ -170,6 +184,15 @@ pub proof fn counts_runs(duty: Duty, spans: [Span], activities: [Activity], from
   require duty.has_runs(spans, activities)
   claim range_list(from, to).count(minute => cover(spans, minute))
     == duty.minutes(from, to, activities)
+}
+
+pub proof fn adds_up(duty: Duty, from: Int, middle: Int, to: Int, activities: [Activity]) {
+  require from <= middle <= to
+  decreases to - middle
+  claim duty.minutes(from, to, activities)
+    == duty.minutes(from, middle, activities) + duty.minutes(middle, to, activities)
+
+  if middle < to { adds_up(duty, from, middle, to - 1, activities) }
 }
 
 pub fn Duty.runs(self, activities: [Activity]) -> List<Span> {

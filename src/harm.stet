@@ -15,8 +15,13 @@ spec fn is_watching(other: Entry, own: Entry, minute: Int) -> Bool {
 }
 
 // With no findings, no truck moves without a driver or has two, and nobody drives a stopped one.
-pub proof fn clean_trucks_are_driven_properly(fleet: Fleet, own: Entry, minute: Minute) {
-  require of(fleet).is_clean() and fleet.entries.has(own) and is_at(own, minute)
+pub proof fn clean_trucks_are_driven_properly(
+  fleet: Fleet,
+  checks_limits: Bool,
+  own: Entry,
+  minute: Minute,
+) {
+  require of(fleet, checks_limits).is_clean() and fleet.entries.has(own) and is_at(own, minute)
   claim (own.motion is :moving) == any entry in fleet.entries {
     entry.truck == own.truck and is_at(entry, minute) and entry.status is :driving
   }
@@ -25,7 +30,7 @@ pub proof fn clean_trucks_are_driven_properly(fleet: Fleet, own: Entry, minute: 
     not (is_beside(other, own, minute) and own.status is :driving and other.status is :driving)
   }
 
-  audit = of(fleet)
+  audit = of(fleet, checks_limits)
   now = covering(on_truck(fleet.entries, own.truck), minute)
   prove now.has(own)
   prove every entry in fleet.entries {
@@ -38,12 +43,12 @@ pub proof fn clean_trucks_are_driven_properly(fleet: Fleet, own: Entry, minute: 
 }
 
 // With no findings, nobody has logged a minute twice, or one that no co-driver's log has.
-pub proof fn clean_logs_are_whole(fleet: Fleet, own: Entry, minute: Minute) {
-  require of(fleet).is_clean() and fleet.entries.has(own) and is_at(own, minute)
+pub proof fn clean_logs_are_whole(fleet: Fleet, checks_limits: Bool, own: Entry, minute: Minute) {
+  require of(fleet, checks_limits).is_clean() and fleet.entries.has(own) and is_at(own, minute)
   claim fleet.entries.count(entry => entry.driver == own.driver and is_at(entry, minute)) == 1
   claim any other in fleet.entries { is_beside(other, own, minute) }
 
-  audit = of(fleet)
+  audit = of(fleet, checks_limits)
   now = covering(on_truck(fleet.entries, own.truck), minute)
   mine = logged(fleet.entries, own.driver, minute)
   prove now.has(own) and mine.has(own)
@@ -96,12 +101,13 @@ spec fn are_linked(a: Entry, b: Entry, entries: [Entry]) -> Bool {
 // With no findings, a driver has logged every minute between any two entries of their shift.
 pub proof fn clean_logs_have_no_gap(
   fleet: Fleet,
+  checks_limits: Bool,
   own: Entry,
   first: Entry,
   last: Entry,
   minute: Minute,
 ) {
-  require of(fleet).is_clean() and first.span.start <= minute < last.span.end
+  require of(fleet, checks_limits).is_clean() and first.span.start <= minute < last.span.end
   require every entry in [own, first, last] {
     fleet.entries.has(entry) and are_linked(entry, own, fleet.entries)
   }
@@ -110,7 +116,7 @@ pub proof fn clean_logs_have_no_gap(
     entry.driver == own.driver and entry.truck == own.truck and is_at(entry, minute)
   }
 
-  audit = of(fleet)
+  audit = of(fleet, checks_limits)
   all = on_truck(fleet.entries, own.truck)
   prove all.has(own) and all.has(first) and all.has(last)
   if audit.trucks.first_where(truck => truck.name == own.truck) is some(truck) {
@@ -135,12 +141,13 @@ proof fn linked_is_in_shift(team: Shift, other: Entry, own: Entry, entries: [Ent
 // Whatever the disagreement, it has an entry from each driver of each shift that it touches.
 pub proof fn disagreements_show_every_driver(
   fleet: Fleet,
+  checks_limits: Bool,
   truck: Truck,
   found: Finding<Problem>,
   team: Shift,
   driver: Text,
 ) {
-  require of(fleet).trucks.has(truck) and truck.disagreements.has(found)
+  require of(fleet, checks_limits).trucks.has(truck) and truck.disagreements.has(found)
   require truck.shifts.has(team) and team.drivers.has(driver)
   require team.span.start < found.span.end and found.span.start < team.span.end
   claim any entry in found.entries { entry.driver == driver }
@@ -187,13 +194,18 @@ proof fn walks_to_an_entry(
 }
 
 // With no findings, nobody is in a berth without somebody else at work in that truck.
-pub proof fn clean_berths_are_attended(fleet: Fleet, own: Entry, minute: Minute) {
-  require of(fleet).is_clean() and fleet.entries.has(own) and is_at(own, minute)
+pub proof fn clean_berths_are_attended(
+  fleet: Fleet,
+  checks_limits: Bool,
+  own: Entry,
+  minute: Minute,
+) {
+  require of(fleet, checks_limits).is_clean() and fleet.entries.has(own) and is_at(own, minute)
   claim if own.status is :sleeper {
     any other in fleet.entries { is_watching(other, own, minute) }
   }
 
-  audit = of(fleet)
+  audit = of(fleet, checks_limits)
   if audit.drivers.first_where(driver => driver.name == own.driver) is some(driver) {
     prove not berth.is_invalid(fleet.entries, own.driver, minute)
   }
@@ -221,8 +233,8 @@ proof fn rest_is_watched(entries: [Entry], driver: Text, minute: Int) {
 }
 
 // Whatever the findings, nobody gets more rest than that, or less driving than they logged.
-pub proof fn hours_never_flatter(fleet: Fleet, driver: Driver) {
-  require of(fleet).drivers.has(driver)
+pub proof fn hours_never_flatter(fleet: Fleet, checks_limits: Bool, driver: Driver) {
+  require of(fleet, checks_limits).drivers.has(driver)
   claim driver.hours.rest() <= range_list(first_minute, last_minute)
     .count(minute => could_be_rest(fleet.entries, driver.name, minute))
   claim driver.hours.driving
@@ -249,5 +261,114 @@ proof fn bounds_the_totals(from: Int, to: Int, entries: [Entry], driver: Text) {
     prove every own in entries {
       logged(entries, driver, to - 1).has(own) == (own.driver == driver and is_at(own, to - 1))
     }
+  }
+}
+
+// Checking the limits changes nothing else in the audit.
+pub proof fn limits_change_nothing_else(fleet: Fleet, plain: Audit, checked: Audit) {
+  require identical(plain, of(fleet, false)) and identical(checked, of(fleet, true))
+  claim checked.trucks == plain.trucks and checked.drivers.size == plain.drivers.size
+  claim every at, driver in checked.drivers {
+    Driver { ..driver, limits: none } == plain.drivers[at]
+  }
+}
+
+spec fn is_driving(entries: [Entry], driver: Text, minute: Int) -> Bool {
+  any own in entries {
+    own.driver == driver and is_at(own, minute) and own.status is :driving
+  }
+}
+
+// A minute that could be rest by the logs, or that's in none of the driver's shifts.
+spec fn could_be_free(entries: [Entry], trucks: [Truck], driver: Text, minute: Int) -> Bool {
+  could_be_rest(entries, driver, minute) or every truck in trucks {
+    every team in truck.shifts {
+      not (team.drivers.has(driver) and team.span.start <= minute < team.span.end)
+    }
+  }
+}
+
+// However the rests are split, nobody drives on unreported after 11 hours at the wheel unless they
+// had 10 hours free along the way. And nobody is reported for a minute that they didn't drive.
+pub proof fn tired_driving_is_reported(
+  fleet: Fleet,
+  audit: Audit,
+  driver: Driver,
+  from: Minute,
+  minute: Minute,
+) {
+  require identical(audit, of(fleet, true)) and audit.drivers.has(driver) and from <= minute
+  claim if is_driving(fleet.entries, driver.name, minute) {
+    finding.is_reported(driver.over_limit(), minute)
+      or range_list(from, minute).count(earlier => is_driving(fleet.entries, driver.name, earlier))
+        < 660
+      or range_list(from, minute)
+          .count(earlier => could_be_free(fleet.entries, audit.trucks, driver.name, earlier))
+        >= 600
+  } else {
+    not finding.is_reported(driver.over_limit(), minute)
+  }
+
+  shifts = shift.times_of(all_shifts(audit.trucks), driver.name)
+  prove driver.has_right_limits(fleet.entries, shifts)
+  if driver.limits is some(checked) {
+    prove every duty: Duty {
+      if duty.follows(fleet.entries, driver.name, shifts) and checked.are_right_for(duty) {
+        finding.is_reported(checked.over, minute) == is_driving(fleet.entries, driver.name, minute)
+          or (is_driving(fleet.entries, driver.name, minute)
+            and (range_list(from, minute)
+                  .count(earlier => is_driving(fleet.entries, driver.name, earlier))
+                < 660
+              or range_list(from, minute).count(
+                earlier => could_be_free(fleet.entries, audit.trucks, driver.name, earlier)
+              ) >= 600))
+      }
+    } by {
+      limits.needs_rest(checked, duty, from, minute)
+      is_as_logged(duty, fleet.entries, audit.trucks, driver.name, minute)
+      bounds_the_duty(duty, fleet.entries, audit.trucks, driver.name, from, minute)
+    }
+  }
+}
+
+proof fn is_as_logged(own: Duty, entries: [Entry], trucks: [Truck], driver: Text, minute: Int) {
+  require own.follows(entries, driver, shift.times_of(all_shifts(trucks), driver))
+  claim own.spends(minute, [:driving]) == is_driving(entries, driver, minute)
+  claim if own.spends(minute, [:off_duty, :berth_rest]) {
+    could_be_free(entries, trucks, driver, minute)
+  }
+
+  shifts = shift.times_of(all_shifts(trucks), driver)
+  duty.is_followed(own, entries, driver, shifts, minute)
+  rest_is_watched(entries, driver, minute)
+  prove every entry in entries {
+    logged(entries, driver, minute).has(entry) == (entry.driver == driver and is_at(entry, minute))
+  }
+
+  prove every truck in trucks {
+    every team in truck.shifts {
+      if team.drivers.has(driver) { shifts.has(team.span) }
+    }
+  }
+}
+
+proof fn bounds_the_duty(
+  own: Duty,
+  entries: [Entry],
+  trucks: [Truck],
+  driver: Text,
+  from: Int,
+  to: Int,
+) {
+  require own.follows(entries, driver, shift.times_of(all_shifts(trucks), driver))
+  decreases to - from
+  claim own.minutes(from, to, [:driving])
+    == range_list(from, to).count(minute => is_driving(entries, driver, minute))
+  claim own.minutes(from, to, [:off_duty, :berth_rest])
+    <= range_list(from, to).count(minute => could_be_free(entries, trucks, driver, minute))
+
+  if from < to {
+    bounds_the_duty(own, entries, trucks, driver, from, to - 1)
+    is_as_logged(own, entries, trucks, driver, to - 1)
   }
 }

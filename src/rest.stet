@@ -1,7 +1,7 @@
 // Finds a driver's rests, which of them pair up, and when the count of their hours starts.
 part proofs/rest
 
-import ./duty { Duty, counts_runs, has_one_activity }
+import ./duty { Duty, adds_up, counts_runs, has_one_activity }
 import ./span { Minute, Span, are_in_order }
 import ./tally
 

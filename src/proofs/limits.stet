@@ -74,3 +74,27 @@ proof fn finds_breaks(breaks: [Span], pauses: [Span], duty: Duty) {
     }
   }
 }
+
+// Only driving is reported, and it is after 11 hours of it with less than 10 hours' rest.
+pub proof fn needs_rest(limits: Limits, duty: Duty, from: Minute, minute: Minute) {
+  require limits.are_right_for(duty) and from <= minute
+  claim is_rested_or_reported(limits, duty, from, minute)
+
+  prove every count: Count {
+    if count.is_for(duty) and limits.report_just_the_excess(duty, count) {
+      is_rested_or_reported(limits, duty, from, minute)
+    }
+  } by {
+    if duty.spends(minute, [:driving]) {
+      rest.drops_driving_only_after_rest(count, duty, from, minute)
+      prove is_over(duty, count, minute) or remaining(:driving, duty, count, minute) > 0
+    }
+  }
+}
+
+pub spec fn is_rested_or_reported(limits: Limits, duty: Duty, from: Int, minute: Minute) -> Bool {
+  if not duty.spends(minute, [:driving]) { return not finding.is_reported(limits.over, minute) }
+  finding.is_reported(limits.over, minute)
+    or duty.minutes(from, minute, [:driving]) < 660
+    or duty.minutes(from, minute, [:off_duty, :berth_rest]) >= 600
+}

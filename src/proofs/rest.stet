@@ -118,3 +118,56 @@ pub proof fn is_one_rest(count: Count, duty: Duty, from: Int, to: Int) {
     prove not span.cover(spans, spans[at].end)
   }
 }
+
+// Driving is out of the count only if 10 hours of rest have followed it.
+pub proof fn drops_driving_only_after_rest(count: Count, duty: Duty, from: Int, minute: Int) {
+  require count.is_for(duty) and duty.spends(minute, [:driving]) and from <= minute
+  decreases minute - from
+  claim duty.minutes(from, minute, [:driving])
+      <= duty.minutes(count.start_at(minute), minute, [:driving])
+    or duty.minutes(from, minute, [:off_duty, :berth_rest]) >= 600
+
+  start = count.start_at(minute)
+  has_started(count, duty, minute)
+  if start <= from {
+    adds_up(duty, start, from, minute, [:driving])
+  } else if duty.spends(from, [:driving]) {
+    has_rested(count, duty, count.ended_at(minute), from, minute)
+  } else {
+    drops_driving_only_after_rest(count, duty, from + 1, minute)
+    adds_up(duty, from, from + 1, minute, [:driving])
+    adds_up(duty, from, from + 1, minute, [:off_duty, :berth_rest])
+  }
+}
+
+proof fn has_rested(count: Count, duty: Duty, ended: Int, driven: Int, minute: Int) {
+  require count.is_for(duty) and 0 <= ended <= count.rests.size
+  require duty.spends(driven, [:driving]) and driven < count.starts[ended]
+  require every at in 0..ended { count.rests[at].span.end <= minute }
+  decreases ended
+  claim duty.minutes(driven, minute, [:off_duty, :berth_rest]) >= 600
+
+  has_one_activity(duty, driven)
+  prove ended > 0
+  prove not span.cover(count.rests.map(rest => rest.span), driven)
+  prove every rest in count.rests { not rest.span.has(driven) }
+  second = count.rests[ended - 1]
+  if second.counted >= 600 {
+    is_within(duty, second, driven, minute)
+  } else if partner(count.rests, ended - 1, count.starts[ended - 1]) is some(at) {
+    first = count.rests[at]
+    is_within(duty, first, driven, first.span.end)
+    is_within(duty, second, first.span.end, minute)
+    adds_up(duty, driven, first.span.end, minute, [:off_duty, :berth_rest])
+  } else {
+    has_rested(count, duty, ended - 1, driven, minute)
+  }
+}
+
+proof fn is_within(duty: Duty, rest: Rest, from: Int, to: Int) {
+  require rest.is_counted_right(duty) and from <= rest.span.start and rest.span.end <= to
+  claim rest.counted <= duty.minutes(from, to, [:off_duty, :berth_rest])
+
+  adds_up(duty, from, rest.span.start, to, [:off_duty, :berth_rest])
+  adds_up(duty, rest.span.start, rest.span.end, to, [:off_duty, :berth_rest])
+}
