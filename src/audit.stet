@@ -69,8 +69,7 @@ spec fn Driver.has_right_double_bookings(self, entries: [Entry]) -> Bool {
   }
 }
 
-// `shifts` has the times of the driver's shifts. Only one duty follows them, but for where it's
-// cut.
+// `shifts` has the times of the driver's shifts. All duties that follow them agree at every minute.
 spec fn Driver.has_right_limits(self, entries: [Entry], shifts: [Span]) -> Bool {
   @limits is some(checked) and any duty: Duty {
     duty.follows(entries, @name, shifts) and checked.are_right_for(duty)

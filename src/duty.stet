@@ -98,8 +98,6 @@ pub fn of(
   start = by_start[0].start
   var periods = List<Period>(), now = start
   for done, shift in by_start {
-    invariant reach(periods, start, now)
-    invariant every period in periods { period.is_right(entries, driver, shifts) }
     invariant every earlier in by_start[..done] { earlier.end <= now }
     invariant if done == 0 { now == start } else { cover(shifts, now - 1) }
 
@@ -109,11 +107,9 @@ pub fn of(
       now = shift.start
     }
 
-    spec before = now
     while now < shift.end {
       invariant reach(periods, start, now)
       invariant every period in periods { period.is_right(entries, driver, shifts) }
-      invariant now == before or before < now <= shift.end
 
       period = first_period(stretches, Span { start: now, end: shift.end }, entries, driver)
       now = period.span.end

@@ -310,7 +310,6 @@ pub proof fn tired_driving_is_reported(
   }
 
   shifts = shift.times_of(all_shifts(audit.trucks), driver.name)
-  prove driver.has_right_limits(fleet.entries, shifts)
   if driver.limits is some(checked) {
     prove every duty: Duty {
       if duty.follows(fleet.entries, driver.name, shifts) and checked.are_right_for(duty) {

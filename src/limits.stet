@@ -124,7 +124,6 @@ fn find_excess(duty: Duty, clocks: Clocks, log: Timeline) -> List<Finding<Excess
   drives = duty.runs([:driving])
   var over = List<Finding<Excess>>()
   for done, drive in drives {
-    invariant finding.are_apart(over)
     invariant every found in over {
       every later in drives[done..] { found.span.end < later.start }
     }

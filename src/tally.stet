@@ -45,10 +45,7 @@ proof fn counts_minutes(tally: Tally, from: Int, to: Int) {
       == range_list(from, to).count(minute => cover(tally.spans, minute))
   }
 
-  if from < to {
-    counts_minutes(tally, from, to - 1)
-    prove tally.total_at(to) == tally.total_at(to - 1) + Int(cover(tally.spans, to - 1))
-  }
+  if from < to { counts_minutes(tally, from, to - 1) }
 }
 
 // Returns the first of the tally's minutes that isn't before `from`.

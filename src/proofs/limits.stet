@@ -70,7 +70,6 @@ proof fn finds_breaks(breaks: [Span], pauses: [Span], duty: Duty) {
     prove cover(pauses, minute - 1)
     if pauses.first_where(pause => pause.has(minute - 1)) is some(pause) {
       prove not cover(pauses, pause.start - 1)
-      prove breaks.has(pause)
     }
   }
 }

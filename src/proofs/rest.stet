@@ -31,8 +31,6 @@ proof fn finds_first_work(rests: [Rest], duty: Duty, first_work: Int) {
   if rests.size > 0 {
     prove span.cover(spans, rests[0].span.start) and span.cover(spans, rests[0].span.end - 1)
   }
-
-  prove not span.cover(spans, first_work)
 }
 
 // `open` has, in order, some of the first `ended` rests that began after the count's start. For
@@ -102,7 +100,6 @@ pub proof fn stays_during_work(count: Count, duty: Duty, minute: Int) {
 
   has_one_activity(duty, minute)
   prove not span.cover(count.rests.map(rest => rest.span), minute)
-  prove every rest in count.rests { rest.span.end != minute + 1 }
 }
 
 pub proof fn is_one_rest(count: Count, duty: Duty, from: Int, to: Int) {
@@ -129,14 +126,11 @@ pub proof fn drops_driving_only_after_rest(count: Count, duty: Duty, from: Int, 
 
   start = count.start_at(minute)
   has_started(count, duty, minute)
-  if start <= from {
-    adds_up(duty, start, from, minute, [:driving])
-  } else if duty.spends(from, [:driving]) {
+  if start <= from { return }
+  if duty.spends(from, [:driving]) {
     has_rested(count, duty, count.ended_at(minute), from, minute)
   } else {
     drops_driving_only_after_rest(count, duty, from + 1, minute)
-    adds_up(duty, from, from + 1, minute, [:driving])
-    adds_up(duty, from, from + 1, minute, [:off_duty, :berth_rest])
   }
 }
 
@@ -148,7 +142,6 @@ proof fn has_rested(count: Count, duty: Duty, ended: Int, driven: Int, minute: I
   claim duty.minutes(driven, minute, [:off_duty, :berth_rest]) >= 600
 
   has_one_activity(duty, driven)
-  prove ended > 0
   prove not span.cover(count.rests.map(rest => rest.span), driven)
   prove every rest in count.rests { not rest.span.has(driven) }
   second = count.rests[ended - 1]
@@ -168,6 +161,5 @@ proof fn is_within(duty: Duty, rest: Rest, from: Int, to: Int) {
   require rest.is_counted_right(duty) and from <= rest.span.start and rest.span.end <= to
   claim rest.counted <= duty.minutes(from, to, [:off_duty, :berth_rest])
 
-  adds_up(duty, from, rest.span.start, to, [:off_duty, :berth_rest])
   adds_up(duty, rest.span.start, rest.span.end, to, [:off_duty, :berth_rest])
 }
