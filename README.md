@@ -7,6 +7,7 @@ can't all count as rest, and each driver's hours.
     stet build -o tmp/crosscheck
     tmp/crosscheck example               # add > audit.txt to keep the report
     tmp/crosscheck --timeline example    # also prints each truck's timeline
+    tmp/crosscheck --limits example      # also checks each driver against the driving limits
 
 The first run prints:
 
@@ -81,6 +82,54 @@ of any length that the co-driver's entries for that shift cover.
 Boarding or leaving a moving truck isn't checked: `aboard` may change with no stop logged.
 [NOTES.md](NOTES.md) has the finer rules.
 
+## The driving limits
+`--limits` follows each driver across all trucks, from their first shift's start to their last
+shift's end. It works with `--timeline`, and changes no other finding and nothing in HOURS.
+
+A driving minute is over the limit if any of these has already been reached when it begins. So
+exactly 11:00 of driving is allowed, and other work is never over the limit.
+1. 11:00 of driving since the count's start.
+2. 14:00 since the count's start, leaving out the minutes that paired rests count, even where the
+   pair is only completed later.
+3. 8:00 of driving since the last break, which is 30 unbroken minutes with no driving and no gap.
+
+The terms are these:
+- **Work** is driving, on-duty time and gaps. An unlogged minute is a gap if it's within one of the
+  driver's shifts, and otherwise it's off duty.
+- **A rest** is a whole run of minutes with no work. It counts its off-duty time and berth rest.
+  Invalid berth minutes add nothing, but don't end it.
+- **The count** starts at the driver's first work, and again at the end of each rest that counts at
+  least 10:00.
+- **A pair** is a split rest. A rest pairs with the latest earlier one that began after the count's
+  start and meets these minimums: each counts 2:00, together they count 10:00, and one has 7:00 of
+  berth rest. When the second ends, the count starts again from the first's end, or from its own if
+  it counts at least 10:00. A rest may end one pair and begin another.
+
+Each unbroken run of minutes over the limit is one finding. Say that Ann drives from 06:00 to 18:00,
+with a stop from 14:00 to 14:30, while Bob sleeps. `crosscheck --limits day` then exits with 1, and
+adds these to the report:
+
+    DRIVER Ann (times are UTC)
+      OVER THE LIMIT 2027-01-06 17:30 to 18:00 (0:30)
+        - past 11 hours of driving (from 2027-01-06 06:00)
+        Ann  T1  2027-01-06 14:30 to 18:00 (3:30)  driving, moving  ann.csv:4
+
+    LIMITS
+      Driver  Longest rest  Over limit  Driving left  Window left  Until break
+      Ann             0:00        0:30          0:00         2:00         4:30
+      Bob            12:00        0:00         11:00        14:00         8:00
+
+"From" is the count's start, or for the third limit, the first driving since the last break.
+`Longest rest` is the most that one rest counts. The last three columns are what remains of the 11,
+14 and 8 hours at the end of the driver's last shift.
+
+**Where the check stops:**
+- Each driver is taken to start rested.
+- A rest outside the folder can't complete a pair.
+- Unlogged time between shifts is trusted to be off duty. That includes a hole of 8 hours or more in
+  both logs, which makes two shifts.
+- Weekly limits aren't checked.
+
 ## What's proved and what's tested
 **Proved of the audit,** for any entries and at every minute ([src/audit.stet](src/audit.stet)):
 - Each entry is kept once under its truck and once under its driver. Each truck and each driver is
@@ -98,6 +147,18 @@ Boarding or leaving a moving truck isn't checked: `aboard` may change with no st
 - Each total of hours is the number of minutes of its kind, and no minute has two kinds. Total rest
   is the off-duty time and the berth rest.
 
+**Proved of the limits,** likewise ([src/duty.stet](src/duty.stet), [src/rest.stet](src/rest.stet),
+[src/limits.stet](src/limits.stet)):
+- They're checked for every driver with `--limits`, and for none without it.
+- Each rest is a whole run with no work, and counts just its off-duty time and berth rest, so no
+  invalid berth minute and no gap. Rests pair, and the count starts, just as described above.
+- A minute is in a finding if it's driving past a limit, and only then. It's in just one, and so are
+  such minutes next to it.
+- The longest rest, and what remains of each limit, are exact.
+
+The reasons under such a finding, their times, its entries and the `Over limit` total are only
+tested.
+
 **Proved apart from how those rules are worded** ([src/harm.stet](src/harm.stet)):
 - If there are no findings, then no truck moved without a driver or had two, nobody drove a stopped
   truck, no log has a gap in its shift or an overlap, every entry has another driver's beside it,
@@ -105,6 +166,11 @@ Boarding or leaving a moving truck isn't checked: `aboard` may change with no st
 - Whatever the findings, no logged driving is left out of the hours, and nobody has more total rest
   than the minutes that they logged only as off duty or in an attended berth.
 - Each disagreement has an entry from each driver of each shift that it touches.
+- With `--limits`, a driver who drives on after 11 hours at the wheel is reported, unless along the
+  way they had 10 hours that were off duty, in an attended berth or outside their shifts. Nobody is
+  over the limit at a minute that they didn't log as driving.
+- Checking the limits changes nothing else in the audit. That the rest of the report's text stays
+  the same is only tested.
 
 **Proved of the names** ([src/names.stet](src/names.stet)): giving each name one spelling loses no
 entry and changes nothing else in it, and two names end up the same just if they have the same key.
@@ -122,21 +188,23 @@ respelled entries are only tested.
 The proofs begin with the entries that reach the fleet, and end before the audit is put into words.
 They're about runs that finish. These are checked at run time, and would stop the command with no
 report: that numbers and indexes stay in range, that a timeline's entries come in order of time, and
-that each driver who is looked up has a log, and each name a spelling.
+that each driver who is looked up has a log and a shift, and each name a spelling.
 
 **Only tested, against a minute-by-minute model.** Generated days go through the command as CSV
 files, and every line of the report is compared with the model's, apart from its padding. That
 covers what the proofs leave out: the reason that's given for a finding, that it lists no unrelated
 entries, the entries under a berth period, the number of findings, that they come in order of time,
 and all of the report's text. Other tests shuffle the entries or change the capitals in their
-names, and expect the same audit.
+names, and expect the same audit. Those days are too short for 11 hours of driving or a split rest,
+so runs of several days are compared with the model too, before they're put into words.
 
 **Only tested, by examples and generated rows:** which files are exports, which rows are invalid,
 which names are the same, dates and time zones, and the report's layout. Simulations reorder the
 readers, stall one and fail the disk, which tests that the exports are read at once, that the order
 of reading changes nothing and that every entry that's read reaches the fleet. Scripts run a day of
 2,000 trucks (384,000 entries, which take about a second and 150 MB), days with thousands of
-drivers on one truck, and a log of 200,000 shifts.
+drivers on one truck and a log of 200,000 shifts, with and without `--limits`, and a log of 200,000
+rests that never pair.
 
 One kind of day is known to be slow. If a single name stands for the co-driver of a whole fleet, the
 time grows as the square of the fleet, to 10 or 20 seconds for 2,000 trucks.

@@ -1,7 +1,7 @@
 #!/bin/sh
 # Runs the built program, $PROGRAM, on a log of 201,600 rests that never pair up or start the count
-# again. Searching all the earlier ones for each would take minutes, so it's stopped after 20 seconds
-# on the CPU.
+# again. Searching all the earlier ones for each would take minutes, so it's stopped after 20
+# seconds on the CPU.
 set -eu
 
 mkdir day
