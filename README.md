@@ -152,11 +152,11 @@ adds these to the report:
 - They're checked for every driver with `--limits`, and for none without it.
 - Each rest is a whole run with no work, and counts just its off-duty time and berth rest, so no
   invalid berth minute and no gap. Rests pair, and the count starts, just as described above.
-- A minute is in a finding if it's driving past a limit, and only then. It's in just one, and so are
-  such minutes next to it.
+- A minute is in an `OVER THE LIMIT` finding if it's driving past a limit, and only then. It's in
+  just one, and so are such minutes next to it.
 - The longest rest, and what remains of each limit, are exact.
 
-The reasons under such a finding, their times, its entries and the `Over limit` total are only
+The reasons under a finding, their times, its entries and the `Over limit` total are only
 tested.
 
 **Proved apart from how those rules are worded** ([src/harm.stet](src/harm.stet)):
