@@ -1,7 +1,9 @@
 # Notes
 
 ## Open questions
-None.
+- With `--truck`, should a driver's time on other trucks be left out? For now it isn't, since rules
+  3, 5 and 9 need the driver's whole day. So a truck whose own section is clean exits with 1 if one
+  of its drivers has an invalid berth period, or is over the limit, on another truck.
 
 ## Rules that must always hold
 1. No minute passes the check unless exactly one driver is driving while the truck moves, and
@@ -19,6 +21,11 @@ None.
    reported as over the limit.
 10. No invalid berth minute and no gap ever counts toward a rest.
 11. `--limits` changes no other finding, and nothing in HOURS.
+12. With `--truck`, the truck's section is the same as in the full report, and so are its drivers'
+    sections and figures.
+13. With `--truck`, no other truck has a section, and no driver who has no entry on the truck has a
+    section or a row. That's the only exception to what rules 1 to 4 and 9 say is reported.
+14. A report is about the whole fleet unless `--truck` is given, and then its second line says so.
 
 ## Other rules
 - An export is a CSV file in the form that README.md gives. Each entry says whether the truck was
@@ -75,3 +82,9 @@ None.
 - Under a truck or a driver, the shifts, each kind of finding and a finding's reasons are listed in
   order of time. A finding lists each entry once, by driver, and a disagreement has each driver's in
   order of time.
+- With `--truck`, every export is still read, so a mistake in another truck's export means no
+  report. Such mistakes are listed in place of "no entries for truck".
+- With `--truck`, a gap or an overlap within a driver's log for another truck isn't shown, since
+  it's a disagreement in that truck's section.
+- `--truck` is refused twice even if the name is the same. A blank name matches no truck, and one
+  that starts with a dash is written as `--truck=-A`.
