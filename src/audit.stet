@@ -32,7 +32,11 @@ pub data Driver {
   limits: Limits?,  // if they were checked
 }
 
-pub data Audit { trucks: List<Truck>, drivers: List<Driver> }
+pub data Audit {
+  trucks: List<Truck>,
+  drivers: List<Driver>,
+  only_truck: Text? = none,  // its name, if the rest of the fleet was left out
+}
 
 // At every minute, the timeline has just the truck's entries that cover it.
 spec fn Truck.has_right_timeline(self, entries: [Entry]) -> Bool {

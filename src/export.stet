@@ -97,7 +97,7 @@ fn read_cell(record: Record, column: Str) -> Text {
 }
 
 // Leaves out the differences that a reader can't see, or one driver could pass for two.
-fn as_seen(cell: Str) -> Text {
+pub fn as_seen(cell: Str) -> Text {
   if cell.is_ascii() { return unicode.trim(cell) }
   var seen = ""
   for char in cell.chars {

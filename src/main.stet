@@ -1,9 +1,10 @@
-// crosscheck [--timeline] [--limits] FOLDER
+// crosscheck [--timeline] [--limits] [--truck NAME] FOLDER
 import cli
 import io
 import system
 import ./audit
 import ./ingest
+import ./one_truck
 import ./report
 
 const exit_findings: u8 = 1
@@ -15,9 +16,10 @@ data Options {
   folder: cli.File,  // the day's exports, as .csv files
   timeline: Bool,    // also print each truck's whole timeline
   limits: Bool,      // also check each driver against the driving limits
+  truck: Text?,      // report on just this truck and its drivers
 }
 
-Options is cli.Cli { folder as "FOLDER" }
+Options is cli.Cli { folder as "FOLDER", truck as "--truck NAME" }
 
 fn complain(message: Str) { Log.line("crosscheck: {system.unquoted_line(message)}") }
 
@@ -58,13 +60,20 @@ fn main() -> u8 {
     result != 0 or every source in day.0.sources { source.entry_count > 0 }
   }
 
-  options = cli.read<Options>("crosscheck") catch e { return cli.report(e) }
+  options = cli.read<Options>("crosscheck", reject_repeats: true) catch e { return cli.report(e) }
   (listing, fleet) = ingest.read_folder(options.folder.path()) catch refused {
     for reason in refused.reasons { complain(reason) }
     return exit_no_report
   }
 
-  checked = audit.of(fleet, options.limits)
+  var checked = audit.of(fleet, options.limits)
+  if options.truck is some(name) {
+    checked = one_truck.narrow(checked, name) else {
+      complain("no entries for truck {name}")
+      return exit_no_report
+    }
+  }
+
   io.with_stdout(print => print(report.render(checked, listing, options.timeline))) catch e {
     complain("the report is incomplete: {e}")
     return exit_output_lost

@@ -14,7 +14,7 @@ fn name_in(entry: Entry, column: Column) -> Str {
 
 // Names that differ only in capitals have the same key. Turkish pairs ı with I and i with İ,
 // which `name_key` alone would keep apart.
-fn key(name: Str) -> Text {
+pub fn key(name: Str) -> Text {
   unicode.name_key(unicode.upper(name)).replace("i\u{307}", "i")
 }
 

@@ -40,10 +40,12 @@ pub fn finding_count(audit: Audit, listing: Listing) -> Int {
 fn summary(audit: Audit, listing: Listing) -> List<Text> {
   count = finding_count(audit, listing)
   findings = if count == 0 { "no findings" } else { count.with_noun("finding", "findings") }
-  [
-    "TEAM TRUCK CROSS-CHECK",
-    "Checked {audit.trucks.size.with_noun("truck", "trucks")}: {findings}.",
-  ]
+  scope = match audit.only_truck {
+    some(name) => "truck {name} only"
+    none => audit.trucks.size.with_noun("truck", "trucks")
+  }
+
+  ["TEAM TRUCK CROSS-CHECK", "Checked {scope}: {findings}."]
 }
 
 fn truck_section(truck: Truck, shows_timeline: Bool) -> List<Text> {
