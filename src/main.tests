@@ -1194,6 +1194,92 @@ test "--truck can't be given twice, though a flag can" with scenarios {
   })
 }
 
+test "a driver's time on other trucks still counts in a truck's report" with scenarios {
+  scenarios.run(main, autostart: false, () => {
+    write_export("t1.csv", [
+      "Ann,T1,Day,2027-01-06T00:00Z,2027-01-06T08:00Z,driving,yes,moving",
+      "Cy,T1,Day,2027-01-06T00:00Z,2027-01-06T08:00Z,driving,yes,moving",
+    ])
+    write_export("t2.csv", [
+      "ANN,T2,DAY,2027-01-06T09:00Z,2027-01-06T13:00Z,driving,yes,moving",
+      "Bob,T2,DAY,2027-01-06T09:00Z,2027-01-06T13:00Z,sleeper,yes,moving",
+    ])
+    expect run_command("--truck T2 day").exit_code == 0
+    expect run_command("--limits --truck T2 day") == CommandResult {
+      exit_code: 1,
+      stdout: """
+        TEAM TRUCK CROSS-CHECK
+        Checked truck T2 only: 1 finding.
+
+        TRUCK T2 (times are UTC)
+          Shift Day, 2027-01-06 09:00 to 13:00 (4:00): Ann and Bob
+
+        DRIVER Ann (times are UTC)
+          OVER THE LIMIT 2027-01-06 12:00 to 13:00 (1:00)
+            - past 11 hours of driving (from 2027-01-06 00:00)
+            Ann  T2  2027-01-06 09:00 to 13:00 (4:00)  driving, moving  t2.csv:2
+
+        HOURS
+          Driver  Driving  On duty  Off duty  Berth rest  Invalid berth  Total rest
+          Ann       12:00     0:00      0:00        0:00           0:00        0:00
+          Bob        0:00     0:00      0:00        4:00           0:00        4:00
+
+        LIMITS
+          Driver  Longest rest  Over limit  Driving left  Window left  Until break
+          Ann             1:00        1:00          0:00         1:00         4:00
+          Bob             4:00        0:00         11:00        14:00         8:00
+
+        EXPORTS READ
+          t1.csv  2 entries
+          t2.csv  2 entries
+
+        """,
+    }
+  })
+}
+
+test "the truck's name is read like a cell, and printed as in the full report" with scenarios {
+  with_logs(() => {
+    (logged, typed) = each(
+      ("T7", " t7\t"),
+      ("T7", "\u{feff}T\u{200e}7\u{a0}"),
+      ("Big Red", "BIG\u{a0}RED"),
+      ("Caf\u{e9}", "CAFE\u{301}"),
+      ("Straße", "STRASSE"),
+      ("Yıldız", "YİLDIZ"),
+      ("-A", "-a"),
+    )
+    write_file("day/cy.csv", ann.replace("Ann,T1", "Cy,{logged}"))
+    write_file("day/di.csv", bob.replace("Bob,T1", "Di,{logged}"))
+    result = run_command("'--truck={typed}' day")
+    expect result.exit_code == 0
+    expect result.stdout.contains("Checked truck {logged} only: no findings.\n\nTRUCK {logged} (")
+  })
+}
+
+test "a name that no truck has is repeated as it was given" with scenarios {
+  with_logs(() => {
+    typed = each("", " ", " t2 ", "T 1", "T12", "Ann", "day", "Cafe\u{301}")
+    expect run_command("--truck '{typed}' day") == refusal(["no entries for truck {typed}"])
+  })
+}
+
+test "a truck's name can't add a line to the summary or to the refusal" with scenarios {
+  with_logs(() => {
+    expect run_command("--truck 'T\nHOURS' day").stderr.lines().size == 1
+    write_file("day/cy.csv", ann.replace("Ann,T1", "Cy,\"T\nHOURS\""))
+    expect run_command("--truck 'T\nHOURS' day").stdout.contains("truck T\u{fffd}HOURS only")
+  })
+}
+
+test "a mistake in another truck's export leaves no report on this one" with scenarios {
+  with_logs(() => {
+    write_export("cy.csv", ["Cy,T2,day,2027-01-06T06:00Z,2027-01-06T07:00Z,driving,yes,rolling"])
+    expect run_command("--truck {each("T1", "T2")} day")
+      == refusal(["cy.csv:2: motion must be moving or stopped"])
+  })
+}
+
 test "the report and the exit code match the model" (
   first: model.Log,
   second: model.Log,
@@ -1217,6 +1303,43 @@ test "the report and the exit code match the model" (
     expect lines.sorted() == (expected.lines + ["NOT READ", "NOT READ > notes.txt"]).sorted()
     model_report.expect_in_order_of_time(lines)
     expect result.exit_code == min(expected.finding_count, 1) and result.stderr == ""
+  })
+}
+
+test "each truck's report and exit code match the model" (
+  first: model.Log,
+  second: model.Log,
+  strays: model.Strays,
+  shows_timelines: Bool,
+  checks_limits: Bool,
+) with scenarios {
+  entries = model.entries_for(first, second, strays)
+  scenarios.run(main, autostart: false, () => {
+    write_file("day/notes.txt", "")
+    for (file, text) in model_report.exports(entries) { write_file("day/{file}", text) }
+    operands = if shows_timelines { "--timeline day" } else { "day" }
+    command = if checks_limits { "--limits {operands}" } else { operands }
+    whole = run_command(command)
+    for truck in model.Vehicle.all {
+      typed = truck.name.upper_ascii()
+      result = run_command("--truck {typed} {command}")
+      if entries.is_empty() {
+        expect result == whole
+      } else if entries.all(entry => entry.truck != truck.name) {
+        expect result == refusal(["no entries for truck {typed}"])
+      } else {
+        expected = model_report.of(entries, shows_timelines, checks_limits, truck.name)
+        lines = model_report.outline(result.stdout)
+        expect lines.sorted() == (expected.lines + ["NOT READ", "NOT READ > notes.txt"]).sorted()
+        expect result.exit_code == min(expected.finding_count, 1) and result.stderr == ""
+
+        // Only the summary and the tables differ from the full report's, even in padding or order.
+        sections = result.stdout.split_text("\n\n")
+          .list()[1..]
+          .filter(section => not section.starts_with("HOURS") and not section.starts_with("LIMITS"))
+        expect whole.stdout.split_text("\n\n").filter(section => sections.has(section)) == sections
+      }
+    }
   })
 }
 

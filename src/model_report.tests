@@ -66,9 +66,15 @@ pub fn exports(entries: [Entry]) -> List<(Text, Text)> {
   files.map((file, text) => (file, text))
 }
 
-pub fn of(entries: [Entry], shows_timelines: Bool, checks_limits: Bool) -> Report {
+pub fn of(
+  entries: [Entry],
+  shows_timelines: Bool,
+  checks_limits: Bool,
+  only_truck: Str? = none,
+) -> Report {
   var report = Report {}
-  trucks = Set.of(entries.map(entry => entry.truck))
+  chosen = entries.filter(entry => entry.truck == (only_truck else entry.truck))
+  trucks = Set.of(chosen.map(entry => entry.truck))
   for truck in trucks {
     report.add_truck(entries.filter(entry => entry.truck == truck), shows_timelines)
   }
@@ -82,7 +88,7 @@ pub fn of(entries: [Entry], shows_timelines: Bool, checks_limits: Bool) -> Repor
     )
   }
 
-  for driver in model.drivers_in(entries) {
+  for driver in model.drivers_in(chosen) {
     report.add_driver(entries, driver, checks_limits)
     hours = model.hours_of(entries, driver)
     rest = hours.off_duty + hours.berth_rest
@@ -106,7 +112,11 @@ pub fn of(entries: [Entry], shows_timelines: Bool, checks_limits: Bool) -> Repor
   findings = report.finding_count.with_noun("finding", "findings")
   summary = if report.finding_count == 0 { "no findings" } else { findings }
   report.lines.push("TEAM TRUCK CROSS-CHECK")
-  report.lines.push("Checked {trucks.size.with_noun("truck", "trucks")}: {summary}.")
+  report.lines.push(match only_truck {
+    some(name) => "Checked truck {name} only: {summary}."
+    none => "Checked {trucks.size.with_noun("truck", "trucks")}: {summary}."
+  })
+
   report
 }
 
