@@ -57,5 +57,6 @@ for crew in 2 1000 1000000; do
     noun=$([ "$findings" = 1 ] && echo finding || echo findings)
     expect_summary "Checked 1 truck: $findings $noun." < rows
     expect_summary "Checked 1 truck: $findings $noun." --limits < rows
+    expect_summary "Checked truck T1 only: $findings $noun." --truck T1 < rows
   done
 done

@@ -47,3 +47,17 @@ expect_count 1 '^Checked 2,000 trucks: 4,200 findings\.$'
 expect_count 1800 'OVER THE LIMIT 2027-01-06 08:00 to 12:00 \(4:00\)'
 expect_count 200 'OVER THE LIMIT 2027-01-06 08:00 to 12:30 \(4:30\)'
 expect_count 2000 'OVER THE LIMIT 2027-01-06 20:00 to 2027-01-07 00:00 \(4:00\)'
+
+# One truck's report still lists every export. T10 has a late handover, and T1 doesn't.
+(ulimit -n 256; "$PROGRAM" --truck t1 day > report) || { echo "expected T1 to be clean"; exit 1; }
+expect_count 1 '^Checked truck T1 only: no findings\.$'
+
+code=0
+(ulimit -n 256; "$PROGRAM" --timeline --limits --truck t10 day > report) || code=$?
+[ "$code" = 1 ] || { echo "with --truck, expected exit code 1, but got $code"; exit 1; }
+
+expect_count 1 '^Checked truck T10 only: 3 findings\.$'
+expect_count 1 '^TRUCK '
+expect_count 2 '^DRIVER '
+expect_count 4 '^  D[0-9-]+ '
+expect_count 4000 '\.csv +96 entries$'
