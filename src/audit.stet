@@ -136,6 +136,10 @@ pub fn of(fleet: Fleet, checks_limits: Bool = false) -> Audit {
         == check_driver(group, known_teams, known_logs, known_shifts, fleet.entries)
   }
 
+  // It's of the whole fleet, and has no truck that isn't in the entries.
+  claim result.only_truck is none
+  claim every truck in result.trucks { not on_truck(fleet.entries, truck.name).is_empty() }
+
   trucks = fleet.trucks().map(group => check_truck(group, fleet.entries))
   teams = pair_up(trucks, fleet.entries)
   drivers = fleet.drivers()
@@ -151,6 +155,7 @@ pub fn of(fleet: Fleet, checks_limits: Bool = false) -> Audit {
 fn check_truck(group: Group, entries: ProofOnly<List<Entry>>) -> Truck {
   proved require group.holds(on_truck(entries, group.name))
   claim result.name == group.name
+  claim not on_truck(entries, result.name).is_empty()
   claim shift.are_shifts_of(result.shifts, on_truck(entries, group.name))
   claim result.has_right_timeline(on_truck(entries, group.name))
   claim result.has_right_disagreements(on_truck(entries, group.name))

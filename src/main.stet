@@ -2,8 +2,8 @@
 import cli
 import io
 import system
-import ./audit
-import ./ingest
+import ./audit { Audit }
+import ./ingest { Listing }
 import ./one_truck
 import ./report
 
@@ -23,6 +23,14 @@ Options is cli.Cli { folder as "FOLDER", truck as "--truck NAME" }
 
 fn complain(message: Str) { Log.line("crosscheck: {system.unquoted_line(message)}") }
 
+spec fn exit_code_for(shown: Audit, listing: Listing) -> Int {
+  if shown.is_clean() and every source in listing.sources { source.entry_count > 0 } {
+    0
+  } else {
+    1
+  }
+}
+
 fn main() -> u8 {
   // The audit is of the fleet that was read, and there's no report if the folder was refused.
   claim before audit.of(audited, _) {
@@ -37,21 +45,42 @@ fn main() -> u8 {
   claim never uses Stdout except [io.with_stdout, cli.read, cli.report]
   claim if ingest.read_folder failed _ { result == 2 }
 
+  // The report is of the whole audit, or with --truck, of what's left once that's narrowed.
+  claim before one_truck.narrow(given, typed) {
+    last audit.of returned whole
+      and identical(given, whole)
+      and last cli.read<Options> returned options
+      and options.truck == typed
+  }
+
+  claim before report.render(shown, _, _) {
+    last cli.read<Options> returned options
+      and if options.truck is none {
+        last audit.of returned whole and identical(shown, whole)
+      } else {
+        last one_truck.narrow returned some(narrowed) and identical(shown, narrowed)
+      }
+  }
+
+  claim if one_truck.narrow returned none { result == 2 and io.with_stdout never called }
+
   // A valid command line always leads to a refusal or a report.
   claim cli.read called
   claim after cli.read(_, _, _, _, _) returned _ { ingest.read_folder called }
-  claim after ingest.read_folder(_) returned _ { audit.of returned _ and io.with_stdout called }
+  claim after ingest.read_folder(_) returned _ {
+    audit.of returned _ and (io.with_stdout called or one_truck.narrow returned none)
+  }
 
-  // Unless the report was lost, the exit code says whether there are any findings.
+  // Unless the report was lost, the exit code says whether it has any findings.
   claim every ingest.read_folder(_) returned day {
-    every audit.of(_, _) returned checked {
-      if io.with_stdout failed _ {
-        result == 3
-      } else if checked.is_clean() and every source in day.0.sources { source.entry_count > 0 } {
-        result == 0
-      } else {
-        result == 1
+    if io.with_stdout failed _ {
+      result == 3
+    } else if one_truck.narrow called {
+      every one_truck.narrow(_, _) returned found {
+        if found is some(narrowed) { result == exit_code_for(narrowed, day.0) }
       }
+    } else {
+      every audit.of(_, _) returned whole { result == exit_code_for(whole, day.0) }
     }
   }
 
