@@ -8,6 +8,7 @@ can't all count as rest, and each driver's hours.
     tmp/crosscheck example               # add > audit.txt to keep the report
     tmp/crosscheck --timeline example    # also prints each truck's timeline
     tmp/crosscheck --limits example      # also checks each driver against the driving limits
+    tmp/crosscheck --truck T12 example   # reports on just that truck and its drivers
 
 The first run prints:
 
@@ -130,6 +131,40 @@ adds these to the report:
   both logs, which makes two shifts.
 - Weekly limits aren't checked.
 
+## One truck
+`--truck NAME` reports on just that truck, and works with `--timeline` and `--limits`. Say that T12
+has findings and T7 has none. `crosscheck --truck t7 day` then exits with 0, and prints:
+
+    TEAM TRUCK CROSS-CHECK
+    Checked truck T7 only: no findings.
+
+    TRUCK T7 (times are UTC)
+      Shift day, 2027-01-06 07:00 to 14:00 (7:00): Christopher and Di
+
+    HOURS
+      Driver       Driving  On duty  Off duty  Berth rest  Invalid berth  Total rest
+      Christopher     4:00     0:00      0:00        3:00           0:00        3:00
+      Di              3:00     0:00      0:00        4:00           0:00        4:00
+
+    EXPORTS READ
+      ann.csv          3 entries
+      bob.csv          3 entries
+      christopher.csv  2 entries
+      di.csv           2 entries
+
+Other trucks are left out, and so are drivers who have no entry on this one. The number of findings
+and the exit code go by just what's printed.
+- **A driver's section, hours and limits are the same as in the full report,** so they include that
+  driver's time on other trucks, and a finding there counts. Copying the truck's rows to a new
+  folder would miss those. Another truck's disagreements aren't shown, whoever they involve.
+- Every export is still read and listed. An empty one is still a finding, since it might be this
+  truck's, and a mistake in any of them means no report.
+- The name is read like a cell of an export, and must match a truck's whole name. So `t12` finds
+  `T12`, and `T1` doesn't.
+
+If no entry has that truck, it says `no entries for truck T1`, makes no report and exits with 2.
+Giving `--truck` twice also makes no report and exits with 2.
+
 ## What's proved and what's tested
 **Proved of the audit,** for any entries and at every minute ([src/audit.stet](src/audit.stet)):
 - Each entry is kept once under its truck and once under its driver. Each truck and each driver is
@@ -177,11 +212,21 @@ entry and changes nothing else in it, and two names end up the same just if they
 That the key ignores just capitals, which spelling is printed, and that the audit is given the
 respelled entries are only tested.
 
+**Proved of `--truck`** ([src/one_truck.stet](src/one_truck.stet)):
+- A truck is found just if some entry's truck has the same key as the name that was given.
+- What's kept is that truck alone, and just the drivers who have an entry on it. Their shifts,
+  findings, hours and limits are the same as in the whole fleet's audit.
+
+That the name is read like a cell, that the option is refused twice, and the report's text, with its
+second line, are only tested.
+
 **Proved of the command:**
 - If an export that it tries to read is unreadable, or the parser finds a mistake in it, the command
   exits with 2 and makes no report.
-- Once a report is written, the command exits with 0 if there are no findings, and with 1 if there
-  are any. A shift that isn't a team counts as one, and so does an empty export.
+- The report is made from the whole fleet's audit, or with `--truck`, from what's kept of it. If the
+  truck isn't found, the command exits with 2 and makes no report.
+- Once a report is written, the command exits with 0 if it has no findings, and with 1 if it has
+  any. A shift that isn't a team counts as one, and so does an empty export.
 - Reading the folder lists each name that isn't hidden, as read or as not read. That it's in the
   right list is only tested.
 
@@ -194,7 +239,8 @@ that each driver who is looked up has a log and a shift, and each name a spellin
 files, and every line of the report is compared with the model's, apart from its padding. That
 covers what the proofs leave out: the reason that's given for a finding, that it lists no unrelated
 entries, the entries under a berth period, the number of findings, that they come in order of time,
-and all of the report's text. Other tests shuffle the entries or change the capitals in their
+and all of the report's text. Each truck's own report is compared with the model's too, and its
+sections with the full report's. Other tests shuffle the entries or change the capitals in their
 names, and expect the same audit. Those days are too short for 11 hours of driving or a split rest,
 so runs of several days are compared with the model too, before they're put into words.
 
@@ -204,7 +250,7 @@ readers, stall one and fail the disk, which tests that the exports are read at o
 of reading changes nothing and that every entry that's read reaches the fleet. Scripts run a day of
 2,000 trucks (384,000 entries, which take about a second and 150 MB), days with thousands of
 drivers on one truck and a log of 200,000 shifts, with and without `--limits`, and a log of 200,000
-rests that never pair.
+rests that never pair. They run `--truck` on the 2,000 trucks and on the crowded one.
 
 One kind of day is known to be slow. If a single name stands for the co-driver of a whole fleet, the
 time grows as the square of the fleet, to 10 or 20 seconds for 2,000 trucks.
