@@ -74,8 +74,4 @@ proof fn shifts_have_its_drivers(truck: Truck, entries: [Entry], driver: Text) {
   require shift.are_shifts_of(truck.shifts, on_truck(entries, truck.name))
   claim is_in_a_shift(driver, truck)
     == any entry in entries { entry.truck == truck.name and entry.driver == driver }
-
-  prove every entry in entries {
-    on_truck(entries, truck.name).has(entry) == (entry.truck == truck.name)
-  }
 }
