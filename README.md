@@ -166,19 +166,24 @@ If no entry has that truck, it says `no entries for truck T1`, makes no report a
 Giving `--truck` twice also makes no report and exits with 2.
 
 ## What's proved and what's tested
+The proofs begin with the entries once they've been read, and end before the findings and figures
+are put into words. They take the logs at their word, so one person under two names is two drivers.
+
 **Proved of the audit,** for any entries and at every minute ([src/audit.stet](src/audit.stet)):
 - Each entry is kept once under its truck and once under its driver. Each truck and each driver is
   checked once.
-- Each entry is in one shift, which has just the drivers and the time of its entries. A shift has no
-  break of 8 hours in it, and has one on either side.
+- Each entry is in one shift, which has just the drivers and the time of its entries. Entries with
+  the same truck and shift name are split into shifts just where they leave a hole of 8 hours or
+  more.
 - A truck's timeline has just the entries that cover each minute.
 - A truck's minute is in a disagreement if it has one of the faults listed above, and only then.
-  It's in just one, which lists all of that minute's entries, and so are the bad minutes next to it.
+  Each unbroken run of such minutes is one disagreement, which lists all of their entries.
 - The same goes for the minutes at which a driver is logged on two trucks.
 - A disagreement also lists the missing driver's entries at the edges of each gap.
-- A berth minute is rest just if it's the driver's only entry, the shift has one other driver, and
-  that driver's only entry is on duty or driving in the same truck. Each berth period with any other
-  minute is reported whole and once, with just those minutes marked, and no other period is.
+- A berth minute is rest just if the shift has exactly one co-driver, that co-driver is on duty or
+  driving in the same truck, and neither of the two has logged the minute twice.
+- A berth period is reported just if it has a minute that isn't rest. It's reported whole and once,
+  with just those minutes marked.
 - Each total of hours is the number of minutes of its kind, and no minute has two kinds. Total rest
   is the off-duty time and the berth rest.
 
@@ -187,33 +192,35 @@ Giving `--truck` twice also makes no report and exits with 2.
 - They're checked for every driver with `--limits`, and for none without it.
 - Each rest is a whole run with no work, and counts just its off-duty time and berth rest, so no
   invalid berth minute and no gap. Rests pair, and the count starts, just as described above.
-- A minute is in an `OVER THE LIMIT` finding if it's driving past a limit, and only then. It's in
-  just one, and so are such minutes next to it.
+- A minute is in an `OVER THE LIMIT` finding if it's driving past a limit, and only then. Each
+  unbroken run of such minutes is one finding.
 - The longest rest, and what remains of each limit, are exact.
 
 The reasons under a finding, their times, its entries and the `Over limit` total are only
 tested.
 
-**Proved apart from how those rules are worded** ([src/harm.stet](src/harm.stet)):
-- If there are no findings, then no truck moved without a driver or had two, nobody drove a stopped
-  truck, no log has a gap in its shift or an overlap, every entry has another driver's beside it,
-  and nobody was in a berth without somebody else at work in the truck.
+**Proved in other terms,** in case a rule above is wrongly worded ([src/harm.stet](src/harm.stet)):
+- If the whole fleet has no findings, then no truck moved without a driver or had two, nobody drove
+  a stopped truck, no log has a gap in its shift or an overlap, nobody logged a minute that no
+  co-driver did, and nobody was in a berth without somebody else at work in the truck. With
+  `--truck`, "no findings" says less: its drivers may still have a gap or a disagreement on another
+  truck.
 - Whatever the findings, no logged driving is left out of the hours, and nobody has more total rest
   than the minutes that they logged only as off duty or in an attended berth.
 - Each disagreement has an entry from each driver of each shift that it touches.
 - With `--limits`, a driver who drives on after 11 hours at the wheel is reported, unless along the
-  way they had 10 hours that were off duty, in an attended berth or outside their shifts. Nobody is
-  over the limit at a minute that they didn't log as driving.
+  way they had 10 hours in all that were off duty, in an attended berth or outside their shifts.
+  Nobody is over the limit at a minute that they didn't log as driving.
 - Checking the limits changes nothing else in the audit. That the rest of the report's text stays
   the same is only tested.
 
 **Proved of the names** ([src/names.stet](src/names.stet)): giving each name one spelling loses no
-entry and changes nothing else in it, and two names end up the same just if they have the same key.
-That the key ignores just capitals, which spelling is printed, and that the audit is given the
-respelled entries are only tested.
+entry and changes nothing else in it, and two names end up the same just if they match. Which names
+match (those that differ only in capitals), which spelling is printed, and that the audit is given
+the respelled entries are only tested.
 
 **Proved of `--truck`** ([src/one_truck.stet](src/one_truck.stet)):
-- A truck is found just if some entry's truck has the same key as the name that was given.
+- A truck is found just if some entry's truck matches the name that was given.
 - What's kept is that truck alone, and just the drivers who have an entry on it. Their shifts,
   findings, hours and limits are the same as in the whole fleet's audit.
 
@@ -226,14 +233,14 @@ second line, are only tested.
 - The report is made from the whole fleet's audit, or with `--truck`, from what's kept of it. If the
   truck isn't found, the command exits with 2 and makes no report.
 - Once a report is written, the command exits with 0 if it has no findings, and with 1 if it has
-  any. A shift that isn't a team counts as one, and so does an empty export.
+  any. A shift that isn't a team counts as one, and so does an empty export. Noticing that an export
+  is empty is only tested.
 - Reading the folder lists each name that isn't hidden, as read or as not read. That it's in the
   right list is only tested.
 
-The proofs begin with the entries that reach the fleet, and end before the audit is put into words.
-They're about runs that finish. These are checked at run time, and would stop the command with no
-report: that numbers and indexes stay in range, that a timeline's entries come in order of time, and
-that each driver who is looked up has a log and a shift, and each name a spelling.
+The proofs are about runs that finish. These are checked at run time, and would stop the command
+with no report: that numbers and indexes stay in range, that a timeline's entries come in order of
+time, and that each driver who is looked up has a log and a shift, and each name a spelling.
 
 **Only tested, against a minute-by-minute model.** Generated days go through the command as CSV
 files, and every line of the report is compared with the model's, apart from its padding. That
@@ -253,4 +260,4 @@ drivers on one truck and a log of 200,000 shifts, with and without `--limits`, a
 rests that never pair. They run `--truck` on the 2,000 trucks and on the crowded one.
 
 One kind of day is known to be slow. If a single name stands for the co-driver of a whole fleet, the
-time grows as the square of the fleet, to 10 or 20 seconds for 2,000 trucks.
+time grows as the square of the fleet, and can be over a minute for 2,000 trucks.
