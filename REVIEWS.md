@@ -63,3 +63,50 @@ exit code 0.
 7. **The day that may stay slow is slower than was thought.** With `unassigned` as the co-driver of
    2,000 trucks, in hourly rows that change at different minutes (96,000 rows), it takes 80 s, with
    or without `--truck`. README.md said 10 or 20 s, which is now corrected.
+
+## 2027-01-07, of db1af65
+No new bug. The code hasn't changed since the review above, so its three bugs stand. A line break
+in a quoted name is one more way to its first.
+
+**Tried,** where that review didn't look:
+- The report's words, from its top to the end of LIMITS, for 4,000 generated fleets with
+  `--timeline --limits`, against a separate model: each reason and its times, each "from", the
+  entries listed, the timeline, spellings and offsets. All agreed, but that in 30 a co-driver's
+  entries under a berth period were out of time order. NOTES.md promises that only of disagreements.
+- SIGINT, SIGTERM and SIGHUP throughout a run, a pause of 70 s, a stalled, closed or non-blocking
+  output, a cap on file size or open files, one core, other locales, and an export removed during
+  the run. Exit code 0 always came with a whole report.
+- Odd ways to give the folder and the options, broken and looping links, cells of several lines and
+  their line numbers, a byte-order mark before a quoted header, leap seconds and joined exports.
+- Large exports with a column filled in wrongly, such as one truck name for the fleet, or a new
+  shift, truck or driver on each row. Most took under 5 s. The slowest was 50 trucks in one-minute
+  rows that all end at midnight (144,000 rows): 14 s and 1.9 GB.
+
+### For the owner to decide
+Each of these was run. The first three give `no findings` and exit code 0.
+1. **A night's driving is never over the limit across two days' folders.** Ann drives from 17:00 to
+   07:00 with no stop, and the exports run from midnight to midnight, as yours do. `--limits` passes
+   both days, and the second gives her 4:00 of driving left. With both days in one folder, she's
+   6:00 over. README.md says that each driver is taken to start rested, but the report doesn't.
+   Should it warn when a driver's log begins with the truck already moving?
+2. **Two ditto marks in an ignored column swallow a row.** Give both logs a `remarks` column, with
+   Ann's rows as below and Bob's the same but `sleeper`:
+
+       Ann,T1,day,2027-01-06T00:00Z,2027-01-06T04:00Z,driving,yes,moving,I-80
+       Ann,T1,day,2027-01-06T04:00Z,2027-01-06T07:00Z,driving,yes,moving,"
+       Ann,T1,day,2027-01-06T07:00Z,2027-01-06T13:00Z,driving,yes,moving,"
+
+   `--limits` gives Ann 7:00 of driving. With `same` for each `"`, she has 13:00, and is 5:00 over.
+   The only sign is `2 entries` under EXPORTS READ. It's valid CSV, in which the last row is part of
+   a remark, so it takes a file that's typed by hand or written without proper quoting. Should a
+   cell that holds what looks like a whole row be refused?
+3. **A folder that's replaced during the run gives a mix of two days.** With 1,500 exports that have
+   the same names each day, a link `today` was pointed at the next day's folder just after the
+   start. One report had 780 trucks from the first day and 720 from the second. Renaming the folders
+   does the same. It has to happen within about 0.1 s at that size, so it matters only if a job
+   rotates the folder. Should such a run be refused?
+4. **One truck's report can show another truck's driver.** Ann has an invalid berth period on T0,
+   with Cy, and then drives T1 with Bob. `--truck T1` lists Cy's T0 entry, with its file name, under
+   Ann's finding, so it goes into T1's audit file. README.md says that Ann's section is the same as
+   in the full report, but also that drivers with no entry on the truck are left out. This belongs
+   with the open question in NOTES.md.
