@@ -211,3 +211,74 @@ test "a damaged row is read or refused, and never dropped" (position: u16, damag
   export = parse("a.csv", header + row[..at] + damage + row[at + 1..])
   expect export.entries.size + export.mistakes.size >= 1
 }
+
+// Returns `line` with each remark as one more cell, at its place among the others.
+fn with_remarks(line: Str, remarks: [(Place, Text)]) -> Text {
+  var cells = line.trim().split(',').map(cell => "{cell}")
+  for (place, remark) in remarks { cells.insert(place, remark) }
+  cells.join(",") + "\n"
+}
+
+type Place = Int where 0 <= it <= 8
+
+// What someone might type in a column of remarks, with no thought for CSV's quotes.
+table Remark | text: Str {
+  nothing    | ""
+  ditto      | "\""
+  opening    | "\"late"
+  closing    | "6\""
+  quoted     | "\"a,\nb\""
+}
+
+table Break | text: Str {
+  lf        | "\n"
+  cr_lf     | "\r\n"
+  cr        | "\r"
+}
+
+fn expect_read_or_refused(text: Str, row_count: Int) {
+  export = parse("a.csv", text)
+  expect export.entries.size == row_count or not export.mistakes.is_empty()
+}
+
+test "every row is read or the export is refused, whatever quotes are in its remarks" (
+  places: (Place, Place),
+  remarks: List<(Remark, Remark)>,
+) {
+  var text = with_remarks(header, [(places.0, "note"), (places.1, "remark")])
+  for at, (first, second) in remarks {
+    text.add(with_remarks(row, [(places.0, first.text), (places.1, second.text)]))
+    expect_read_or_refused(text, at + 1)
+  }
+}
+
+test "no row is lost in the header's cell or a row's, however their lines end" (
+  place: Place,
+  title: Remark,
+  lines: List<(Break, Remark)>,
+) {
+  var text: Text = with_remarks(header, [(place, title.text)]).trim_suffix("\n")
+  for at, (line_break, remark) in lines {
+    text.add(line_break.text + with_remarks(row, [(place, remark.text)]).trim_suffix("\n"))
+    expect_read_or_refused(text, at + 1)
+  }
+}
+
+type Commas = Int where 0 <= it <= 6
+
+test "a remark is refused just if it has a line break and a row's commas" (
+  place: Place,
+  is_wide: Bool,
+  commas: (Commas, Commas),
+  line_break: Break?,
+) {
+  remark = "\"{",".repeat(commas.0)}{line_break?.text else " "}{",".repeat(commas.1)}\""
+  extras: List<(Place, Text)> = if is_wide { [(0, "note")] } else { [] }
+  text = with_remarks(header, extras + [(place, "remark")])
+    + with_remarks(row, extras + [(place, remark)])
+  if line_break is not none and commas.0 + commas.1 >= 8 + extras.size {
+    expect mistakes_in(text) == ["2: a quoted cell seems to hold a whole row"]
+  } else {
+    expect parse("a.csv", text) == parse("a.csv", header + row)
+  }
+}
