@@ -26,6 +26,7 @@
 13. With `--truck`, no other truck has a section, and no driver who has no entry on the truck has a
     section or a row. That's the only exception to what rules 1 to 4 and 9 say is reported.
 14. A report is about the whole fleet unless `--truck` is given, and then its second line says so.
+15. No whole row vanishes into another row's cell: it's read, or the day is refused.
 
 ## Other rules
 - An export is a CSV file in the form that README.md gives. Each entry says whether the truck was
@@ -71,6 +72,8 @@
 - A link that leads out of the folder is refused, like any export that can't be read.
 - A row with only commas and spaces is skipped. Every invalid row is listed, but a misplaced quote
   or carriage return ends the reading of its export, since the rows after it can't be told apart.
+- A cell that seems to hold a whole row is a mistake in the header too. Its line break may be an LF
+  or a CR, and it's the only mistake that's listed for its row.
 - A row is invalid if it says that the driver is driving or in the berth, and not aboard.
 - While the logs differ on the truck's motion, that's reported in place of "nobody is driving" or
   "driving while stopped".

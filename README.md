@@ -58,6 +58,11 @@ are ignored. See [example/ann.csv](example/ann.csv).
 | `aboard` | `yes` if the driver was in the truck, or else `no` |
 | `motion` | `moving` or `stopped`: what the truck was doing |
 
+Two stray quotes in a column, such as ditto marks (`"`), make one cell of the rows between them. So
+a cell in any column is a mistake if it has a line break and at least as many commas as separate the
+header's columns. It's listed as `ann.csv:3: a quoted cell seems to hold a whole row`. **A true
+remark of that shape is refused too.** Other cells of several lines are read.
+
 Names that differ only in capitals are the same name: `JOSÉ` is `José`, but `Jose` isn't.
 
 A shift ends once 8 hours or more pass that no entry with its truck and shift name covers. Later

@@ -6,6 +6,7 @@ import ./entry { Entry, Motion, Row, Status }
 import ./span { Minute, Span }
 
 const columns: [Str; 8] = ["driver", "truck", "shift", "start", "end", "status", "aboard", "motion"]
+const line_ends = ascii_set("\r\n")
 
 pub data Mistake { line: Int, message: Text }
 pub data Export { entries: List<Entry> = [], mistakes: List<Mistake> = [] }
@@ -35,6 +36,10 @@ fn add_rows(edit export: Export, file: Str, text: Str) {
     return
   }
 
+  check_no_hidden_row(Record { header, cells: reader.row }) catch e {
+    export.mistakes.push(Mistake { line: reader.line, message: e.message })
+  }
+
   while reader.next() {
     // Spreadsheets write a row of commas for a blank line.
     if reader.row.all(cell => cell.is_blank()) { continue }
@@ -58,7 +63,17 @@ fn check_header(header: [Text]) {
   }
 }
 
+// Two stray quotes in a column, such as ditto marks, make one valid cell of all that's between
+// them, and leave the row with the right number of cells.
+fn check_no_hidden_row(record: Record) {
+  commas = record.header.size - 1
+  if record.cells.any(cell => cell.find_in(line_ends) is not none and cell.count(",") >= commas) {
+    fail Invalid { message: "a quoted cell seems to hold a whole row" }
+  }
+}
+
 fn read_row(record: Record, file: Str, line: Int) -> Row {
+  check_no_hidden_row(record)
   if record.cells.size != record.header.size {
     fail Invalid { message: "a row has a different number of cells than the header" }
   }

@@ -158,6 +158,16 @@ test "reading goes on after a row with too few cells" {
     == ["2: a row has a different number of cells than the header", "3: shift is blank"]
 }
 
+test "a row that's hidden in any cell is named, and reading goes on" {
+  hidden = "a quoted cell seems to hold a whole row"
+  invalid = row.replace("day", "")
+  opened = row.replace("Ann", "\"Ann")
+  expect mistakes_in(header + opened + row.replace(each("Ann", "day"), "x\"") + invalid)
+    == ["2: {hidden}", "4: shift is blank"]
+  expect mistakes_in((header + row).replace("\n", ",\"\n") + invalid.replace("\n", ",\n"))
+    == ["1: {hidden}", "3: shift is blank"]
+}
+
 test "a line with nothing to see isn't a mistake" {
   expect mistakes_in(header + row + each(" \n", ",,\n")).is_empty()
 }
