@@ -245,6 +245,77 @@ test "a driver can't be her own co-driver by dropping a capital" with scenarios 
   })
 }
 
+test "nor by a tab, a second space or a control character in her name" with scenarios {
+  scenarios.run(main, autostart: false, () => {
+    typed = each("Ann\tLee", "Ann  Lee", "\"Ann\nLee\"", "Ann Lee\u{0}", "Ann Lee\u{7f}")
+    write_export("a.csv", [
+      "Ann Lee,T1,day,2027-01-06T06:00Z,2027-01-06T12:00Z,driving,yes,moving",
+      "{typed},T1,day,2027-01-06T06:00Z,2027-01-06T12:00Z,sleeper,yes,moving",
+    ])
+    expect run_command("day") == CommandResult {
+      exit_code: 1,
+      stdout: """
+        TEAM TRUCK CROSS-CHECK
+        Checked 1 truck: 3 findings.
+
+        TRUCK T1 (times are UTC)
+          Shift day, 2027-01-06 06:00 to 12:00 (6:00): Ann Lee
+            NOT A TEAM: there's no log from a co-driver
+          DISAGREEMENT 2027-01-06 06:00 to 12:00 (6:00)
+            - Ann Lee's entries overlap
+            Ann Lee  T1  2027-01-06 06:00 to 12:00 (6:00)  driving, moving       a.csv:2
+            Ann Lee  T1  2027-01-06 06:00 to 12:00 (6:00)  in the berth, moving  a.csv:3
+
+        DRIVER Ann Lee (times are UTC)
+          INVALID BERTH PERIOD 2027-01-06 06:00 to 12:00 (6:00)
+            - not rest: the driver's own entries overlap
+            Ann Lee  T1  2027-01-06 06:00 to 12:00 (6:00)  driving, moving       a.csv:2
+            Ann Lee  T1  2027-01-06 06:00 to 12:00 (6:00)  in the berth, moving  a.csv:3
+
+        HOURS
+          Driver   Driving  On duty  Off duty  Berth rest  Invalid berth  Total rest
+          Ann Lee     6:00     0:00      0:00        0:00           0:00        0:00
+
+        EXPORTS READ
+          a.csv  2 entries
+
+        """,
+    }
+  })
+}
+
+test "spaces and control characters are tidied in every name, and in --truck's" with scenarios {
+  scenarios.run(main, autostart: false, () => {
+    write_export("ann.csv", [
+      "Ann  Lee,Big\t1,day  run,2027-01-06T06:00Z,2027-01-06T08:00Z,driving,yes,moving",
+      "\"Ann\r\nLee\",Big 1,day run,2027-01-06T08:00Z,2027-01-06T10:00Z,driving,yes,moving",
+      "Ann \u{0} Lee\u{7f},Big 1,day\trun,2027-01-06T10:00Z,2027-01-06T12:00Z,driving,yes,moving",
+    ])
+    write_export("bob.csv", [
+      "B\u{1}ob,Big \t 1,day run,2027-01-06T06:00Z,2027-01-06T12:00Z,sleeper,yes,moving",
+    ])
+    expect run_command("--truck 'big   1' day") == CommandResult {
+      stdout: """
+        TEAM TRUCK CROSS-CHECK
+        Checked truck Big 1 only: no findings.
+
+        TRUCK Big 1 (times are UTC)
+          Shift day run, 2027-01-06 06:00 to 12:00 (6:00): Ann Lee and Bob
+
+        HOURS
+          Driver   Driving  On duty  Off duty  Berth rest  Invalid berth  Total rest
+          Ann Lee     6:00     0:00      0:00        0:00           0:00        0:00
+          Bob         0:00     0:00      0:00        6:00           0:00        6:00
+
+        EXPORTS READ
+          ann.csv  3 entries
+          bob.csv  1 entry
+
+        """,
+    }
+  })
+}
+
 test "a name is printed as its earliest entry spells it" with scenarios {
   scenarios.run(main, autostart: false, () => {
     write_export("a.csv", [
