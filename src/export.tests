@@ -93,6 +93,72 @@ test "a name is what a reader sees, however it was typed" (lead: Unseen, keys: L
   }
 }
 
+// All of Unicode's tabs and line breaks, and some of its spaces.
+const spaces = " \t\n\u{b}\u{c}\r\u{85}\u{a0}\u{2028}\u{2029}\u{3000}"
+
+test "each control character in a name is a space, or is dropped" {
+  code = if each(true, false) { each(0..=0x1f) } else { each(0x7f..=0x9f) }
+  control = Char.of(u32(code)) else panic("it's a character")
+  between = if spaces.contains("{control}") { " " } else { "" }
+  expect name_read("{control}A{control}B{control}") == "A{between}B"
+}
+
+table Word | before: Str | after: Str | seen: Str {
+  ascii    | "Le"        | "e"        | "Lee"
+  accented | "Jose"      | "\u{301}"  | "Jos\u{e9}"
+}
+
+table Noise  | text: Str {
+  nothing    | ""
+  null       | "\u{0}"
+  escape     | "\u{1b}"
+  delete     | "\u{7f}"
+  high       | "\u{9b}"
+  zero_width | "\u{200b}"
+}
+
+type SpaceAt = Int where 0 <= it <= 10
+data Spacing { first: (SpaceAt, Noise), more: List<(SpaceAt, Noise)> }
+
+fn Spacing.text(self) -> Text {
+  ([@first] + @more).map(((at, noise)) => "{spaces.char_list()[at]}{noise.text}").join("")
+}
+
+test "a name is its words with one space between them, whatever else was typed" (
+  lead: Spacing,
+  words: List<(Word, Noise, Spacing)>,
+) {
+  typed = words.map(((word, noise, gap)) => "{word.before}{noise.text}{word.after}{gap.text()}")
+  expect name_read(lead.text() + typed.join(""))
+    == words.map(((word, _, _)) => "{word.seen}").join(" ")
+}
+
+// Types a name in each of the three columns, and returns how it's read. That's "" if it's blank.
+fn name_read(typed: Str) -> Text {
+  (column, usual) = each(("driver", "Ann"), ("truck", "T1"), ("shift", "day"))
+  text = header + row.replace(usual, "\"{typed}\"")
+  [entry] = parse("a.csv", text).entries else {
+    expect mistakes_in(text) == ["2: {column} is blank"]
+    return ""
+  }
+
+  name = match column {
+    "driver" => entry.driver
+    "truck" => entry.truck
+    else => entry.shift
+  }
+
+  expect not name.is_empty()
+  name
+}
+
+test "other cells keep their control characters and their spaces" {
+  expect mistakes_with("yes", "yes\u{0}") == ["2: aboard must be yes or no"]
+  expect mistakes_with("01T01", each("01  01", "01\t01"))
+    == ["2: start must be a time with its offset, as in 2027-01-06T08:30-06:00"]
+  expect mistakes_in(header.replace("truck", "truck\u{0}")) == ["1: the header lacks truck"]
+}
+
 test "columns that aren't used may share a name" {
   export = parse("a.csv", header.replace("\n", ",note,Note\n") + row.replace("\n", ",a,b\n"))
   expect export == parse("a.csv", header + row)

@@ -1458,6 +1458,35 @@ test "capitals change nothing but how a name is printed" (
   scenarios.run(main, autostart: false, () => { expect run_on(typed) == run_on(printed) })
 }
 
+// Gives one of the model's names a second word, after any one of `gaps`.
+fn spaced(name: Str, gaps: [Str], edit generator: random.Rng) -> Text {
+  "{name}{gaps[generator.below(gaps.size)]}x"
+}
+
+fn run_spaced(entries: [Entry], gaps: [Str], seed: u64) -> (CommandResult, CommandResult) {
+  var generator = random.new(seed)
+  whole = run_on(entries.map(entry => Frozen.of(Row {
+    ..entry,
+    driver: spaced(entry.driver, gaps, edit generator),
+    truck: spaced(entry.truck, gaps, edit generator),
+    shift: spaced(entry.shift, gaps, edit generator),
+  })))
+
+  (whole, run_command("--truck '{spaced("t2", gaps, edit generator)}' day"))
+}
+
+test "doubling a space in a name, or making it a tab, changes nothing" (
+  first: model.Log,
+  second: model.Log,
+  strays: model.Strays,
+  seed: u64,
+) with scenarios {
+  entries = model.entries_for(first, second, strays)
+  scenarios.run(main, autostart: false, () => {
+    expect run_spaced(entries, [" ", "  ", "\t", " \t"], seed) == run_spaced(entries, [" "], seed)
+  })
+}
+
 // The kinds of thing that a folder can have beside a day's logs.
 table Extra    | suffix: Str | is_folder: Bool {
   empty_export | ".csv"      | false
