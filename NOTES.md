@@ -27,6 +27,7 @@
     section or a row. That's the only exception to what rules 1 to 4 and 9 say is reported.
 14. A report is about the whole fleet unless `--truck` is given, and then its second line says so.
 15. No whole row vanishes into another row's cell: it's read, or the day is refused.
+16. Doubling a space in a name, or making it a tab, changes nothing in the report.
 
 ## Other rules
 - An export is a CSV file in the form that README.md gives. Each entry says whether the truck was
@@ -46,6 +47,8 @@
 - A cell is read as it looks: it's trimmed, invisible characters are dropped, any kind of space is a
   space, and an accent is the same however it was typed. Headers and the words in `status`,
   `aboard` and `motion` may be in any case.
+- In a name, a vertical tab, a form feed, U+0085, U+2028 and U+2029 are line breaks too, so they
+  become a space.
 - Letters that share a capital are the same in a name. So `ß` is `ss`, and Turkish `ı` and `İ` are
   `i`.
 - A name is printed everywhere as the earliest entry in the folder spells it in that column. Ties go
@@ -91,3 +94,5 @@
   it's a disagreement in that truck's section.
 - `--truck` is refused twice even if the name is the same. A blank name matches no truck, and one
   that starts with a dash is written as `--truck=-A`.
+- "No entries for truck" repeats the name as it was given, but with its spaces and control
+  characters tidied like any name's.

@@ -63,7 +63,10 @@ a cell in any column is a mistake if it has a line break and at least as many co
 header's columns. It's listed as `ann.csv:3: a quoted cell seems to hold a whole row`. **A true
 remark of that shape is refused too.** Other cells of several lines are read.
 
-Names that differ only in capitals are the same name: `JOSÉ` is `José`, but `Jose` isn't.
+In a driver, truck or shift name, control characters other than tabs and line breaks are dropped.
+Then each run of spaces, tabs and line breaks is one space, or nothing at either end. Names are
+matched and printed in that form, and one with nothing left is blank. Names that differ only in
+capitals are the same name: `JOSÉ` is `José`, but `Jose` isn't.
 
 A shift ends once 8 hours or more pass that no entry with its truck and shift name covers. Later
 entries with that name are another shift, with its own drivers. So **a gap of 8 hours or more in
@@ -164,8 +167,8 @@ and the exit code go by just what's printed.
   folder would miss those. Another truck's disagreements aren't shown, whoever they involve.
 - Every export is still read and listed. An empty one is still a finding, since it might be this
   truck's, and a mistake in any of them means no report.
-- The name is read like a cell of an export, and must match a truck's whole name. So `t12` finds
-  `T12`, and `T1` doesn't.
+- The name is read like one in an export, and must match a truck's whole name. So `t12` finds `T12`,
+  and `T1` doesn't.
 
 If no entry has that truck, it says `no entries for truck T1`, makes no report and exits with 2.
 Giving `--truck` twice also makes no report and exits with 2.
@@ -229,8 +232,8 @@ the respelled entries are only tested.
 - What's kept is that truck alone, and just the drivers who have an entry on it. Their shifts,
   findings, hours and limits are the same as in the whole fleet's audit.
 
-That the name is read like a cell, that the option is refused twice, and the report's text, with its
-second line, are only tested.
+That the name is read like one in an export, that the option is refused twice, and the report's
+text, with its second line, are only tested.
 
 **Proved of the command:**
 - If an export that it tries to read is unreadable, or the parser finds a mistake in it, the command

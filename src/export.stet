@@ -3,6 +3,7 @@ import csv
 import time
 import unicode
 import ./entry { Entry, Motion, Row, Status }
+import ./names
 import ./span { Minute, Span }
 
 const columns: [Str; 8] = ["driver", "truck", "shift", "start", "end", "status", "aboard", "motion"]
@@ -78,9 +79,9 @@ fn read_row(record: Record, file: Str, line: Int) -> Row {
     fail Invalid { message: "a row has a different number of cells than the header" }
   }
 
-  driver = read_cell(record, "driver")
-  truck = read_cell(record, "truck")
-  shift = read_cell(record, "shift")
+  driver = read_cell(record, "driver", as_name)
+  truck = read_cell(record, "truck", as_name)
+  shift = read_cell(record, "shift", as_name)
   (start, utc_offset) = read_time(record, "start")
   (end, _) = read_time(record, "end")
   if end <= start { fail Invalid { message: "end must be after start" } }
@@ -104,15 +105,25 @@ fn read_row(record: Record, file: Str, line: Int) -> Row {
   Row { driver, truck, shift, span, status, is_aboard, motion, utc_offset, file, line }
 }
 
-fn read_cell(record: Record, column: Str) -> Text {
+fn read_cell(record: Record, column: Str, read: fn(Str) -> Text = as_seen) -> Text {
   at = record.header.find_where(name => name == column) else panic("the header has every column")
-  cell = as_seen(record.cells[at])
+  cell = read(record.cells[at])
   if cell.is_empty() { fail Invalid { message: "{column} is blank" } }
   cell
 }
 
+pub fn as_name(cell: Str) -> Text {
+  seen = as_seen(cell)
+
+  // Tidying is slow, and most names don't need it.
+  if seen.bytes.all(byte => byte is ' '..='~') and not seen.contains("  ") { return seen }
+
+  // Dropping a control character can bring a letter and its accent together.
+  unicode.nfc(names.tidy(seen))
+}
+
 // Leaves out the differences that a reader can't see, or one driver could pass for two.
-pub fn as_seen(cell: Str) -> Text {
+fn as_seen(cell: Str) -> Text {
   if cell.is_ascii() { return unicode.trim(cell) }
   var seen = ""
   for char in cell.chars {

@@ -84,7 +84,7 @@ test "a name is what a reader sees, however it was typed" (lead: Unseen, keys: L
   }
 
   text = header + row.replace("Ann,T1,day", "{typed},{typed},{typed}")
-  name = seen.trim()
+  name = seen.words().list().join(" ")
   if name.is_empty() {
     expect mistakes_in(text) == ["2: driver is blank"]
   } else {

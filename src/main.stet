@@ -4,6 +4,7 @@ import io
 import system
 import ./audit { Audit }
 import ./ingest { Listing }
+import ./names
 import ./one_truck
 import ./report
 
@@ -98,7 +99,7 @@ fn main() -> u8 {
   var checked = audit.of(fleet, options.limits)
   if options.truck is some(name) {
     checked = one_truck.narrow(checked, name) else {
-      complain("no entries for truck {name}")
+      complain("no entries for truck {names.tidy(name)}")
       return exit_no_report
     }
   }

@@ -1315,6 +1315,7 @@ test "the truck's name is read like a cell, and printed as in the full report" w
       ("T7", " t7\t"),
       ("T7", "\u{feff}T\u{200e}7\u{a0}"),
       ("Big Red", "BIG\u{a0}RED"),
+      ("Big Red", "B\u{1}ig\r\n\u{200b} Red\u{7f}"),
       ("Caf\u{e9}", "CAFE\u{301}"),
       ("Straße", "STRASSE"),
       ("Yıldız", "YİLDIZ"),
@@ -1330,8 +1331,15 @@ test "the truck's name is read like a cell, and printed as in the full report" w
 
 test "a name that no truck has is repeated as it was given" with scenarios {
   with_logs(() => {
-    typed = each("", " ", " t2 ", "T 1", "T12", "Ann", "day", "Cafe\u{301}")
+    typed = each("", "t2", "T 1", "T12", "Ann", "day", "Cafe\u{301}")
     expect run_command("--truck '{typed}' day") == refusal(["no entries for truck {typed}"])
+  })
+}
+
+test "but with its spaces and control characters tidied" with scenarios {
+  with_logs(() => {
+    (typed, shown) = each((" ", ""), ("\u{7f}", ""), (" t2 ", "t2"), ("t\u{1} \t2", "t 2"))
+    expect run_command("--truck '{typed}' day") == refusal(["no entries for truck {shown}"])
   })
 }
 
@@ -1339,7 +1347,7 @@ test "a truck's name can't add a line to the summary or to the refusal" with sce
   with_logs(() => {
     expect run_command("--truck 'T\nHOURS' day").stderr.lines().size == 1
     write_file("day/cy.csv", ann.replace("Ann,T1", "Cy,\"T\nHOURS\""))
-    expect run_command("--truck 'T\nHOURS' day").stdout.contains("truck T\u{fffd}HOURS only")
+    expect run_command("--truck 'T\nHOURS' day").stdout.contains("truck T HOURS only")
   })
 }
 
@@ -1543,7 +1551,7 @@ test "a name can't add a line to the report" with scenarios {
   with_logs(() => {
     write_file("day/ann.csv", ann.replace("Ann", "\"Ann\nHOURS\u{1b}[2J\""))
     report = run_command("--timeline day").stdout
-    expect report.contains("Ann\u{fffd}HOURS\u{fffd}[2J and Bob")
+    expect report.contains("Ann HOURS[2J and Bob")
     expect report.count("\nHOURS") == 1 and not report.contains("\u{1b}")
   })
 }

@@ -12,6 +12,16 @@ fn name_in(entry: Entry, column: Column) -> Str {
   }
 }
 
+// Drops control characters, apart from tabs and line breaks, and leaves one space between words.
+pub fn tidy(name: Str) -> Text {
+  var kept = ""
+  for char in name.chars {
+    if char.is_space() or unicode.category(char) is not :control { kept.push_char(char) }
+  }
+
+  unicode.words(kept).join(" ")
+}
+
 // Names that differ only in capitals have the same key. Turkish pairs ı with I and i with İ,
 // which `name_key` alone would keep apart.
 pub fn key(name: Str) -> Text {

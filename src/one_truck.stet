@@ -8,14 +8,14 @@ import ./names
 import ./shift
 
 spec fn is_name_of(typed: Str, truck: Str) -> Bool {
-  names.key(export.as_seen(typed)) == names.key(truck)
+  names.key(export.as_name(typed)) == names.key(truck)
 }
 
 spec fn is_in_a_shift(driver: Text, truck: Truck) -> Bool {
   any team in truck.shifts { team.drivers.has(driver) }
 }
 
-// Returns none if no truck has the name, which is read like a cell of an export.
+// Returns none if no truck has the name, which is read like one in an export.
 pub fn narrow(whole: Audit, typed: Str) -> Audit? {
   claim (result is none) == every truck in whole.trucks { not is_name_of(typed, truck.name) }
 
@@ -28,7 +28,7 @@ pub fn narrow(whole: Audit, typed: Str) -> Audit? {
       and narrowed.drivers == whole.drivers.filter(driver => is_in_a_shift(driver.name, only))
   }
 
-  wanted = names.key(export.as_seen(typed))
+  wanted = names.key(export.as_name(typed))
   truck = try whole.trucks.first_where(each => names.key(each.name) == wanted)
   Audit { trucks: [truck], drivers: drivers_of(truck, whole.drivers), only_truck: truck.name }
 }
