@@ -1743,6 +1743,60 @@ test "a remark may have several lines, or many commas" with scenarios {
   })
 }
 
+test "blank rows above the header are skipped, and still counted as lines" with scenarios {
+  scenarios.run(main, autostart: false, () => {
+    write_file(
+      "day/ann.csv",
+      ",,,,,,,\n \n" + """
+        driver,truck,shift,start,end,status,aboard,motion
+        Ann,T1,day,2027-01-06T06:00Z,2027-01-06T10:10Z,driving,yes,moving
+        Ann,T1,day,2027-01-06T10:10Z,2027-01-06T12:00Z,sleeper,yes,moving
+        """,
+    )
+    write_file(
+      "day/bob.csv",
+      " , ,\n" + """
+        driver,truck,shift,start,end,status,aboard,motion
+        Bob,T1,day,2027-01-06T06:00Z,2027-01-06T10:00Z,sleeper,yes,moving
+        Bob,T1,day,2027-01-06T10:00Z,2027-01-06T12:00Z,driving,yes,moving
+        """,
+    )
+    expect run_command("day") == CommandResult {
+      exit_code: 1,
+      stdout: """
+        TEAM TRUCK CROSS-CHECK
+        Checked 1 truck: 1 finding.
+
+        TRUCK T1 (times are UTC)
+          Shift day, 2027-01-06 06:00 to 12:00 (6:00): Ann and Bob
+          DISAGREEMENT 2027-01-06 10:00 to 10:10 (0:10)
+            - more than one driver is driving
+            Ann  T1  2027-01-06 06:00 to 10:10 (4:10)  driving, moving  ann.csv:4
+            Bob  T1  2027-01-06 10:00 to 12:00 (2:00)  driving, moving  bob.csv:4
+
+        HOURS
+          Driver  Driving  On duty  Off duty  Berth rest  Invalid berth  Total rest
+          Ann        4:10     0:00      0:00        1:50           0:00        1:50
+          Bob        2:00     0:00      0:00        4:00           0:00        4:00
+
+        EXPORTS READ
+          ann.csv  2 entries
+          bob.csv  2 entries
+
+        """,
+    }
+  })
+}
+
+test "an export with only blank rows has no header" with scenarios {
+  with_logs(() => {
+    write_file("day/cy.csv", each("", "\n\n", ",,,,,,,\n", " ", " , ,\n\n \n"))
+    expect run_command("day") == refusal([
+      "cy.csv:1: the header lacks driver, truck, shift, start, end, status, aboard, motion",
+    ])
+  })
+}
+
 test "a folder with no exports isn't a clean audit" with scenarios {
   with_logs(() => {
     expect run_command("other") == refusal(["the folder has no .csv file with an entry in it"])
