@@ -282,6 +282,29 @@ test "each row is an entry or a mistake at its own line, whatever is around it" 
   expect parse("a.csv", text).entries.map(entry => entry.line) == entries
 }
 
+table Cell   | text: Str {
+  empty      | ""
+  space      | " "
+  tab        | "\t"
+  no_break   | "\u{a0}"
+  zero_width | "\u{200b}"
+  quoted     | "\"\""
+  two_lines  | "\" \n\""
+  word       | "x"
+}
+
+test "rows are skipped above the header just if they're skipped below it" (rows: List<List<Cell>>) {
+  lines = rows.map(cells => cells.map(cell => cell.text).join(",") + "\n").join("")
+  below = parse("a.csv", header + lines + row)
+  above = parse("a.csv", lines + header + row)
+  if rows.any(cells => cells.has(:word)) {
+    expect not below.mistakes.is_empty() and not above.mistakes.is_empty()
+  } else {
+    expect above == below and above.mistakes.is_empty()
+    expect above.entries.map(entry => entry.line) == [lines.count("\n") + 2]
+  }
+}
+
 test "a damaged row is read or refused, and never dropped" (position: u16, damage: Text) {
   at = Int(position) % row.size
   export = parse("a.csv", header + row[..at] + damage + row[at + 1..])
