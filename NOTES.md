@@ -71,10 +71,12 @@
 - A name that starts with a dot is hidden, and is neither read nor listed. A subfolder isn't read,
   even if it's named like an export. Both lists of files are sorted by name, capitals first.
 - A folder with no entries at all is refused. So is one with an export that has no header, such
-  as a file of 0 bytes.
+  as a file of 0 bytes or one with only blank rows. That mistake is given at line 1.
 - A link that leads out of the folder is refused, like any export that can't be read.
-- A row with only commas and spaces is skipped. Every invalid row is listed, but a misplaced quote
-  or carriage return ends the reading of its export, since the rows after it can't be told apart.
+- A row with only commas and spaces is skipped, above the header or below it. Line numbers still
+  count it.
+- Every invalid row is listed, but a misplaced quote or carriage return ends the reading of its
+  export, since the rows after it can't be told apart.
 - A cell that seems to hold a whole row is a mistake in the header too. Its line break may be an LF
   or a CR, and it's the only mistake that's listed for its row.
 - A row is invalid if it says that the driver is driving or in the berth, and not aboard.

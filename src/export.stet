@@ -30,20 +30,20 @@ pub fn parse(file: Str, text: Str) -> Export {
 fn add_rows(edit export: Export, file: Str, text: Str) {
   // A named reader would stop for good at the first row of the wrong length.
   var reader = csv.reader(text, ',')
-  _ = reader.next()  // An empty file leaves the row empty, so its header lacks every column.
+
+  // If there's no header, the row is left blank, and so lacks every column.
+  header_line = if next_row(edit reader) { reader.line } else { 1 }
   header = reader.row.map(name => as_seen(name).lower_ascii())
   check_header(header) catch e {
-    export.mistakes.push(Mistake { line: reader.line, message: e.message })
+    export.mistakes.push(Mistake { line: header_line, message: e.message })
     return
   }
 
   check_no_hidden_row(Record { header, cells: reader.row }) catch e {
-    export.mistakes.push(Mistake { line: reader.line, message: e.message })
+    export.mistakes.push(Mistake { line: header_line, message: e.message })
   }
 
-  while reader.next() {
-    // Spreadsheets write a row of commas for a blank line.
-    if reader.row.all(cell => cell.is_blank()) { continue }
+  while next_row(edit reader) {
     row = read_row(Record { header, cells: reader.row }, file, reader.line) catch e {
       export.mistakes.push(Mistake { line: reader.line, message: e.message })
       continue
@@ -51,6 +51,16 @@ fn add_rows(edit export: Export, file: Str, text: Str) {
 
     export.entries.push(Frozen.of(row))
   }
+}
+
+// Skips blank rows, since spreadsheets write a row of commas for a blank line. Returns false if no
+// other row is left.
+fn next_row(edit reader: csv.Reader) -> Bool {
+  while reader.next() {
+    if not reader.row.all(cell => cell.is_blank()) { return true }
+  }
+
+  false
 }
 
 fn check_header(header: [Text]) {
