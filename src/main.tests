@@ -189,6 +189,59 @@ test "a driver who is on two trucks at once is reported once" with scenarios {
   })
 }
 
+test "a co-driver's entries go by their start, though the later one is met first" with scenarios {
+  scenarios.run(main, autostart: false, () => {
+    write_export("a.csv", [
+      "Bob,T0,day,2027-01-06T06:00Z,2027-01-06T16:00Z,driving,yes,moving",
+      "Cy,T0,day,2027-01-06T06:00Z,2027-01-06T16:00Z,on_duty,yes,moving",
+      "Bob,T1,day,2027-01-06T06:20Z,2027-01-06T14:20Z,driving,yes,moving",
+      "Ann,T1,day,2027-01-06T06:20Z,2027-01-06T14:25Z,sleeper,yes,moving",
+    ])
+    expect run_command("day") == CommandResult {
+      exit_code: 1,
+      stdout: """
+        TEAM TRUCK CROSS-CHECK
+        Checked 2 trucks: 3 findings.
+
+        TRUCK T0 (times are UTC)
+          Shift day, 2027-01-06 06:00 to 16:00 (10:00): Bob and Cy
+
+        TRUCK T1 (times are UTC)
+          Shift day, 2027-01-06 06:20 to 14:25 (8:05): Ann and Bob
+          DISAGREEMENT 2027-01-06 14:20 to 14:25 (0:05)
+            - gap in Bob's log
+            - the truck is moving, but nobody is driving
+            Ann  T1  2027-01-06 06:20 to 14:25 (8:05)  in the berth, moving  a.csv:5
+            Bob  T1  2027-01-06 06:20 to 14:20 (8:00)  driving, moving       a.csv:4
+
+        DRIVER Ann (times are UTC)
+          INVALID BERTH PERIOD 2027-01-06 06:20 to 14:25 (8:05)
+            - not rest: the co-driver's entries overlap, 2027-01-06 06:20 to 14:20 (8:00)
+            - not rest: the co-driver isn't in the truck, 2027-01-06 14:20 to 14:25 (0:05)
+            Ann  T1  2027-01-06 06:20 to 14:25 (8:05)   in the berth, moving  a.csv:5
+            Bob  T0  2027-01-06 06:00 to 16:00 (10:00)  driving, moving       a.csv:2
+            Bob  T1  2027-01-06 06:20 to 14:20 (8:00)   driving, moving       a.csv:4
+
+        DRIVER Bob (times are UTC)
+          OVERLAP 2027-01-06 06:20 to 14:20 (8:00)
+            - the log has the driver on more than one truck
+            Bob  T0  2027-01-06 06:00 to 16:00 (10:00)  driving, moving  a.csv:2
+            Bob  T1  2027-01-06 06:20 to 14:20 (8:00)   driving, moving  a.csv:4
+
+        HOURS
+          Driver  Driving  On duty  Off duty  Berth rest  Invalid berth  Total rest
+          Ann        0:00     0:00      0:00        0:00           8:05        0:00
+          Bob       10:00     0:00      0:00        0:00           0:00        0:00
+          Cy         0:00    10:00      0:00        0:00           0:00        0:00
+
+        EXPORTS READ
+          a.csv  4 entries
+
+        """,
+    }
+  })
+}
+
 test "a driver whose name is typed in two ways that look the same is one driver" with scenarios {
   with_logs(() => {
     (first, second) =
