@@ -6,6 +6,7 @@ import server/scenarios { CommandResult, remove_file, run_command, start_command
 import ./entry { Entry, Row }
 import ./model
 import ./model_report
+import ./samples
 
 const ann = """
   driver,truck,shift,start,end,status,aboard,motion
@@ -1434,6 +1435,7 @@ test "the report and the exit code match the model" (
     lines = model_report.outline(result.stdout)
     expect lines.sorted() == (expected.lines + ["NOT READ", "NOT READ > notes.txt"]).sorted()
     model_report.expect_in_order_of_time(lines)
+    model_report.expect_entries_in_order(lines)
     expect result.exit_code == min(expected.finding_count, 1) and result.stderr == ""
   })
 }
@@ -1472,6 +1474,36 @@ test "each truck's report and exit code match the model" (
         expect whole.stdout.split_text("\n\n").filter(section => sections.has(section)) == sections
       }
     }
+  })
+}
+
+// One of Bob's rows, while Ann sleeps. Its times are in units of 2 hours, so that limits are
+// passed.
+data Booking { vehicle: model.Vehicle, start: model.Length, step: model.Step, is_first_file: Bool }
+
+type Bookings = List<Booking> where it.size <= 14
+
+// The model's days seldom have a co-driver on two trucks during a berth period.
+test "every finding lists its entries in order, however they overlap" (bookings: Bookings)
+    with scenarios {
+  entries = bookings.map(booking => {
+    start = 120 * booking.start
+    entry = samples.entry(
+      "bob",
+      start,
+      start + 120 * booking.step.length,
+      booking.step.status,
+      booking.step.motion,
+      truck: booking.vehicle.name,
+    )
+    Frozen.of(Row { ..entry, file: if booking.is_first_file { "a.csv" } else { "b.csv" } })
+  })
+
+  asleep = Frozen.of(Row { ..samples.entry("ann", 0, 1000, :sleeper, truck: "t1"), file: "c.csv" })
+  scenarios.run(main, autostart: false, () => {
+    result = run_on(entries + [asleep])
+    expect result.exit_code == 1
+    model_report.expect_entries_in_order(model_report.outline(result.stdout))
   })
 }
 

@@ -42,6 +42,21 @@ pub fn expect_in_order_of_time(outline: [Text]) {
   }
 }
 
+// Under each finding, of whatever kind, the entries go by driver, start, file name and line.
+pub fn expect_entries_in_order(outline: [Text]) {
+  var listed = Map<Str, List<(Str, Str, Str, Int)>>()
+  for line in outline {
+    (headings, some(own)) = line.cut_last('>') else continue
+    (account, some(number)) = own.cut_text(".csv:") else continue
+    [driver, _, _, start, ..] = account.words().list() else panic("an entry has a time")
+    (_, some(name)) = own.cut_last(' ') else panic("an entry ends with its file")
+    line_number = number.to_int() else panic("a file is followed by its line")
+    listed.get_or_insert(headings, []).push((driver, start, name.cut(':').0, line_number))
+  }
+
+  for _, entries in listed { expect entries == entries.sorted() }
+}
+
 // Drops the "(from …)" of a limit, which isn't the time of the line itself.
 fn without_origin(line: Str) -> Str {
   (_, some(origin)) = line.cut_text("(from ") else return line
