@@ -88,8 +88,8 @@
   says: driving, on duty, berth (which is then invalid), off duty.
 - A truck's or a driver's times are printed with the UTC offset of its earliest entry.
 - Under a truck or a driver, the shifts, each kind of finding and a finding's reasons are listed in
-  order of time. A finding lists each entry once, by driver, and a disagreement has each driver's in
-  order of time.
+  order of time. A finding lists each entry once, by driver, and each driver's go by their start,
+  then file name, then line.
 - With `--truck`, every export is still read, so a mistake in another truck's export means no
   report. Such mistakes are listed in place of "no entries for truck".
 - With `--truck`, a gap or an overlap within a driver's log for another truck isn't shown, since

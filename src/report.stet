@@ -139,7 +139,8 @@ fn finding_lines<R>(
     "- {describe(cause.reason)}, {clock.period(cause.span, utc_offset)}"
   })
 
-  rows: List<List<Text>> = found.entries.sorted_by(entry => entry.driver[..]).map(entry => [
+  entries = found.entries.sorted_by(entry => (entry.driver[..], entry.order()))
+  rows: List<List<Text>> = entries.map(entry => [
     entry.driver,
     entry.truck,
     clock.period(entry.span, utc_offset),
