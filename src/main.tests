@@ -89,6 +89,35 @@ test "--timeline sets the two logs side by side" with scenarios {
   })
 }
 
+test "an offset can take a time into the year 10000" with scenarios {
+  scenarios.run(main, autostart: false, () => {
+    write_export("a.csv", [
+      "Ann,T1,day,9999-12-31T20:00+01:00,9999-12-31T23:59Z,driving,yes,moving",
+      "Bob,T1,day,9999-12-31T20:00+01:00,9999-12-31T23:59Z,sleeper,yes,moving",
+    ])
+    expect run_command("--timeline day") == CommandResult {
+      stdout: """
+        TEAM TRUCK CROSS-CHECK
+        Checked 1 truck: no findings.
+
+        TRUCK T1 (times are UTC+01:00)
+          Shift day, 9999-12-31 20:00 to 10000-01-01 00:59 (4:59): Ann and Bob
+          Timeline
+            9999-12-31 20:00 to 10000-01-01 00:59 (4:59)  Ann: driving, moving  Bob: in the berth, moving
+
+        HOURS
+          Driver  Driving  On duty  Off duty  Berth rest  Invalid berth  Total rest
+          Ann        4:59     0:00      0:00        0:00           0:00        0:00
+          Bob        0:00     0:00      0:00        4:59           0:00        4:59
+
+        EXPORTS READ
+          a.csv  2 entries
+
+        """,
+    }
+  })
+}
+
 test "--limits adds a section after the hours" with scenarios {
   with_logs(() => {
     expect run_command("--limits day") == CommandResult {
