@@ -86,7 +86,8 @@
   entries overlap, or while the co-driver's log has a gap or an overlap.
 - Where a driver's entries overlap, the minute counts once, as the first of these that one of them
   says: driving, on duty, berth (which is then invalid), off duty.
-- A truck's or a driver's times are printed with the UTC offset of its earliest entry.
+- A truck's or a driver's times are printed with the UTC offset of its earliest entry. That
+  can take a time into the year `10000`, or into the one before `0000`, which is printed as `-0001`.
 - Under a truck or a driver, the shifts, each kind of finding and a finding's reasons are listed in
   order of time. A finding lists each entry once, by driver, and each driver's go by their start,
   then file name, then line.

@@ -2,6 +2,10 @@
 import time
 import ./span { Span }
 
+// The calendar repeats after this long.
+const cycle_years = 400
+const cycle_minutes = 146_097 * 24 * 60
+
 // As in 8:05. Hours and minutes are exact, where decimal hours would be rounded.
 pub fn length(minutes: Int) -> Text { "{minutes / 60}:{(minutes % 60).zero_pad(2)}" }
 
@@ -25,14 +29,23 @@ pub fn instant(minute: Int, utc_offset: time.Offset) -> Text {
   "{date} {time_of_day}"
 }
 
-fn local(minute: Int) -> (time.Date, Text) {
-  moment = Moment.from_seconds(minute * 60)
-  of_day = time.time_of_day(moment)
-  (time.date(moment), "{of_day.hour.zero_pad(2)}:{of_day.minute.zero_pad(2)}")
+// An offset can take a time outside the years 0 to 9999, where `time` would clamp it. So this looks
+// up the same day in the cycle that began in 1970.
+fn local(minute: Int) -> (Text, Text) {
+  moment = Moment.from_seconds(minute.floor_mod(cycle_minutes) * 60)
+  (date, of_day) = (time.date(moment), time.time_of_day(moment))
+  year = date.year + cycle_years * minute.floor_div(cycle_minutes)
+  sign = if year < 0 { "-" } else { "" }
+  (
+    "{sign}{year.abs().zero_pad(4)}-{date.month.zero_pad(2)}-{date.day.zero_pad(2)}",
+    "{of_day.hour.zero_pad(2)}:{of_day.minute.zero_pad(2)}",
+  )
 }
 
 expect length(0) == "0:00" and length(1505) == "25:05"
 expect zone(0) == "UTC" and zone(-360) == "UTC-06:00" and zone(345) == "UTC+05:45"
 expect instant(30, -60) == "1969-12-31 23:30"
+expect instant(span.first_minute, -60) == "-0001-12-31 23:00"
+expect instant(span.last_minute, 60) == "10000-01-01 00:59"
 expect period(Span { start: 60, end: 90 }, 0) == "1970-01-01 01:00 to 01:30 (0:30)"
 expect period(Span { start: 0, end: 90 }, -60) == "1969-12-31 23:00 to 1970-01-01 00:30 (1:30)"
