@@ -126,10 +126,19 @@ pub fn as_name(cell: Str) -> Text {
   seen = as_seen(cell)
 
   // Tidying is slow, and most names don't need it.
-  if seen.bytes.all(byte => byte is ' '..='~') and not seen.contains("  ") { return seen }
+  if is_plain(seen) { return seen }
 
   // Dropping a control character can bring a letter and its accent together.
   unicode.nfc(names.tidy(seen))
+}
+
+// It has only ASCII that can be printed, and no space after another.
+fn is_plain(name: Str) -> Bool {
+  for at, byte in name.bytes {
+    if byte is not ' '..='~' or (byte == ' ' and name.get(at + 1) == ' ') { return false }
+  }
+
+  true
 }
 
 // Leaves out the differences that a reader can't see, or one driver could pass for two.
