@@ -1,9 +1,11 @@
 # Notes
 
 ## Open questions
-- With `--truck`, should a driver's time on other trucks be left out? For now it isn't, since rules
-  3, 5 and 9 need the driver's whole day. So a truck whose own section is clean exits with 1 if one
-  of its drivers has an invalid berth period, or is over the limit, on another truck.
+- Should any line break in the header be refused? A stray quote in the header, closed in an earlier
+  column of the first row, joins that row to the header with too few commas in the cell for it to be
+  a mistake. The rows after it then have too few cells, which refuses the day. But if there are
+  none, the export is only an `EMPTY EXPORT` finding, which falls short of rule 15. For now a title
+  of several lines is read, like any other cell.
 
 ## Rules that must always hold
 1. No minute passes the check unless exactly one driver is driving while the truck moves, and

@@ -47,7 +47,7 @@ report couldn't be written, or with 141 if it was piped to a program that stoppe
 
 ## The exports
 Each `.csv` file in the folder is UTF-8 and has a header with these columns, in any order. Others
-are ignored. See [example/ann.csv](example/ann.csv).
+are ignored, and so are blank rows, even above the header. See [example/ann.csv](example/ann.csv).
 
 | Column | Holds |
 |-|-|
@@ -72,6 +72,12 @@ A shift ends once 8 hours or more pass that no entry with its truck and shift na
 entries with that name are another shift, with its own drivers. So **a gap of 8 hours or more in
 both logs shows only as two shifts,** and isn't a finding. A shorter one is a gap, and so is a hole
 of any length that the co-driver's entries for that shift cover.
+
+**What reading the exports can't catch:**
+- Names that differ in another way than those above, such as the kind of apostrophe, are different
+  names. So `O'Neil` and `O’Neil` can pass as a team.
+- Rows lost from the end of both logs aren't noticed.
+- The folder mustn't change during a run, or the report may mix old exports with new ones.
 
 ## What it reports
 - **Disagreement:** an unbroken run of minutes in which the logs differ on the truck's motion, more
@@ -133,7 +139,8 @@ adds these to the report:
 14 and 8 hours at the end of the driver's last shift.
 
 **Where the check stops:**
-- Each driver is taken to start rested.
+- Each driver is taken to start rested. So to check driving through midnight, both days' exports
+  must be in one folder.
 - A rest outside the folder can't complete a pair.
 - Unlogged time between shifts is trusted to be off duty. That includes a hole of 8 hours or more in
   both logs, which makes two shifts.
@@ -163,8 +170,9 @@ has findings and T7 has none. `crosscheck --truck t7 day` then exits with 0, and
 Other trucks are left out, and so are drivers who have no entry on this one. The number of findings
 and the exit code go by just what's printed.
 - **A driver's section, hours and limits are the same as in the full report,** so they include that
-  driver's time on other trucks, and a finding there counts. Copying the truck's rows to a new
-  folder would miss those. Another truck's disagreements aren't shown, whoever they involve.
+  driver's time on other trucks, and a finding there counts. It has every entry that's listed under
+  it, even another truck's driver's. Copying the truck's rows to a new folder would miss those.
+  Another truck's disagreements aren't shown, whoever they involve.
 - Every export is still read and listed. An empty one is still a finding, since it might be this
   truck's, and a mistake in any of them means no report.
 - The name is read like one in an export, and must match a truck's whole name. So `t12` finds `T12`,
@@ -224,8 +232,8 @@ tested.
 
 **Proved of the names** ([src/names.stet](src/names.stet)): giving each name one spelling loses no
 entry and changes nothing else in it, and two names end up the same just if they match. Which names
-match (those that differ only in capitals), which spelling is printed, and that the audit is given
-the respelled entries are only tested.
+match (those that differ only in capitals, once they've been read), which spelling is printed, and
+that the audit is given the respelled entries are only tested.
 
 **Proved of `--truck`** ([src/one_truck.stet](src/one_truck.stet)):
 - A truck is found just if some entry's truck matches the name that was given.
@@ -260,12 +268,14 @@ names, and expect the same audit. Those days are too short for 11 hours of drivi
 so runs of several days are compared with the model too, before they're put into words.
 
 **Only tested, by examples and generated rows:** which files are exports, which rows are invalid,
-which names are the same, dates and time zones, and the report's layout. Simulations reorder the
-readers, stall one and fail the disk, which tests that the exports are read at once, that the order
-of reading changes nothing and that every entry that's read reaches the fleet. Scripts run a day of
-2,000 trucks (384,000 entries, which take about a second and 150 MB), days with thousands of
-drivers on one truck and a log of 200,000 shifts, with and without `--limits`, and a log of 200,000
-rests that never pair. They run `--truck` on the 2,000 trucks and on the crowded one.
+which are skipped, that stray quotes in rows hide no row, how a name's spaces and control characters
+are tidied, which names are the same, dates and time zones, the order of a finding's entries, and
+the report's layout. Simulations reorder the readers, stall one and fail the disk, which tests that
+the exports are read at once, that the order of reading changes nothing and that every entry that's
+read reaches the fleet. Scripts run a day of 2,000 trucks (384,000 entries, which take about a
+second and 150 MB), days with thousands of drivers on one truck and a log of 200,000 shifts, with
+and without `--limits`, and a log of 200,000 rests that never pair. They run `--truck` on the 2,000
+trucks and on the crowded one.
 
 One kind of day is known to be slow. If a single name stands for the co-driver of a whole fleet, the
 time grows as the square of the fleet, and can be over a minute for 2,000 trucks.
