@@ -2,9 +2,11 @@
 import time
 import ./span { Span }
 
+const day_minutes = 24 * 60
+
 // The calendar repeats after this long.
 const cycle_years = 400
-const cycle_minutes = 146_097 * 24 * 60
+const cycle_days = 146_097
 
 // As in 8:05. Hours and minutes are exact, where decimal hours would be rounded.
 pub fn length(minutes: Int) -> Text { "{minutes / 60}:{(minutes % 60).zero_pad(2)}" }
@@ -17,29 +19,30 @@ pub fn zone(utc_offset: time.Offset) -> Text {
 
 // As in 2027-01-06 06:00 to 14:00 (8:00). The end has its own date if that's another day.
 pub fn period(span: Span, utc_offset: time.Offset) -> Text {
-  (start_date, start_time) = local(span.start + utc_offset)
-  (end_date, end_time) = local(span.end + utc_offset)
-  end = if end_date == start_date { end_time } else { "{end_date} {end_time}" }
-  "{start_date} {start_time} to {end} ({length(span.minutes())})"
+  (start, end) = (span.start + utc_offset, span.end + utc_offset)
+  is_same_day = start.floor_div(day_minutes) == end.floor_div(day_minutes)
+  shown_end = if is_same_day { time_of_day(end) } else { instant(span.end, utc_offset) }
+  "{date(start)} {time_of_day(start)} to {shown_end} ({length(span.minutes())})"
 }
 
 // As in 2027-01-06 06:00.
 pub fn instant(minute: Int, utc_offset: time.Offset) -> Text {
-  (date, time_of_day) = local(minute + utc_offset)
-  "{date} {time_of_day}"
+  "{date(minute + utc_offset)} {time_of_day(minute + utc_offset)}"
 }
 
-// An offset can take a time outside the years 0 to 9999, where `time` would clamp it. So this looks
-// up the same day in the cycle that began in 1970.
-fn local(minute: Int) -> (Text, Text) {
-  moment = Moment.from_seconds(minute.floor_mod(cycle_minutes) * 60)
-  (date, of_day) = (time.date(moment), time.time_of_day(moment))
-  year = date.year + cycle_years * minute.floor_div(cycle_minutes)
+// An offset can take a time outside the years 0 to 9999, which are all that a Date holds. So this
+// looks up the same day in the cycle that began in 1970.
+fn date(minute: Int) -> Text {
+  day = minute.floor_div(day_minutes)
+  like = time.Date.from_day_number(day.floor_mod(cycle_days))
+  year = like.year + cycle_years * day.floor_div(cycle_days)
   sign = if year < 0 { "-" } else { "" }
-  (
-    "{sign}{year.abs().zero_pad(4)}-{date.month.zero_pad(2)}-{date.day.zero_pad(2)}",
-    "{of_day.hour.zero_pad(2)}:{of_day.minute.zero_pad(2)}",
-  )
+  "{sign}{year.abs().zero_pad(4)}-{like.month.zero_pad(2)}-{like.day.zero_pad(2)}"
+}
+
+fn time_of_day(minute: Int) -> Text {
+  of_day = minute.floor_mod(day_minutes)
+  "{(of_day / 60).zero_pad(2)}:{(of_day % 60).zero_pad(2)}"
 }
 
 expect length(0) == "0:00" and length(1505) == "25:05"
