@@ -61,7 +61,8 @@ are ignored, and so are blank rows, even above the header. See [example/ann.csv]
 Two stray quotes in a column, such as ditto marks (`"`), make one cell of the rows between them. So
 a cell in any column is a mistake if it has a line break and at least as many commas as separate the
 header's columns. It's listed as `ann.csv:3: a quoted cell seems to hold a whole row`. **A true
-remark of that shape is refused too.** Other cells of several lines are read.
+remark of that shape is refused too.** Other cells of several lines are read, and so is a column's
+title of several lines.
 
 In a driver, truck or shift name, control characters other than tabs and line breaks are dropped.
 Then each run of spaces, tabs and line breaks is one space, or nothing at either end. Names are
@@ -77,6 +78,8 @@ of any length that the co-driver's entries for that shift cover.
 - Names that differ in another way than those above, such as the kind of apostrophe, are different
   names. So `O'Neil` and `O’Neil` can pass as a team.
 - Rows lost from the end of both logs aren't noticed.
+- A stray quote in the header can take in an export's only row. That export then shows as
+  `EMPTY EXPORT`, and isn't refused.
 - The folder mustn't change during a run, or the report may mix old exports with new ones.
 
 ## What it reports
