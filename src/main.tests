@@ -23,7 +23,12 @@ const bob = """
   Bob,T1,day,2027-01-06T16:30Z,2027-01-06T20:00Z,driving,yes,moving
   """
 
-// Runs a test's commands on a machine with two logs that agree in the folder day.
+with scenarios
+
+// Runs a test's commands on a machine with an empty disk.
+fn on_machine(scene: fn()) { scenarios.run(main, autostart: false, scene) }
+
+// Runs them on one with two logs that agree in the folder day.
 fn with_logs(scene: fn()) {
   files: [(Str, [u8]); 3] = [("day/ann.csv", ann), ("day/bob.CSV", bob), ("other/notes.txt", "")]
   scenarios.run(main, autostart: false, files: files, scene)
@@ -35,11 +40,17 @@ fn write_export(file: Str, rows: [Str]) {
   write_file("day/{file}", header + rows.map(row => "{row}\n").join(""))
 }
 
+// Writes the entries as exports in the folder day, and checks that folder.
+fn run_on(entries: [Entry], options: Str = "--timeline --limits") -> CommandResult {
+  for (file, text) in model_report.exports(entries) { write_file("day/{file}", text) }
+  run_command("{options} day")
+}
+
 fn refusal(reasons: [Str]) -> CommandResult {
   CommandResult { exit_code: 2, stderr: reasons.map(reason => "crosscheck: {reason}\n").join("") }
 }
 
-test "logs that agree" with scenarios {
+test "logs that agree" {
   with_logs(() => {
     write_file("day/notes.txt", "not an export")
     write_file("day/._ann.csv", "nor is this")
@@ -68,7 +79,7 @@ test "logs that agree" with scenarios {
   })
 }
 
-test "a subfolder is listed and not read, even if it's named like an export" with scenarios {
+test "a subfolder is listed and not read, even if it's named like an export" {
   with_logs(() => {
     before = run_command("day")
     name = each("old", "old.csv")
@@ -77,7 +88,7 @@ test "a subfolder is listed and not read, even if it's named like an export" wit
   })
 }
 
-test "--timeline sets the two logs side by side" with scenarios {
+test "--timeline sets the two logs side by side" {
   with_logs(() => {
     expect run_command("--timeline day").stdout.contains("""
       Ann and Bob
@@ -89,8 +100,8 @@ test "--timeline sets the two logs side by side" with scenarios {
   })
 }
 
-test "an offset can take a time into the year 10000" with scenarios {
-  scenarios.run(main, autostart: false, () => {
+test "an offset can take a time into the year 10000" {
+  on_machine(() => {
     write_export("a.csv", [
       "Ann,T1,day,9999-12-31T20:00+01:00,9999-12-31T23:59Z,driving,yes,moving",
       "Bob,T1,day,9999-12-31T20:00+01:00,9999-12-31T23:59Z,sleeper,yes,moving",
@@ -118,7 +129,7 @@ test "an offset can take a time into the year 10000" with scenarios {
   })
 }
 
-test "--limits adds a section after the hours" with scenarios {
+test "--limits adds a section after the hours" {
   with_logs(() => {
     expect run_command("--limits day") == CommandResult {
       stdout: run_command("day").stdout.replace(
@@ -136,8 +147,8 @@ test "--limits adds a section after the hours" with scenarios {
   })
 }
 
-test "driving past a limit is a finding, with the driver's own entries" with scenarios {
-  scenarios.run(main, autostart: false, () => {
+test "driving past a limit is a finding, with the driver's own entries" {
+  on_machine(() => {
     write_export("t1.csv", [
       "Ann,T1,day,2027-01-06T06:00-06:00,2027-01-06T14:00-06:00,driving,yes,moving",
       "Ann,T1,day,2027-01-06T14:00-06:00,2027-01-06T14:10-06:00,driving,yes,moving",
@@ -159,7 +170,7 @@ test "driving past a limit is a finding, with the driver's own entries" with sce
   })
 }
 
-test "a disagreement is shown with both drivers' entries" with scenarios {
+test "a disagreement is shown with both drivers' entries" {
   with_logs(() => {
     write_file("day/bob.CSV", bob.replace("16:30Z", "16:20Z"))
     result = run_command("day")
@@ -177,7 +188,7 @@ test "a disagreement is shown with both drivers' entries" with scenarios {
   })
 }
 
-test "berth time in a parked, unattended truck is reported" with scenarios {
+test "berth time in a parked, unattended truck is reported" {
   with_logs(() => {
     write_file("day/ann.csv", ann.replace("on_duty", "sleeper"))
     result = run_command("day")
@@ -198,7 +209,7 @@ test "berth time in a parked, unattended truck is reported" with scenarios {
   })
 }
 
-test "a driver who is on two trucks at once is reported once" with scenarios {
+test "a driver who is on two trucks at once is reported once" {
   with_logs(() => {
     write_file(
       "day/t2.csv",
@@ -219,8 +230,8 @@ test "a driver who is on two trucks at once is reported once" with scenarios {
   })
 }
 
-test "a co-driver's entries go by their start, though the later one is met first" with scenarios {
-  scenarios.run(main, autostart: false, () => {
+test "a co-driver's entries go by their start, though the later one is met first" {
+  on_machine(() => {
     write_export("a.csv", [
       "Bob,T0,day,2027-01-06T06:00Z,2027-01-06T16:00Z,driving,yes,moving",
       "Cy,T0,day,2027-01-06T06:00Z,2027-01-06T16:00Z,on_duty,yes,moving",
@@ -272,7 +283,7 @@ test "a co-driver's entries go by their start, though the later one is met first
   })
 }
 
-test "a driver whose name is typed in two ways that look the same is one driver" with scenarios {
+test "a driver whose name is typed in two ways that look the same is one driver" {
   with_logs(() => {
     (first, second) =
       each(("Ann Lee", "Ann\u{a0}Lee"), ("Jos\u{e9}", "Jose\u{301}"), ("Ann", "Ann\u{200e}"))
@@ -287,8 +298,8 @@ test "a driver whose name is typed in two ways that look the same is one driver"
   })
 }
 
-test "a driver can't be her own co-driver by dropping a capital" with scenarios {
-  scenarios.run(main, autostart: false, () => {
+test "a driver can't be her own co-driver by dropping a capital" {
+  on_machine(() => {
     write_export("a.csv", [
       "Ann,T1,day,2027-01-06T06:00-06:00,2027-01-06T12:00-06:00,driving,yes,moving",
     ])
@@ -328,8 +339,8 @@ test "a driver can't be her own co-driver by dropping a capital" with scenarios 
   })
 }
 
-test "nor by a tab, a second space or a control character in her name" with scenarios {
-  scenarios.run(main, autostart: false, () => {
+test "nor by a tab, a second space or a control character in her name" {
+  on_machine(() => {
     typed = each("Ann\tLee", "Ann  Lee", "\"Ann\nLee\"", "Ann Lee\u{0}", "Ann Lee\u{7f}")
     write_export("a.csv", [
       "Ann Lee,T1,day,2027-01-06T06:00Z,2027-01-06T12:00Z,driving,yes,moving",
@@ -367,8 +378,8 @@ test "nor by a tab, a second space or a control character in her name" with scen
   })
 }
 
-test "spaces and control characters are tidied in every name, and in --truck's" with scenarios {
-  scenarios.run(main, autostart: false, () => {
+test "spaces and control characters are tidied in every name, and in --truck's" {
+  on_machine(() => {
     write_export("ann.csv", [
       "Ann  Lee,Big\t1,day  run,2027-01-06T06:00Z,2027-01-06T08:00Z,driving,yes,moving",
       "\"Ann\r\nLee\",Big 1,day run,2027-01-06T08:00Z,2027-01-06T10:00Z,driving,yes,moving",
@@ -399,8 +410,8 @@ test "spaces and control characters are tidied in every name, and in --truck's" 
   })
 }
 
-test "a name is printed as its earliest entry spells it" with scenarios {
-  scenarios.run(main, autostart: false, () => {
+test "a name is printed as its earliest entry spells it" {
+  on_machine(() => {
     write_export("a.csv", [
       "JOSÉ,T1,DAY,2027-01-06T10:00-06:00,2027-01-06T14:00-06:00,sleeper,yes,moving",
       "José,t1,Day,2027-01-06T06:00-06:00,2027-01-06T10:00-06:00,driving,yes,moving",
@@ -431,8 +442,8 @@ test "a name is printed as its earliest entry spells it" with scenarios {
   })
 }
 
-test "last night's shift and tonight's may have the same name" with scenarios {
-  scenarios.run(main, autostart: false, () => {
+test "last night's shift and tonight's may have the same name" {
+  on_machine(() => {
     write_export("ann.csv", [
       "Ann,T1,night,2027-01-06T00:00-06:00,2027-01-06T06:00-06:00,driving,yes,moving",
       "Ann,T1,night,2027-01-06T18:00-06:00,2027-01-07T00:00-06:00,sleeper,yes,moving",
@@ -477,9 +488,8 @@ test "last night's shift and tonight's may have the same name" with scenarios {
   })
 }
 
-test "a hole of 8 hours makes two shifts, and a shorter one shows the entries around it"
-    with scenarios {
-  scenarios.run(main, autostart: false, () => {
+test "a hole of 8 hours makes two shifts, and a shorter one shows the entries around it" {
+  on_machine(() => {
     write_export("t1.csv", [
       "Ann,T1,night,2027-01-06T00:00-06:00,2027-01-06T06:00-06:00,driving,yes,moving",
       "Bob,T1,night,2027-01-06T00:00-06:00,2027-01-06T06:00-06:00,sleeper,yes,moving",
@@ -529,8 +539,8 @@ test "a hole of 8 hours makes two shifts, and a shorter one shows the entries ar
   })
 }
 
-test "a gap shows the missing driver's entries on either side of it" with scenarios {
-  scenarios.run(main, autostart: false, () => {
+test "a gap shows the missing driver's entries on either side of it" {
+  on_machine(() => {
     write_export("ann.csv", [
       "Ann,T1,day,2027-01-06T06:00-06:00,2027-01-06T16:00-06:00,driving,yes,moving",
       "Ann,T1,day,2027-01-06T16:00-06:00,2027-01-06T18:00-06:00,sleeper,yes,moving",
@@ -573,8 +583,8 @@ test "a gap shows the missing driver's entries on either side of it" with scenar
   })
 }
 
-test "an export with no entries is a finding" with scenarios {
-  scenarios.run(main, autostart: false, () => {
+test "an export with no entries is a finding" {
+  on_machine(() => {
     write_export("ann.csv", [
       "Ann,T1,day,2027-01-06T06:00-06:00,2027-01-06T12:00-06:00,driving,yes,moving",
     ])
@@ -608,8 +618,8 @@ test "an export with no entries is a finding" with scenarios {
   })
 }
 
-test "whatever else is in the folder is listed, unless it's hidden" with scenarios {
-  scenarios.run(main, autostart: false, () => {
+test "whatever else is in the folder is listed, unless it's hidden" {
+  on_machine(() => {
     write_export("ann.csv", [
       "Ann,T1,day,2027-01-06T06:00-06:00,2027-01-06T12:00-06:00,driving,yes,moving",
     ])
@@ -649,8 +659,8 @@ test "whatever else is in the folder is listed, unless it's hidden" with scenari
   })
 }
 
-test "driving past 11 hours is a finding only with --limits" with scenarios {
-  scenarios.run(main, autostart: false, () => {
+test "driving past 11 hours is a finding only with --limits" {
+  on_machine(() => {
     write_export("ann.csv", [
       "Ann,T1,day,2027-01-06T06:00Z,2027-01-06T14:00Z,driving,yes,moving",
       "Ann,T1,day,2027-01-06T14:00Z,2027-01-06T14:30Z,on_duty,yes,stopped",
@@ -714,9 +724,8 @@ test "driving past 11 hours is a finding only with --limits" with scenarios {
   })
 }
 
-test "a driver is followed across trucks, and each limit is given from when it's reached"
-    with scenarios {
-  scenarios.run(main, autostart: false, () => {
+test "a driver is followed across trucks, and each limit is given from when it's reached" {
+  on_machine(() => {
     write_export("ann.csv", [
       "Ann,T1,day,2027-01-06T06:00-06:00,2027-01-06T09:00-06:00,on_duty,yes,stopped",
       "Ann,T1,day,2027-01-06T09:00-06:00,2027-01-06T14:00-06:00,driving,yes,moving",
@@ -778,8 +787,8 @@ test "a driver is followed across trucks, and each limit is given from when it's
   })
 }
 
-test "a fuel stop doesn't end a night's sleep, but its minutes don't count" with scenarios {
-  scenarios.run(main, autostart: false, () => {
+test "a fuel stop doesn't end a night's sleep, but its minutes don't count" {
+  on_machine(() => {
     write_export("ann.csv", [
       "Ann,T1,run,2027-01-06T00:00Z,2027-01-06T07:00Z,driving,yes,moving",
       "Ann,T1,run,2027-01-06T07:00Z,2027-01-06T12:00Z,sleeper,yes,moving",
@@ -852,8 +861,8 @@ test "a fuel stop doesn't end a night's sleep, but its minutes don't count" with
   })
 }
 
-test "a split rest keeps a long run within the limits" with scenarios {
-  scenarios.run(main, autostart: false, () => {
+test "a split rest keeps a long run within the limits" {
+  on_machine(() => {
     write_export("ann.csv", [
       "Ann,T1,run,2027-01-06T00:00Z,2027-01-06T01:00Z,on_duty,yes,stopped",
       "Ann,T1,run,2027-01-06T01:00Z,2027-01-06T06:00Z,driving,yes,moving",
@@ -897,8 +906,8 @@ test "a split rest keeps a long run within the limits" with scenarios {
   })
 }
 
-test "a split rest starts the count from the first rest's end" with scenarios {
-  scenarios.run(main, autostart: false, () => {
+test "a split rest starts the count from the first rest's end" {
+  on_machine(() => {
     write_export("ann.csv", [
       "Ann,T1,run,2027-01-06T00:00Z,2027-01-06T04:00Z,driving,yes,moving",
       "Ann,T1,run,2027-01-06T04:00Z,2027-01-06T11:00Z,sleeper,yes,moving",
@@ -950,8 +959,8 @@ test "a split rest starts the count from the first rest's end" with scenarios {
   })
 }
 
-test "6:59 in the berth doesn't make a split rest" with scenarios {
-  scenarios.run(main, autostart: false, () => {
+test "6:59 in the berth doesn't make a split rest" {
+  on_machine(() => {
     write_export("ann.csv", [
       "Ann,T1,run,2027-01-06T00:00Z,2027-01-06T05:00Z,driving,yes,moving",
       "Ann,T1,run,2027-01-06T05:00Z,2027-01-06T08:00Z,off_duty,no,stopped",
@@ -1002,8 +1011,8 @@ test "6:59 in the berth doesn't make a split rest" with scenarios {
   })
 }
 
-test "time between shifts is rest for the limits, and a gap is work" with scenarios {
-  scenarios.run(main, autostart: false, () => {
+test "time between shifts is rest for the limits, and a gap is work" {
+  on_machine(() => {
     write_export("ann.csv", [
       "Ann,T1,night,2027-01-06T00:00Z,2027-01-06T06:00Z,driving,yes,moving",
       "Ann,T1,night,2027-01-06T18:00Z,2027-01-07T00:00Z,driving,yes,moving",
@@ -1072,7 +1081,7 @@ test "time between shifts is rest for the limits, and a gap is work" with scenar
 
 // T12 has two findings, and T7 has none.
 fn with_two_trucks(scene: fn()) {
-  scenarios.run(main, autostart: false, () => {
+  on_machine(() => {
     write_export("ann.csv", [
       "Ann,T12,day,2027-01-06T06:00Z,2027-01-06T10:10Z,driving,yes,moving",
       "Ann,T12,day,2027-01-06T10:10Z,2027-01-06T12:00Z,sleeper,yes,moving",
@@ -1095,7 +1104,7 @@ fn with_two_trucks(scene: fn()) {
   })
 }
 
-test "without --truck, the report has the whole fleet" with scenarios {
+test "without --truck, the report has the whole fleet" {
   with_two_trucks(() => {
     expect run_command("day") == CommandResult {
       exit_code: 1,
@@ -1139,7 +1148,7 @@ test "without --truck, the report has the whole fleet" with scenarios {
   })
 }
 
-test "--truck leaves out the other trucks and their drivers" with scenarios {
+test "--truck leaves out the other trucks and their drivers" {
   with_two_trucks(() => {
     expect run_command("--truck T12 day") == CommandResult {
       exit_code: 1,
@@ -1178,7 +1187,7 @@ test "--truck leaves out the other trucks and their drivers" with scenarios {
   })
 }
 
-test "a clean truck passes on a day when another has findings" with scenarios {
+test "a clean truck passes on a day when another has findings" {
   with_two_trucks(() => {
     expect run_command("--truck t7 day") == CommandResult {
       stdout: """
@@ -1204,8 +1213,8 @@ test "a clean truck passes on a day when another has findings" with scenarios {
   })
 }
 
-test "--truck works with --timeline and --limits" with scenarios {
-  scenarios.run(main, autostart: false, () => {
+test "--truck works with --timeline and --limits" {
+  on_machine(() => {
     write_export("fleet.csv", [
       "Cy,T1,day,2027-01-06T05:00-06:00,2027-01-06T14:00-06:00,driving,yes,moving",
       "Di,T1,day,2027-01-06T05:00-06:00,2027-01-06T14:00-06:00,sleeper,yes,moving",
@@ -1252,8 +1261,8 @@ test "--truck works with --timeline and --limits" with scenarios {
   })
 }
 
-test "a truck's report has all of its shifts" with scenarios {
-  scenarios.run(main, autostart: false, () => {
+test "a truck's report has all of its shifts" {
+  on_machine(() => {
     write_export("t1.csv", [
       "Ann,T1,day,2027-01-06T06:00Z,2027-01-06T12:00Z,driving,yes,moving",
       "Bob,T1,day,2027-01-06T06:00Z,2027-01-06T09:00Z,sleeper,yes,moving",
@@ -1295,7 +1304,7 @@ test "a truck's report has all of its shifts" with scenarios {
   })
 }
 
-test "an empty export is a finding in any truck's report" with scenarios {
+test "an empty export is a finding in any truck's report" {
   with_two_trucks(() => {
     write_export("ed.csv", [])
     write_file("day/flo.xlsx", "x")
@@ -1333,13 +1342,13 @@ test "an empty export is a finding in any truck's report" with scenarios {
   })
 }
 
-test "part of a truck's name doesn't find it" with scenarios {
+test "part of a truck's name doesn't find it" {
   with_two_trucks(() => {
     expect run_command("--truck T1 day") == refusal(["no entries for truck T1"])
   })
 }
 
-test "--truck can't be given twice, though a flag can" with scenarios {
+test "--truck can't be given twice, though a flag can" {
   with_two_trucks(() => {
     expect run_command("--truck T7 --truck {each("T12", "T7")} day")
       == refusal(["--truck was given twice (see --help)"])
@@ -1348,8 +1357,8 @@ test "--truck can't be given twice, though a flag can" with scenarios {
   })
 }
 
-test "a driver's time on other trucks still counts in a truck's report" with scenarios {
-  scenarios.run(main, autostart: false, () => {
+test "a driver's time on other trucks still counts in a truck's report" {
+  on_machine(() => {
     write_export("t1.csv", [
       "Ann,T1,Day,2027-01-06T00:00Z,2027-01-06T08:00Z,driving,yes,moving",
       "Cy,T1,Day,2027-01-06T00:00Z,2027-01-06T08:00Z,driving,yes,moving",
@@ -1392,7 +1401,7 @@ test "a driver's time on other trucks still counts in a truck's report" with sce
   })
 }
 
-test "the truck's name is read like a cell, and printed as in the full report" with scenarios {
+test "the truck's name is read like a cell, and printed as in the full report" {
   with_logs(() => {
     (logged, typed) = each(
       ("T7", " t7\t"),
@@ -1412,21 +1421,21 @@ test "the truck's name is read like a cell, and printed as in the full report" w
   })
 }
 
-test "a name that no truck has is repeated as it was given" with scenarios {
+test "a name that no truck has is repeated as it was given" {
   with_logs(() => {
     typed = each("", "t2", "T 1", "T12", "Ann", "day", "Cafe\u{301}")
     expect run_command("--truck '{typed}' day") == refusal(["no entries for truck {typed}"])
   })
 }
 
-test "but with its spaces and control characters tidied" with scenarios {
+test "but with its spaces and control characters tidied" {
   with_logs(() => {
     (typed, shown) = each((" ", ""), ("\u{7f}", ""), (" t2 ", "t2"), ("t\u{1} \t2", "t 2"))
     expect run_command("--truck '{typed}' day") == refusal(["no entries for truck {shown}"])
   })
 }
 
-test "a truck's name can't add a line to the summary or to the refusal" with scenarios {
+test "a truck's name can't add a line to the summary or to the refusal" {
   with_logs(() => {
     expect run_command("--truck 'T\nHOURS' day").stderr.lines().size == 1
     write_file("day/cy.csv", ann.replace("Ann,T1", "Cy,\"T\nHOURS\""))
@@ -1434,12 +1443,23 @@ test "a truck's name can't add a line to the summary or to the refusal" with sce
   })
 }
 
-test "a mistake in another truck's export leaves no report on this one" with scenarios {
+test "a mistake in another truck's export leaves no report on this one" {
   with_logs(() => {
     write_export("cy.csv", ["Cy,T2,day,2027-01-06T06:00Z,2027-01-06T07:00Z,driving,yes,rolling"])
     expect run_command("--truck {each("T1", "T2")} day")
       == refusal(["cy.csv:2: motion must be moving or stopped"])
   })
+}
+
+fn options_for(shows_timelines: Bool, checks_limits: Bool) -> Text {
+  "{if checks_limits { "--limits" } else { "" }} {if shows_timelines { "--timeline" } else { "" }}"
+}
+
+// The folder has notes.txt as well as the model's exports.
+fn expect_as_modeled(result: CommandResult, expected: model_report.Report) {
+  expect model_report.outline(result.stdout).sorted()
+    == (expected.lines + ["NOT READ", "NOT READ > notes.txt"]).sorted()
+  expect result.exit_code == min(expected.finding_count, 1) and result.stderr == ""
 }
 
 test "the report and the exit code match the model" (
@@ -1448,24 +1468,20 @@ test "the report and the exit code match the model" (
   strays: model.Strays,
   shows_timelines: Bool,
   checks_limits: Bool,
-) with scenarios {
+) {
   entries = model.entries_for(first, second, strays)
-  scenarios.run(main, autostart: false, () => {
+  on_machine(() => {
     write_file("day/notes.txt", "")
-    for (file, text) in model_report.exports(entries) { write_file("day/{file}", text) }
-    command = if shows_timelines { "--timeline day" } else { "day" }
-    result = run_command(if checks_limits { "--limits {command}" } else { command })
+    result = run_on(entries, options_for(shows_timelines, checks_limits))
     if entries.is_empty() {
       expect result == refusal(["the folder has no .csv file with an entry in it"])
       return
     }
 
-    expected = model_report.of(entries, shows_timelines, checks_limits)
+    expect_as_modeled(result, model_report.of(entries, shows_timelines, checks_limits))
     lines = model_report.outline(result.stdout)
-    expect lines.sorted() == (expected.lines + ["NOT READ", "NOT READ > notes.txt"]).sorted()
     model_report.expect_in_order_of_time(lines)
     model_report.expect_entries_in_order(lines)
-    expect result.exit_code == min(expected.finding_count, 1) and result.stderr == ""
   })
 }
 
@@ -1475,26 +1491,22 @@ test "each truck's report and exit code match the model" (
   strays: model.Strays,
   shows_timelines: Bool,
   checks_limits: Bool,
-) with scenarios {
+) {
   entries = model.entries_for(first, second, strays)
-  scenarios.run(main, autostart: false, () => {
+  on_machine(() => {
     write_file("day/notes.txt", "")
-    for (file, text) in model_report.exports(entries) { write_file("day/{file}", text) }
-    operands = if shows_timelines { "--timeline day" } else { "day" }
-    command = if checks_limits { "--limits {operands}" } else { operands }
-    whole = run_command(command)
+    options = options_for(shows_timelines, checks_limits)
+    whole = run_on(entries, options)
     for truck in model.Vehicle.all {
       typed = truck.name.upper_ascii()
-      result = run_command("--truck {typed} {command}")
+      result = run_command("--truck {typed} {options} day")
       if entries.is_empty() {
         expect result == whole
       } else if entries.all(entry => entry.truck != truck.name) {
         expect result == refusal(["no entries for truck {typed}"])
       } else {
         expected = model_report.of(entries, shows_timelines, checks_limits, truck.name)
-        lines = model_report.outline(result.stdout)
-        expect lines.sorted() == (expected.lines + ["NOT READ", "NOT READ > notes.txt"]).sorted()
-        expect result.exit_code == min(expected.finding_count, 1) and result.stderr == ""
+        expect_as_modeled(result, expected)
 
         // Only the summary and the tables differ from the full report's, even in padding or order.
         sections = result.stdout.split_text("\n\n")
@@ -1513,8 +1525,7 @@ data Booking { vehicle: model.Vehicle, start: model.Length, step: model.Step, is
 type Bookings = List<Booking> where it.size <= 14
 
 // The model's days seldom have a co-driver on two trucks during a berth period.
-test "every finding lists its entries in order, however they overlap" (bookings: Bookings)
-    with scenarios {
+test "every finding lists its entries in order, however they overlap" (bookings: Bookings) {
   entries = bookings.map(booking => {
     start = 120 * booking.start
     entry = samples.entry(
@@ -1529,7 +1540,7 @@ test "every finding lists its entries in order, however they overlap" (bookings:
   })
 
   asleep = Frozen.of(Row { ..samples.entry("ann", 0, 1000, :sleeper, truck: "t1"), file: "c.csv" })
-  scenarios.run(main, autostart: false, () => {
+  on_machine(() => {
     result = run_on(entries + [asleep])
     expect result.exit_code == 1
     model_report.expect_entries_in_order(model_report.outline(result.stdout))
@@ -1546,17 +1557,12 @@ fn miscapitalized(name: Str, edit generator: random.Rng) -> Text {
   typed
 }
 
-fn run_on(entries: [Entry]) -> CommandResult {
-  for (file, text) in model_report.exports(entries) { write_file("day/{file}", text) }
-  run_command("--timeline --limits day")
-}
-
 test "capitals change nothing but how a name is printed" (
   first: model.Log,
   second: model.Log,
   strays: model.Strays,
   seed: u64,
-) with scenarios {
+) {
   entries = model.entries_for(first, second, strays)
   var generator = random.new(seed)
   typed = entries.map(entry => Frozen.of(Row {
@@ -1577,7 +1583,7 @@ test "capitals change nothing but how a name is printed" (
     shift: typed[by_time.filter(at => entries[at].shift == entry.shift)[0]].shift,
   }))
 
-  scenarios.run(main, autostart: false, () => { expect run_on(typed) == run_on(printed) })
+  on_machine(() => { expect run_on(typed) == run_on(printed) })
 }
 
 // Gives one of the model's names a second word, after any one of `gaps`.
@@ -1602,9 +1608,9 @@ test "doubling a space in a name, or making it a tab, changes nothing" (
   second: model.Log,
   strays: model.Strays,
   seed: u64,
-) with scenarios {
+) {
   entries = model.entries_for(first, second, strays)
-  scenarios.run(main, autostart: false, () => {
+  on_machine(() => {
     expect run_spaced(entries, [" ", "  ", "\t", " \t"], seed) == run_spaced(entries, [" "], seed)
   })
 }
@@ -1625,7 +1631,7 @@ type Extras = List<(Prefix, Extra)> where it.size <= 6
 
 test "all that isn't hidden is accounted for once, and each empty export is a finding" (
   extras: Extras,
-) with scenarios {
+) {
   with_logs(() => {
     var read: List<Text> = ["ann.csv 3 entries", "bob.CSV 3 entries"], unread = List<Text>()
     for at, (prefix, extra) in extras {
@@ -1661,7 +1667,7 @@ test "all that isn't hidden is accounted for once, and each empty export is a fi
   })
 }
 
-test "a name can't add a line to the report" with scenarios {
+test "a name can't add a line to the report" {
   with_logs(() => {
     write_file("day/ann.csv", ann.replace("Ann", "\"Ann\nHOURS\u{1b}[2J\""))
     report = run_command("--timeline day").stdout
@@ -1670,14 +1676,14 @@ test "a name can't add a line to the report" with scenarios {
   })
 }
 
-test "nor can the name of a file that isn't read" with scenarios {
+test "nor can the name of a file that isn't read" {
   with_logs(() => {
     write_file("day/x\nHOURS", "")
     expect run_command("day").stdout.ends_with("\nNOT READ\n  x\u{fffd}HOURS\n")
   })
 }
 
-test "a shift without exactly two drivers is a finding" with scenarios {
+test "a shift without exactly two drivers is a finding" {
   with_logs(() => {
     write_file("day/cy.csv", ann.replace("Ann", "Cy"))
     write_file("day/di.csv", bob.replace("Bob,T1", "Di,T2"))
@@ -1696,7 +1702,7 @@ test "a shift without exactly two drivers is a finding" with scenarios {
   })
 }
 
-test "a day that lacks a co-driver's export isn't a clean audit" with scenarios {
+test "a day that lacks a co-driver's export isn't a clean audit" {
   with_logs(() => {
     // Ann's log is sound by itself, so the shift is the only finding.
     write_file("day/ann.csv", ann.replace("sleeper", "driving"))
@@ -1715,8 +1721,7 @@ test "a day that lacks a co-driver's export isn't a clean audit" with scenarios 
   })
 }
 
-test "whatever fails or is read first, the report is the same or the run says why not"
-    with scenarios {
+test "whatever fails or is read first, the report is the same or the run says why not" {
   with_logs(() => {
     write_file("day/cy.csv", ann.replace("Ann,T1", "Cy,T0"))
     write_file("day/di.csv", bob.replace("Bob,T1", "Di,T0"))
@@ -1732,7 +1737,7 @@ test "whatever fails or is read first, the report is the same or the run says wh
   })
 }
 
-test "if only the readers' order changes, the report is exactly the same" with scenarios {
+test "if only the readers' order changes, the report is exactly the same" {
   with_logs(() => {
     // These entries start together and are in several files, so only the files' names order them.
     write_file("day/ann_again.csv", ann.replace("-06:00,driving", "-06:00,on_duty"))
@@ -1743,7 +1748,7 @@ test "if only the readers' order changes, the report is exactly the same" with s
   })
 }
 
-test "a slow export doesn't hold up the reading of another" with scenarios {
+test "a slow export doesn't hold up the reading of another" {
   with_logs(() => {
     (slow, quick) = each(("day/ann.csv", "day/bob.CSV"), ("day/bob.CSV", "day/ann.csv"))
     scenarios.main_host().edit_disk(disk => { expect disk.stall(slow) })
@@ -1757,14 +1762,14 @@ test "a slow export doesn't hold up the reading of another" with scenarios {
   })
 }
 
-test "an export that can't be read isn't left out of the report" with scenarios {
+test "an export that can't be read isn't left out of the report" {
   with_logs(() => {
     scenarios.main_host().edit_disk(disk => disk.denied = ["day/bob.CSV"])
     expect run_command("day") == refusal(["day/bob.CSV: access is denied"])
   })
 }
 
-test "every mistake in every export is listed, and there's no report" with scenarios {
+test "every mistake in every export is listed, and there's no report" {
   with_logs(() => {
     write_file("day/ann.csv", ann.replace("moving", "rolling"))
     write_file("day/cy.csv", [0xff])
@@ -1787,8 +1792,8 @@ fn ann_with_remarks(remarks: [Str; 3]) -> Text {
     """
 }
 
-test "ditto marks can't hide a row" with scenarios {
-  scenarios.run(main, autostart: false, () => {
+test "ditto marks can't hide a row" {
+  on_machine(() => {
     log = ann_with_remarks(["I-80", "\"", "\""])
     write_file("day/ann.csv", log)
     write_file("day/bob.csv", log.replace("Ann", "Bob").replace("driving", "sleeper"))
@@ -1799,8 +1804,8 @@ test "ditto marks can't hide a row" with scenarios {
   })
 }
 
-test "nor can they in the first column" with scenarios {
-  scenarios.run(main, autostart: false, () => {
+test "nor can they in the first column" {
+  on_machine(() => {
     write_file(
       "day/ann.csv",
       """
@@ -1815,8 +1820,8 @@ test "nor can they in the first column" with scenarios {
   })
 }
 
-test "a remark may have several lines, or many commas" with scenarios {
-  scenarios.run(main, autostart: false, () => {
+test "a remark may have several lines, or many commas" {
+  on_machine(() => {
     write_file("day/ann.csv", ann_with_remarks([
       "\"checked oil, tires, lights, horn,\nbrakes, mirrors, wipers, load\"",
       "\"exits 1, 2, 3, 4, 5, 6, 7, 8, 9, 10\"",
@@ -1857,8 +1862,8 @@ test "a remark may have several lines, or many commas" with scenarios {
   })
 }
 
-test "blank rows above the header are skipped, and still counted as lines" with scenarios {
-  scenarios.run(main, autostart: false, () => {
+test "blank rows above the header are skipped, and still counted as lines" {
+  on_machine(() => {
     write_file(
       "day/ann.csv",
       ",,,,,,,\n \n" + """
@@ -1902,7 +1907,7 @@ test "blank rows above the header are skipped, and still counted as lines" with 
   })
 }
 
-test "an export with only blank rows has no header" with scenarios {
+test "an export with only blank rows has no header" {
   with_logs(() => {
     write_file("day/cy.csv", each("", "\n\n", ",,,,,,,\n", " ", " , ,\n\n \n"))
     expect run_command("day") == refusal([
@@ -1911,7 +1916,7 @@ test "an export with only blank rows has no header" with scenarios {
   })
 }
 
-test "a folder with no exports isn't a clean audit" with scenarios {
+test "a folder with no exports isn't a clean audit" {
   with_logs(() => {
     expect run_command("other") == refusal(["the folder has no .csv file with an entry in it"])
     write_export("ann.csv", [])
@@ -1922,7 +1927,7 @@ test "a folder with no exports isn't a clean audit" with scenarios {
   })
 }
 
-test "a reader that goes away ends the tool with 141" with scenarios {
+test "a reader that goes away ends the tool with 141" {
   with_logs(() => {
     process = start_command("day")
     process.close_output()
