@@ -20,19 +20,19 @@ test "the berth counts while the co-driver drives or works in the truck" {
   expect invalid([asleep(), entry("B", 0, 9, :on_duty)]).is_empty()
 }
 
-test "it doesn't while the co-driver is away, even on duty" {
+test "the berth doesn't count while the co-driver is away, even on duty" {
   expect invalid([asleep(), entry("B", 0, 9, each(:on_duty, :off_duty), is_aboard: false)])
     == ["0-9: 0-9 parked_unattended"]
   expect invalid([entry("A", 0, 9, :sleeper, :moving), entry("B", 0, 9, is_aboard: false)])
     == ["0-9: 0-9 co_driver_away"]
 }
 
-test "nor while the co-driver is aboard but not on duty" {
+test "the berth doesn't count while the co-driver is aboard but not on duty" {
   expect invalid([asleep(), entry("B", 0, 9, each(:sleeper, :off_duty))])
     == ["0-9: 0-9 co_driver_not_on_duty"]
 }
 
-test "a co-driver in another truck isn't in this one" {
+test "the berth doesn't count while the co-driver is in another truck" {
   expect invalid([asleep(), entry("B", 0, 4), entry("B", 4, 9, truck: "T2")])
     == ["0-9: 4-9 parked_unattended"]
   expect invalid([asleep(), entry("B", 0, 9), entry("B", 4, 6, truck: "T2")])

@@ -21,7 +21,7 @@ test "a handover on the minute isn't a disagreement" {
   ]).is_empty()
 }
 
-test "a handover that's a minute early or late is one" {
+test "a handover that's a minute early or late is a disagreement" {
   ann = [entry("A", 0, 5, :driving, :moving), entry("A", 5, 9, :sleeper, :moving)]
   expect found(ann + [entry("B", 0, 4, :sleeper, :moving), entry("B", 4, 9, :driving, :moving)])
     == ["4-5: 4-5 several_driving; 2 entries"]

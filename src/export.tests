@@ -152,7 +152,7 @@ fn name_read(typed: Str) -> Text {
   name
 }
 
-test "other cells keep their control characters and their spaces" {
+test "a cell that isn't a name keeps its control characters and its spaces" {
   expect mistakes_with("yes", "yes\u{0}") == ["2: aboard must be yes or no"]
   expect mistakes_with("01T01", each("01  01", "01\t01"))
     == ["2: start must be a time with its offset, as in 2027-01-06T08:30-06:00"]

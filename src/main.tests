@@ -50,7 +50,7 @@ fn refusal(reasons: [Str]) -> CommandResult {
   CommandResult { exit_code: 2, stderr: reasons.map(reason => "crosscheck: {reason}\n").join("") }
 }
 
-test "logs that agree" {
+test "logs that agree have no findings, and exit with 0" {
   with_logs(() => {
     write_file("day/notes.txt", "not an export")
     write_file("day/._ann.csv", "nor is this")
@@ -339,7 +339,7 @@ test "a driver can't be her own co-driver by dropping a capital" {
   })
 }
 
-test "nor by a tab, a second space or a control character in her name" {
+test "a driver can't be her own co-driver by a tab, a second space or a control character" {
   on_machine(() => {
     typed = each("Ann\tLee", "Ann  Lee", "\"Ann\nLee\"", "Ann Lee\u{0}", "Ann Lee\u{7f}")
     write_export("a.csv", [
@@ -1428,7 +1428,7 @@ test "a name that no truck has is repeated as it was given" {
   })
 }
 
-test "but with its spaces and control characters tidied" {
+test "a name that no truck has is repeated with its spaces and control characters tidied" {
   with_logs(() => {
     (typed, shown) = each((" ", ""), ("\u{7f}", ""), (" t2 ", "t2"), ("t\u{1} \t2", "t 2"))
     expect run_command("--truck '{typed}' day") == refusal(["no entries for truck {shown}"])
@@ -1443,7 +1443,7 @@ test "a truck's name can't add a line to the summary or to the refusal" {
   })
 }
 
-test "a mistake in another truck's export leaves no report on this one" {
+test "a mistake in one truck's export leaves no report on any other truck" {
   with_logs(() => {
     write_export("cy.csv", ["Cy,T2,day,2027-01-06T06:00Z,2027-01-06T07:00Z,driving,yes,rolling"])
     expect run_command("--truck {each("T1", "T2")} day")
@@ -1667,7 +1667,7 @@ test "all that isn't hidden is accounted for once, and each empty export is a fi
   })
 }
 
-test "a name can't add a line to the report" {
+test "a driver's name can't add a line to the report" {
   with_logs(() => {
     write_file("day/ann.csv", ann.replace("Ann", "\"Ann\nHOURS\u{1b}[2J\""))
     report = run_command("--timeline day").stdout
@@ -1676,7 +1676,7 @@ test "a name can't add a line to the report" {
   })
 }
 
-test "nor can the name of a file that isn't read" {
+test "the name of a file that isn't read can't add a line to the report" {
   with_logs(() => {
     write_file("day/x\nHOURS", "")
     expect run_command("day").stdout.ends_with("\nNOT READ\n  x\u{fffd}HOURS\n")
@@ -1804,7 +1804,7 @@ test "ditto marks can't hide a row" {
   })
 }
 
-test "nor can they in the first column" {
+test "ditto marks in the first column can't hide a row" {
   on_machine(() => {
     write_file(
       "day/ann.csv",
@@ -1927,7 +1927,7 @@ test "a folder with no exports isn't a clean audit" {
   })
 }
 
-test "a reader that goes away ends the tool with 141" {
+test "the command exits with 141 if its output is closed" {
   with_logs(() => {
     process = start_command("day")
     process.close_output()

@@ -13,7 +13,7 @@ test "capitals don't tell names apart, in any alphabet" {
   expect drivers_of([samples.entry(second, 1, 2), samples.entry(first, 0, 1)]) == [first, first]
 }
 
-test "accents and spaces do" {
+test "accents and spaces tell names apart" {
   (first, second) = each(("José", "Jose"), ("JOSÉ", "JOSE"), ("Jo Ann", "Joann"))
   expect drivers_of([samples.entry(first, 0, 1), samples.entry(second, 1, 2)]) == [first, second]
 }
