@@ -1,4 +1,5 @@
-// These tests run the real main on a simulated machine.
+// Runs the real main on a simulated machine. This file has the helpers for that and the tests of a
+// plain report, and command/ has a file of tests for each other subject.
 import server/scenarios { CommandResult, run_command, write_file }
 import ./entry { Entry }
 import ./model_report

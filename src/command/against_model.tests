@@ -1,6 +1,5 @@
 // Compares the command's whole report with the minute-by-minute model's, on generated days.
 import server/scenarios { CommandResult, run_command, write_file }
-import ../entry
 import ../main { on_machine, refusal, run_on }
 import ../model
 import ../model_report

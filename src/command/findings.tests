@@ -193,3 +193,54 @@ test "every finding lists its entries in order, however they overlap" (bookings:
     model_report.expect_entries_in_order(model_report.outline(result.stdout))
   })
 }
+
+test "a disagreement gives each reason its own time, and the timeline shows its gap" {
+  on_machine(() => {
+    write_export("ann.csv", [
+      "Ann,T1,day,2027-01-06T06:00Z,2027-01-06T08:00Z,driving,yes,moving",
+      "Ann,T1,day,2027-01-06T08:00Z,2027-01-06T08:30Z,driving,yes,stopped",
+      "Ann,T1,day,2027-01-06T09:00Z,2027-01-06T10:00Z,on_duty,no,stopped",
+    ])
+    write_export("bob.csv", [
+      "Bob,T1,day,2027-01-06T06:00Z,2027-01-06T07:50Z,off_duty,yes,moving",
+      "Bob,T1,day,2027-01-06T07:50Z,2027-01-06T08:30Z,off_duty,yes,stopped",
+      "Bob,T1,day,2027-01-06T09:00Z,2027-01-06T10:00Z,on_duty,yes,stopped",
+    ])
+    expect run_command("--timeline day") == CommandResult {
+      exit_code: 1,
+      stdout: """
+        TEAM TRUCK CROSS-CHECK
+        Checked 1 truck: 1 finding.
+
+        TRUCK T1 (times are UTC)
+          Shift day, 2027-01-06 06:00 to 10:00 (4:00): Ann and Bob
+          DISAGREEMENT 2027-01-06 07:50 to 09:00 (1:10)
+            - the logs differ on whether the truck is moving, 2027-01-06 07:50 to 08:00 (0:10)
+            - the truck is stopped, but a driver is driving, 2027-01-06 08:00 to 08:30 (0:30)
+            - gap in Ann's log, 2027-01-06 08:30 to 09:00 (0:30)
+            - gap in Bob's log, 2027-01-06 08:30 to 09:00 (0:30)
+            Ann  T1  2027-01-06 06:00 to 08:00 (2:00)  driving, moving                 ann.csv:2
+            Ann  T1  2027-01-06 08:00 to 08:30 (0:30)  driving, stopped                ann.csv:3
+            Ann  T1  2027-01-06 09:00 to 10:00 (1:00)  on duty away, stopped           ann.csv:4
+            Bob  T1  2027-01-06 07:50 to 08:30 (0:40)  off duty in the truck, stopped  bob.csv:3
+            Bob  T1  2027-01-06 09:00 to 10:00 (1:00)  on duty in the truck, stopped   bob.csv:4
+          Timeline
+            2027-01-06 06:00 to 07:50 (1:50)  Ann: driving, moving        Bob: off duty in the truck, moving
+            2027-01-06 07:50 to 08:00 (0:10)  Ann: driving, moving        Bob: off duty in the truck, stopped
+            2027-01-06 08:00 to 08:30 (0:30)  Ann: driving, stopped       Bob: off duty in the truck, stopped
+            2027-01-06 08:30 to 09:00 (0:30)  no entries
+            2027-01-06 09:00 to 10:00 (1:00)  Ann: on duty away, stopped  Bob: on duty in the truck, stopped
+
+        HOURS
+          Driver  Driving  On duty  Off duty  Berth rest  Invalid berth  Total rest
+          Ann        2:30     1:00      0:00        0:00           0:00        0:00
+          Bob        0:00     1:00      2:30        0:00           0:00        2:30
+
+        EXPORTS READ
+          ann.csv  3 entries
+          bob.csv  3 entries
+
+        """,
+    }
+  })
+}

@@ -464,3 +464,93 @@ test "time between shifts is rest for the limits, and a gap is work" {
     }
   })
 }
+
+test "berth time doesn't count toward a rest while the co-driver is off duty or has a gap" {
+  on_machine(() => {
+    write_export("ann.csv", ["Ann,T1,day,2027-01-06T06:00Z,2027-01-06T12:00Z,sleeper,yes,stopped"])
+    write_export("bob.csv", [
+      "Bob,T1,day,2027-01-06T06:00Z,2027-01-06T08:00Z,on_duty,yes,stopped",
+      "Bob,T1,day,2027-01-06T08:00Z,2027-01-06T09:00Z,off_duty,yes,stopped",
+      "Bob,T1,day,2027-01-06T09:30Z,2027-01-06T12:00Z,on_duty,yes,stopped",
+    ])
+    expect run_command("--limits day") == CommandResult {
+      exit_code: 1,
+      stdout: """
+        TEAM TRUCK CROSS-CHECK
+        Checked 1 truck: 2 findings.
+
+        TRUCK T1 (times are UTC)
+          Shift day, 2027-01-06 06:00 to 12:00 (6:00): Ann and Bob
+          DISAGREEMENT 2027-01-06 09:00 to 09:30 (0:30)
+            - gap in Bob's log
+            Ann  T1  2027-01-06 06:00 to 12:00 (6:00)  in the berth, stopped           ann.csv:2
+            Bob  T1  2027-01-06 08:00 to 09:00 (1:00)  off duty in the truck, stopped  bob.csv:3
+            Bob  T1  2027-01-06 09:30 to 12:00 (2:30)  on duty in the truck, stopped   bob.csv:4
+
+        DRIVER Ann (times are UTC)
+          INVALID BERTH PERIOD 2027-01-06 06:00 to 12:00 (6:00)
+            - not rest: the co-driver is aboard but not on duty, 2027-01-06 08:00 to 09:00 (1:00)
+            - not rest: the co-driver's log has no entry, 2027-01-06 09:00 to 09:30 (0:30)
+            Ann  T1  2027-01-06 06:00 to 12:00 (6:00)  in the berth, stopped           ann.csv:2
+            Bob  T1  2027-01-06 06:00 to 08:00 (2:00)  on duty in the truck, stopped   bob.csv:2
+            Bob  T1  2027-01-06 08:00 to 09:00 (1:00)  off duty in the truck, stopped  bob.csv:3
+            Bob  T1  2027-01-06 09:30 to 12:00 (2:30)  on duty in the truck, stopped   bob.csv:4
+
+        HOURS
+          Driver  Driving  On duty  Off duty  Berth rest  Invalid berth  Total rest
+          Ann        0:00     0:00      0:00        4:30           1:30        4:30
+          Bob        0:00     4:30      1:00        0:00           0:00        1:00
+
+        LIMITS
+          Driver  Longest rest  Over limit  Driving left  Window left  Until break
+          Ann             4:30        0:00         11:00        14:00         8:00
+          Bob             1:00        0:00         11:00         8:00         8:00
+
+        EXPORTS READ
+          ann.csv  1 entry
+          bob.csv  3 entries
+
+        """,
+    }
+  })
+}
+
+test "a pair that's completed later keeps earlier driving within the 14 hours" {
+  on_machine(() => {
+    write_export("ann.csv", [
+      "Ann,T1,day,2027-01-06T00:00Z,2027-01-06T10:00Z,on_duty,yes,stopped",
+      "Ann,T1,day,2027-01-06T10:00Z,2027-01-06T12:00Z,off_duty,no,stopped",
+      "Ann,T1,day,2027-01-06T12:00Z,2027-01-06T16:00Z,driving,yes,moving",
+      "Ann,T1,day,2027-01-06T16:00Z,2027-01-07T02:00Z,sleeper,yes,stopped",
+    ])
+    write_export("bob.csv", [
+      "Bob,T1,day,2027-01-06T00:00Z,2027-01-06T12:00Z,off_duty,no,stopped",
+      "Bob,T1,day,2027-01-06T12:00Z,2027-01-06T16:00Z,sleeper,yes,moving",
+      "Bob,T1,day,2027-01-06T16:00Z,2027-01-07T02:00Z,on_duty,yes,stopped",
+    ])
+    expect run_command("--limits day") == CommandResult {
+      stdout: """
+        TEAM TRUCK CROSS-CHECK
+        Checked 1 truck: no findings.
+
+        TRUCK T1 (times are UTC)
+          Shift day, 2027-01-06 00:00 to 2027-01-07 02:00 (26:00): Ann and Bob
+
+        HOURS
+          Driver  Driving  On duty  Off duty  Berth rest  Invalid berth  Total rest
+          Ann        4:00    10:00      2:00       10:00           0:00       12:00
+          Bob        0:00    10:00     12:00        4:00           0:00       16:00
+
+        LIMITS
+          Driver  Longest rest  Over limit  Driving left  Window left  Until break
+          Ann            10:00        0:00         11:00        14:00         8:00
+          Bob            16:00        0:00         11:00         4:00         8:00
+
+        EXPORTS READ
+          ann.csv  4 entries
+          bob.csv  3 entries
+
+        """,
+    }
+  })
+}

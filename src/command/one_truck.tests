@@ -375,3 +375,52 @@ test "a truck's name can't add a line to the summary or to the refusal" {
     expect run_command("--truck 'T\nHOURS' day").stdout.contains("truck T HOURS only")
   })
 }
+
+test "a driver's finding on another truck is shown whole, with that truck's co-driver" {
+  on_machine(() => {
+    write_export("t1.csv", [
+      "Ann,T1,early,2027-01-06T00:00Z,2027-01-06T07:00Z,driving,yes,moving",
+      "Cy,T1,early,2027-01-06T00:00Z,2027-01-06T07:00Z,sleeper,yes,moving",
+      "Ann,T1,early,2027-01-06T07:00Z,2027-01-06T08:00Z,sleeper,yes,stopped",
+      "Cy,T1,early,2027-01-06T07:00Z,2027-01-06T08:00Z,off_duty,no,stopped",
+    ])
+    write_export("t2.csv", [
+      "Ann,T2,day,2027-01-06T09:00Z,2027-01-06T13:30Z,driving,yes,moving",
+      "Bob,T2,day,2027-01-06T09:00Z,2027-01-06T13:30Z,sleeper,yes,moving",
+    ])
+    expect run_command("--limits --truck T2 day") == CommandResult {
+      exit_code: 1,
+      stdout: """
+        TEAM TRUCK CROSS-CHECK
+        Checked truck T2 only: 2 findings.
+
+        TRUCK T2 (times are UTC)
+          Shift day, 2027-01-06 09:00 to 13:30 (4:30): Ann and Bob
+
+        DRIVER Ann (times are UTC)
+          INVALID BERTH PERIOD 2027-01-06 07:00 to 08:00 (1:00)
+            - not rest: the truck is parked with nobody else aboard
+            Ann  T1  2027-01-06 07:00 to 08:00 (1:00)  in the berth, stopped   t1.csv:4
+            Cy   T1  2027-01-06 07:00 to 08:00 (1:00)  off duty away, stopped  t1.csv:5
+          OVER THE LIMIT 2027-01-06 13:00 to 13:30 (0:30)
+            - past 11 hours of driving (from 2027-01-06 00:00)
+            Ann  T2  2027-01-06 09:00 to 13:30 (4:30)  driving, moving  t2.csv:2
+
+        HOURS
+          Driver  Driving  On duty  Off duty  Berth rest  Invalid berth  Total rest
+          Ann       11:30     0:00      0:00        0:00           1:00        0:00
+          Bob        0:00     0:00      0:00        4:30           0:00        4:30
+
+        LIMITS
+          Driver  Longest rest  Over limit  Driving left  Window left  Until break
+          Ann             1:00        0:30          0:00         0:30         3:30
+          Bob             4:30        0:00         11:00        14:00         8:00
+
+        EXPORTS READ
+          t1.csv  4 entries
+          t2.csv  2 entries
+
+        """,
+    }
+  })
+}

@@ -150,3 +150,74 @@ test "an export with only blank rows has no header" {
     ])
   })
 }
+
+test "a spreadsheet's export is read, with a title of two lines and a change of offset" {
+  on_machine(() => {
+    write_file(
+      "day/ann.CSV",
+      "\u{feff}Motion, Aboard,Status,End,Start,Shift,Truck,Driver,\"Driver's\r\nremarks\"\r\n"
+        + "Moving, Yes ,Driving,2027-03-14 04:00:00-05:00,2027-03-14T00:00-06:00,night,T1,\"Lee, Ann\",clocks went forward\r\n"
+        + ",,,,,,,,\r\n"
+        + "MOVING,yes,Sleeper,2027-03-14T07:00-05:00,2027-03-14T04:00-05:00,night,T1,\"Lee, Ann\",\r\n",
+    )
+    write_export("bob.csv", [
+      "Bob,T1,night,2027-03-14T11:45+05:45,2027-03-14T14:40+05:45,sleeper,yes,moving",
+      "Bob,T1,night,2027-03-14T14:40+05:45,2027-03-14T12:00Z,driving,yes,moving",
+    ])
+    expect run_command("day") == CommandResult {
+      exit_code: 1,
+      stdout: """
+        TEAM TRUCK CROSS-CHECK
+        Checked 1 truck: 1 finding.
+
+        TRUCK T1 (times are UTC-06:00)
+          Shift night, 2027-03-14 00:00 to 06:00 (6:00): Bob and Lee, Ann
+          DISAGREEMENT 2027-03-14 02:55 to 03:00 (0:05)
+            - more than one driver is driving
+            Bob       T1  2027-03-14 02:55 to 06:00 (3:05)  driving, moving  bob.csv:3
+            Lee, Ann  T1  2027-03-14 00:00 to 03:00 (3:00)  driving, moving  ann.CSV:3
+
+        HOURS
+          Driver    Driving  On duty  Off duty  Berth rest  Invalid berth  Total rest
+          Bob          3:05     0:00      0:00        2:55           0:00        2:55
+          Lee, Ann     3:00     0:00      0:00        3:00           0:00        3:00
+
+        EXPORTS READ
+          ann.CSV  2 entries
+          bob.csv  2 entries
+
+        """,
+    }
+  })
+}
+
+test "an invalid row in each export is listed" {
+  on_machine(() => {
+    write_export("ann.csv", [
+      "Ann,T1,day,2027-01-06T06:00Z,2027-01-06T10:00Z,driving,yes,rolling",
+      "Ann,T1,day,2027-01-06T10:00Z,2027-01-06T12:00Z,driving,yes,moving",
+    ])
+    write_export("bob.csv", [
+      "Bob,T1,day,2027-01-06T06:00Z,2027-01-06T10:00Z,sleeper,yes,moving",
+      "Bob,T1,day,2027-01-06T10:00Z,2027-01-06T12:00Z,sleeper,no,moving",
+    ])
+    expect run_command("day") == refusal([
+      "ann.csv:2: motion must be moving or stopped",
+      "bob.csv:3: aboard must be yes when status is sleeper",
+    ])
+  })
+}
+
+test "a stray quote in the header can take in an export's only row, which then shows as empty" {
+  with_logs(() => {
+    write_file(
+      "day/cy.csv",
+      """
+        driver,truck,shift,start,end,status,aboard,motion,"remarks
+        Cy",T2,day,2027-01-06T06:00Z,2027-01-06T10:00Z,driving,yes,moving,
+        """,
+    )
+    result = run_command("day")
+    expect result.exit_code == 1 and result.stdout.contains("cy.csv   EMPTY EXPORT")
+  })
+}

@@ -138,3 +138,52 @@ test "a day that lacks a co-driver's export isn't a clean audit" {
       """)
   })
 }
+
+test "two shifts can't have the truck at once, and a crew of three gets no berth rest" {
+  on_machine(() => {
+    write_export("t1.csv", [
+      "Ann,T1,day,2027-01-06T06:00Z,2027-01-06T12:00Z,driving,yes,moving",
+      "Bob,T1,day,2027-01-06T06:00Z,2027-01-06T12:00Z,sleeper,yes,moving",
+      "Cy,T1,late,2027-01-06T11:45Z,2027-01-06T15:00Z,on_duty,yes,moving",
+      "Di,T1,late,2027-01-06T11:45Z,2027-01-06T12:00Z,on_duty,yes,moving",
+      "Di,T1,late,2027-01-06T12:00Z,2027-01-06T15:00Z,driving,yes,moving",
+      "Ed,T1,late,2027-01-06T11:45Z,2027-01-06T15:00Z,sleeper,yes,moving",
+    ])
+    expect run_command("day") == CommandResult {
+      exit_code: 1,
+      stdout: """
+        TEAM TRUCK CROSS-CHECK
+        Checked 1 truck: 3 findings.
+
+        TRUCK T1 (times are UTC)
+          Shift day, 2027-01-06 06:00 to 12:00 (6:00): Ann and Bob
+          Shift late, 2027-01-06 11:45 to 15:00 (3:15): Cy, Di and Ed
+            NOT A TEAM: 3 drivers logged this shift
+          DISAGREEMENT 2027-01-06 11:45 to 12:00 (0:15)
+            - more than one shift has the truck
+            Ann  T1  2027-01-06 06:00 to 12:00 (6:00)  driving, moving               t1.csv:2
+            Bob  T1  2027-01-06 06:00 to 12:00 (6:00)  in the berth, moving          t1.csv:3
+            Cy   T1  2027-01-06 11:45 to 15:00 (3:15)  on duty in the truck, moving  t1.csv:4
+            Di   T1  2027-01-06 11:45 to 12:00 (0:15)  on duty in the truck, moving  t1.csv:5
+            Ed   T1  2027-01-06 11:45 to 15:00 (3:15)  in the berth, moving          t1.csv:7
+
+        DRIVER Ed (times are UTC)
+          INVALID BERTH PERIOD 2027-01-06 11:45 to 15:00 (3:15)
+            - not rest: the shift doesn't have exactly one co-driver
+            Ed  T1  2027-01-06 11:45 to 15:00 (3:15)  in the berth, moving  t1.csv:7
+
+        HOURS
+          Driver  Driving  On duty  Off duty  Berth rest  Invalid berth  Total rest
+          Ann        6:00     0:00      0:00        0:00           0:00        0:00
+          Bob        0:00     0:00      0:00        6:00           0:00        6:00
+          Cy         0:00     3:15      0:00        0:00           0:00        0:00
+          Di         3:00     0:15      0:00        0:00           0:00        0:00
+          Ed         0:00     0:00      0:00        0:00           3:15        0:00
+
+        EXPORTS READ
+          t1.csv  6 entries
+
+        """,
+    }
+  })
+}
