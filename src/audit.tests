@@ -2,13 +2,8 @@
 import random
 import ./entry { Entry }
 import ./model { Log, Strays, at, day_length, drivers_in, entries_for }
+import ./samples { audit_of }
 import ./span { Span }
-
-fn audit_of(entries: [Entry], checks_limits: Bool = false) -> Audit {
-  var fleet = Fleet.new()
-  for entry in entries { fleet.add([entry]) }
-  of(fleet, checks_limits)
-}
 
 fn reasons_at<R: Copy>(findings: [Finding<R>], minute: Int) -> List<R> {
   findings

@@ -1,12 +1,8 @@
-import ./audit
-import ./fleet { Fleet }
-import ./samples { entry }
+import ./samples { audit_of, entry }
 
 // Each of A's invalid periods, as its span and its causes.
 fn invalid(entries: [Entry]) -> List<Text> {
-  var fleet = Fleet.new()
-  fleet.add(entries)
-  audit.of(fleet).drivers[0].invalid_berth.map(period => {
+  audit_of(entries).drivers[0].invalid_berth.map(period => {
     causes = period.causes.map(cause => "{cause.span.start}-{cause.span.end} {cause.reason}")
     "{period.span.start}-{period.span.end}: {causes.join(", ")}"
   })
@@ -68,13 +64,12 @@ test "a period is reported once, however many rows it has" {
 }
 
 test "a period shows the co-driver's entry on another truck, unless that's one of several" {
-  var fleet = Fleet.new()
-  fleet.add([
+  audit = audit_of([
     asleep(),
     entry("B", 0, 4),
     entry("B", 2, 3, truck: "T2"),
     entry("B", 4, 9, truck: "T3"),
   ])
-  shown = audit.of(fleet).drivers[0].invalid_berth[0].entries
+  shown = audit.drivers[0].invalid_berth[0].entries
   expect shown.map(each => "{each.driver} {each.truck}") == ["A T1", "B T1", "B T3"]
 }

@@ -1,15 +1,9 @@
-import ./audit
 import ./entry { Entry }
-import ./fleet { Fleet }
 import ./samples
 
 const zero = Hours { driving: 0, on_duty: 0, off_duty: 0, berth_rest: 0, invalid_berth: 0 }
 
-fn hours_of_a(entries: [Entry]) -> Hours {
-  var fleet = Fleet.new()
-  fleet.add(entries)
-  audit.of(fleet).drivers[0].hours
-}
+fn hours_of_a(entries: [Entry]) -> Hours { samples.audit_of(entries).drivers[0].hours }
 
 test "only the attended part of a berth period is rest" {
   hours = hours_of_a([

@@ -1,8 +1,6 @@
 import random
-import ./audit
 import ./duty { Activity }
 import ./entry { Entry, Status }
-import ./fleet { Fleet }
 import ./model_limits
 import ./samples
 
@@ -24,9 +22,7 @@ fn limits_of(steps: [(Activity, Duration)]) -> Limits {
     start = end
   }
 
-  var fleet = Fleet.new()
-  fleet.add(entries)
-  audit.of(fleet, checks_limits: true).drivers[0].limits else panic("they were asked for")
+  samples.audit_of(entries, checks_limits: true).drivers[0].limits else panic("they were asked for")
 }
 
 fn minutes(length: Duration) -> Int { length.seconds() / 60 }
@@ -231,9 +227,7 @@ fn long_run(seed: u64) -> List<Entry> {
 test "long runs match the model" (seed: u64) {
   set_time_limit(120s)
   entries = long_run(seed)
-  var fleet = Fleet.new()
-  fleet.add(entries)
-  for driver in audit.of(fleet, checks_limits: true).drivers {
+  for driver in samples.audit_of(entries, checks_limits: true).drivers {
     limits = driver.limits else panic("they were asked for")
     expected = model_limits.of(entries, driver.name)
     expect limits.longest_rest == expected.longest_rest and limits.left() == expected.left

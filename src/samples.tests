@@ -1,5 +1,7 @@
-// Builds entries for tests.
+// Builds entries and their audits for tests.
+import ./audit { Audit }
 import ./entry { Entry, Motion, Row, Status }
+import ./fleet { Fleet }
 import ./span { Span }
 
 pub fn entry(
@@ -25,4 +27,11 @@ pub fn entry(
     file: driver,
     line: start,
   })
+}
+
+// The command adds all of its entries at once, so this tries the other way.
+pub fn audit_of(entries: [Entry], checks_limits: Bool = false) -> Audit {
+  var fleet = Fleet.new()
+  for each in entries { fleet.add([each]) }
+  audit.of(fleet, checks_limits)
 }
