@@ -2,6 +2,9 @@
 # Runs the built program, $PROGRAM, on days when many drivers name the same truck. Each should take
 # a few seconds at most, so a run is stopped after 30 seconds on the CPU.
 set -eu
+. "$(dirname "$0")/helpers.sh"
+
+crosscheck() (ulimit -t 30; "$PROGRAM" "$@")
 
 header=driver,truck,shift,start,end,status,aboard,motion
 stamp='function stamp(minute) {
@@ -15,11 +18,8 @@ expect_summary() {
   shift
   mkdir -p day
   { echo "$header"; cat; } > day/all.csv
-  code=0
-  (ulimit -t 30; "$PROGRAM" "$@" day > report) || code=$?
-  [ "$code" = 1 ] || { echo "$summary expected exit code 1, but got $code"; exit 1; }
-  grep -qxF -- "$summary" report ||
-    { echo "expected '$summary', but got: $(head -n 2 report)"; exit 1; }
+  expect_exit 1 crosscheck "$@" day
+  expect_line "$summary"
 }
 
 # A row has to name a truck, so a fleet logs its time at home under "none".

@@ -2,6 +2,9 @@
 # Runs the built program, $PROGRAM, on one truck's log of 201,600 shifts with the same name. It
 # should take a second or two, so it's stopped after 20 seconds on the CPU.
 set -eu
+. "$(dirname "$0")/helpers.sh"
+
+crosscheck() (ulimit -t 20; "$PROGRAM" "$@")
 
 mkdir day
 awk '
@@ -16,17 +19,9 @@ awk '
     }
   }' > day/all.csv
 
-code=0
-(ulimit -t 20; "$PROGRAM" day > report) || code=$?
-[ "$code" = 0 ] || { echo "expected exit code 0, but got $code"; exit 1; }
-
-count=$(grep -c '^  Shift day, .* (10:00): Ann and Bob$' report)
-[ "$count" = 201600 ] || { echo "expected 201600 shifts, but got $count"; exit 1; }
+expect_exit 0 crosscheck day
+expect_count 201600 '^  Shift day, .* \(10:00\): Ann and Bob$'
 
 # Ann drives for 10 hours a day with no break.
-code=0
-(ulimit -t 20; "$PROGRAM" --limits day > report) || code=$?
-[ "$code" = 1 ] || { echo "with --limits, expected exit code 1, but got $code"; exit 1; }
-
-count=$(grep -c '^  OVER THE LIMIT .* 14:00 to 16:00 (2:00)$' report)
-[ "$count" = 201600 ] || { echo "expected 201600 findings, but got $count"; exit 1; }
+expect_exit 1 crosscheck --limits day
+expect_count 201600 '^  OVER THE LIMIT .* 14:00 to 16:00 \(2:00\)$'

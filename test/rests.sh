@@ -3,6 +3,9 @@
 # again. Searching all the earlier ones for each would take minutes, so it's stopped after 20
 # seconds on the CPU.
 set -eu
+. "$(dirname "$0")/helpers.sh"
+
+crosscheck() (ulimit -t 20; "$PROGRAM" "$@")
 
 mkdir day
 awk '
@@ -26,9 +29,6 @@ awk '
     }
   }' > day/all.csv
 
-code=0
-(ulimit -t 20; "$PROGRAM" --limits day > report) || code=$?
-[ "$code" = 1 ] || { echo "expected exit code 1, but got $code"; exit 1; }
-
 # Only the first three of the 201,601 drives are within the 14 hours.
-grep -qxF 'Checked 1 truck: 201,598 findings.' report || { head -n 2 report; exit 1; }
+expect_exit 1 crosscheck --limits day
+expect_line 'Checked 1 truck: 201,598 findings.'
