@@ -1,7 +1,6 @@
 // Reads the entries in one exported CSV file.
 import csv
 import time
-import unicode
 import ./entry { Entry, Motion, Row, Status }
 import ./names
 import ./span { Minute, Span }
@@ -33,7 +32,7 @@ fn add_rows(edit export: Export, file: Str, text: Str) {
 
   // If there's no header, the row is left blank, and so lacks every column.
   header_line = if next_row(edit reader) { reader.line } else { 1 }
-  header = reader.row.map(name => as_seen(name).lower_ascii())
+  header = reader.row.map(name => names.as_seen(name).lower_ascii())
   check_header(header) catch e {
     export.mistakes.push(Mistake { line: header_line, message: e.message })
     return
@@ -89,9 +88,9 @@ fn read_row(record: Record, file: Str, line: Int) -> Row {
     fail Invalid { message: "a row has a different number of cells than the header" }
   }
 
-  driver = read_cell(record, "driver", as_name)
-  truck = read_cell(record, "truck", as_name)
-  shift = read_cell(record, "shift", as_name)
+  driver = read_cell(record, "driver", names.read)
+  truck = read_cell(record, "truck", names.read)
+  shift = read_cell(record, "shift", names.read)
   (start, utc_offset) = read_time(record, "start")
   (end, _) = read_time(record, "end")
   if end <= start { fail Invalid { message: "end must be after start" } }
@@ -115,42 +114,11 @@ fn read_row(record: Record, file: Str, line: Int) -> Row {
   Row { driver, truck, shift, span, status, is_aboard, motion, utc_offset, file, line }
 }
 
-fn read_cell(record: Record, column: Str, read: fn(Str) -> Text = as_seen) -> Text {
+fn read_cell(record: Record, column: Str, read: fn(Str) -> Text = names.as_seen) -> Text {
   at = record.header.find_where(name => name == column) else panic("the header has every column")
   cell = read(record.cells[at])
   if cell.is_empty() { fail Invalid { message: "{column} is blank" } }
   cell
-}
-
-pub fn as_name(cell: Str) -> Text {
-  seen = as_seen(cell)
-
-  // Tidying is slow, and most names don't need it.
-  if is_plain(seen) { return seen }
-
-  // Dropping a control character can bring a letter and its accent together.
-  unicode.nfc(names.tidy(seen))
-}
-
-// It has only ASCII that can be printed, and no space after another.
-fn is_plain(name: Str) -> Bool {
-  for at, byte in name.bytes {
-    if byte is not ' '..='~' or (byte == ' ' and name.get(at + 1) == ' ') { return false }
-  }
-
-  true
-}
-
-// Leaves out the differences that a reader can't see, or one driver could pass for two.
-fn as_seen(cell: Str) -> Text {
-  if cell.is_ascii() { return unicode.trim(cell) }
-  var seen = ""
-  for char in cell.chars {
-    if unicode.is_default_ignorable(char) { continue }
-    seen.push_char(if unicode.category(char) is :space_separator { ' ' } else { char })
-  }
-
-  unicode.nfc(unicode.trim(seen))
 }
 
 // A time needs its offset, since a truck crosses time zones and drives through clock changes.

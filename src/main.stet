@@ -99,6 +99,8 @@ fn main() -> u8 {
   var checked = audit.of(fleet, options.limits)
   if options.truck is some(name) {
     checked = one_truck.narrow(checked, name) else {
+      // The officer is shown what they typed, and not the name that it was read as. It's only
+      // tidied, which keeps it to one line.
       complain("no entries for truck {names.tidy(name)}")
       return exit_no_report
     }

@@ -1,15 +1,41 @@
-// Gives each driver, truck and shift one spelling, so that the audit can compare names exactly.
+// The rule for the name of a driver, a truck or a shift, whether it's in an export or in --truck:
+// - `read` turns what was typed into a name.
+// - Two names match just if they have the same `key`.
+// - `unify` gives names that match one spelling, so that the audit can compare them exactly.
 import unicode
 import ./entry { Entry, Row }
 
-type Column = driver | truck | shift
+// Returns the name as it's seen, and tidied. That's empty if the name is blank.
+pub fn read(typed: Str) -> Text {
+  seen = as_seen(typed)
 
-fn name_in(entry: Entry, column: Column) -> Str {
-  match column {
-    :driver => entry.driver
-    :truck => entry.truck
-    :shift => entry.shift
+  // Tidying is slow, and most names don't need it.
+  if is_plain(seen) { return seen }
+
+  // Dropping a control character can bring a letter and its accent together.
+  unicode.nfc(tidy(seen))
+}
+
+// Leaves out the differences that a reader can't see, or one driver could pass for two. An export's
+// other cells take just this step.
+pub fn as_seen(typed: Str) -> Text {
+  if typed.is_ascii() { return unicode.trim(typed) }
+  var seen = ""
+  for char in typed.chars {
+    if unicode.is_default_ignorable(char) { continue }
+    seen.push_char(if unicode.category(char) is :space_separator { ' ' } else { char })
   }
+
+  unicode.nfc(unicode.trim(seen))
+}
+
+// It has only ASCII that can be printed, and no space after another.
+fn is_plain(name: Str) -> Bool {
+  for at, byte in name.bytes {
+    if byte is not ' '..='~' or (byte == ' ' and name.get(at + 1) == ' ') { return false }
+  }
+
+  true
 }
 
 // Drops control characters, apart from tabs and line breaks, and leaves one space between words.
@@ -26,6 +52,16 @@ pub fn tidy(name: Str) -> Text {
 // which `name_key` alone would keep apart.
 pub fn key(name: Str) -> Text {
   unicode.name_key(unicode.upper(name)).replace("i\u{307}", "i")
+}
+
+type Column = driver | truck | shift
+
+fn name_in(entry: Entry, column: Column) -> Str {
+  match column {
+    :driver => entry.driver
+    :truck => entry.truck
+    :shift => entry.shift
+  }
 }
 
 // Respells each name as the earliest entry spells it in that column. It needs the whole folder's.

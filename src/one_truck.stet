@@ -2,13 +2,12 @@
 // miss what its drivers did on other trucks, and could spell a name differently.
 import ./audit { Audit, Driver, Truck }
 import ./entry { Entry }
-import ./export
 import ./fleet { Fleet, on_truck }
 import ./names
 import ./shift
 
 spec fn is_name_of(typed: Str, truck: Str) -> Bool {
-  names.key(export.as_name(typed)) == names.key(truck)
+  names.key(names.read(typed)) == names.key(truck)
 }
 
 spec fn is_in_a_shift(driver: Text, truck: Truck) -> Bool {
@@ -28,7 +27,7 @@ pub fn narrow(whole: Audit, typed: Str) -> Audit? {
       and narrowed.drivers == whole.drivers.filter(driver => is_in_a_shift(driver.name, only))
   }
 
-  wanted = names.key(export.as_name(typed))
+  wanted = names.key(names.read(typed))
   truck = try whole.trucks.first_where(each => names.key(each.name) == wanted)
   Audit { trucks: [truck], drivers: drivers_of(truck, whole.drivers), only_truck: truck.name }
 }
