@@ -51,12 +51,13 @@ spec fn Truck.has_right_disagreements(self, entries: [Entry]) -> Bool {
   finding.are_apart(@disagreements) and every minute: Int {
     now = covering(entries, minute)
     finding.is_reported(@disagreements, minute)
-        == not disagreement.is_in_order(now, @shifts, minute)
+        == not disagreement.meets_the_rules(now, @shifts, minute)
       and finding.lists(@disagreements, minute, now)
   }
 }
 
-// It also lists a driver's entries that end just as a gap in their log starts, or start as it ends.
+// A disagreement lists a driver's entries that end just as a gap in their log starts, or start just
+// as it ends.
 spec fn Truck.shows_gap_edges(self, entries: [Entry], minute: Int) -> Bool {
   now = covering(entries, minute)
   (before, after) = (covering(entries, minute - 1), covering(entries, minute + 1))
@@ -64,7 +65,8 @@ spec fn Truck.shows_gap_edges(self, entries: [Entry], minute: Int) -> Bool {
     and disagreement.lists_gap_edges(@disagreements, minute, now, @shifts, after)
 }
 
-// The same, for the minutes at which a driver is logged on more than one truck.
+// A minute is in a double booking just if the driver is logged on more than one truck. It's then in
+// only one, which lists all of those entries.
 spec fn Driver.has_right_double_bookings(self, entries: [Entry]) -> Bool {
   finding.are_apart(@double_bookings) and every minute: Int {
     now = logged(entries, @name, minute)
@@ -127,7 +129,7 @@ pub fn of(fleet: Fleet, checks_limits: Bool = false) -> Audit {
 
   // Each driver is checked from the same teams and logs, with or without the limits.
   claim result.drivers.size == fleet.drivers().size
-  spec known_teams = pair_up(result.trucks, fleet.entries)
+  spec known_teams = find_teams(result.trucks, fleet.entries)
   spec known_logs = lay_out(fleet.drivers(), fleet.entries)
   spec known_shifts = if checks_limits { roster(result.trucks, fleet.entries) } else { none }
   claim every at, group in fleet.drivers() {
@@ -141,7 +143,7 @@ pub fn of(fleet: Fleet, checks_limits: Bool = false) -> Audit {
   claim every truck in result.trucks { not on_truck(fleet.entries, truck.name).is_empty() }
 
   trucks = fleet.trucks().map(group => check_truck(group, fleet.entries))
-  teams = pair_up(trucks, fleet.entries)
+  teams = find_teams(trucks, fleet.entries)
   drivers = fleet.drivers()
   logs = lay_out(drivers, fleet.entries)
   shifts = if checks_limits { roster(trucks, fleet.entries) } else { none }
@@ -171,8 +173,8 @@ fn check_truck(group: Group, entries: ProofOnly<List<Entry>>) -> Truck {
   }
 
   prove every minute: Int {
-    disagreement.is_in_order(timeline.at(minute), shifts, minute)
-      == disagreement.is_in_order(covering(own, minute), shifts, minute)
+    disagreement.meets_the_rules(timeline.at(minute), shifts, minute)
+      == disagreement.meets_the_rules(covering(own, minute), shifts, minute)
   } by {
     disagreement.order_is_ignored(timeline.at(minute), covering(own, minute), shifts, minute)
   }
@@ -190,7 +192,7 @@ fn check_truck(group: Group, entries: ProofOnly<List<Entry>>) -> Truck {
   truck
 }
 
-fn pair_up(trucks: [Truck], entries: ProofOnly<List<Entry>>) -> Teams {
+fn find_teams(trucks: [Truck], entries: ProofOnly<List<Entry>>) -> Teams {
   proved require trucks.all_distinct(truck => truck.name)
   proved require every entry in entries {
     any truck in trucks { truck.name == entry.truck }

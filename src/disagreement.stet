@@ -38,9 +38,9 @@ spec fn is_driven_properly(entries: [Entry]) -> Bool {
   }
 }
 
-// That, at most one shift has the truck, and each of its drivers has exactly one entry. `entries`
-// are the truck's at that minute.
-pub spec fn is_in_order(entries: [Entry], shifts: [Shift], minute: Int) -> Bool {
+// The truck is driven properly, at most one shift has it, and each of that shift's drivers has
+// exactly one entry. `entries` are the truck's at that minute.
+pub spec fn meets_the_rules(entries: [Entry], shifts: [Shift], minute: Int) -> Bool {
   is_driven_properly(entries)
     and shifts.count(shift => shift.span.has(minute)) <= 1
     and every shift in shifts {
@@ -75,7 +75,7 @@ pub spec fn lists_gap_edges(
 
 pub proof fn order_is_ignored(a: [Entry], b: [Entry], shifts: [Shift], minute: Int) {
   require is_permutation(a, b)
-  claim is_in_order(a, shifts, minute) == is_in_order(b, shifts, minute)
+  claim meets_the_rules(a, shifts, minute) == meets_the_rules(b, shifts, minute)
 }
 
 pub fn find_all(timeline: Timeline, shifts: [Shift]) -> List<Finding<Problem>> {
@@ -83,7 +83,7 @@ pub fn find_all(timeline: Timeline, shifts: [Shift]) -> List<Finding<Problem>> {
   proved require every shift in shifts { timeline.fits(shift.span) }
   claim finding.are_apart(result)
   claim every minute: Int {
-    finding.is_reported(result, minute) == not is_in_order(timeline.at(minute), shifts, minute)
+    finding.is_reported(result, minute) == not meets_the_rules(timeline.at(minute), shifts, minute)
   }
 
   claim every minute: Int { finding.lists(result, minute, timeline.at(minute)) }

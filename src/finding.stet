@@ -127,7 +127,7 @@ pub fn runs<T>(items: [T], is_member: fn(T) -> Bool) -> List<Run> {
   found
 }
 
-// Makes one finding of verdicts that follow one another with no break.
+// Makes one finding of verdicts that each start where the last ends.
 pub fn merge<R: Key + Copy + Owned>(verdicts: [Verdict<R>]) -> Finding<R> {
   require not verdicts.is_empty()
   claim if is_unbroken(verdicts) {

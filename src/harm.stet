@@ -38,7 +38,7 @@ pub proof fn clean_trucks_are_driven_properly(
   }
 
   if audit.trucks.first_where(truck => truck.name == own.truck) is some(truck) {
-    prove disagreement.is_in_order(now, truck.shifts, minute)
+    prove disagreement.meets_the_rules(now, truck.shifts, minute)
   }
 }
 
@@ -62,7 +62,7 @@ pub proof fn clean_logs_are_whole(fleet: Fleet, checks_limits: Bool, own: Entry,
 
   counts_on_one_truck(fleet.entries, own, minute)
   if audit.trucks.first_where(truck => truck.name == own.truck) is some(truck) {
-    prove disagreement.is_in_order(now, truck.shifts, minute)
+    prove disagreement.meets_the_rules(now, truck.shifts, minute)
     if truck.shifts.first_where(shift => shift.has(own)) is some(team) {
       prove team.span.has(minute) and team.drivers.has(own.driver) and team.drivers.size == 2
       prove now.count(entry => entry.driver == own.driver) == 1
@@ -120,7 +120,7 @@ pub proof fn clean_logs_have_no_gap(
   all = on_truck(fleet.entries, own.truck)
   prove all.has(own) and all.has(first) and all.has(last)
   if audit.trucks.first_where(truck => truck.name == own.truck) is some(truck) {
-    prove disagreement.is_in_order(covering(all, minute), truck.shifts, minute)
+    prove disagreement.meets_the_rules(covering(all, minute), truck.shifts, minute)
     if truck.shifts.first_where(shift => shift.has(own)) is some(team) {
       linked_is_in_shift(team, first, own, fleet.entries)
       linked_is_in_shift(team, last, own, fleet.entries)
@@ -187,7 +187,7 @@ proof fn walks_to_an_entry(
   nearby = covering(all, next)
   prove disagreement.lists_gap_edges(truck.disagreements, minute, now, truck.shifts, nearby)
   if not nearby.any(entry => entry.driver == own.driver) {
-    prove not disagreement.is_in_order(nearby, truck.shifts, next)
+    prove not disagreement.meets_the_rules(nearby, truck.shifts, next)
     finding.carries_on(truck.disagreements, found, minute, next)
     walks_to_an_entry(truck, all, found, team, own, next)
   }

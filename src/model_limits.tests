@@ -1,5 +1,5 @@
-// Follows a driver one minute at a time, as the ticket for the driving limits words it. It shares
-// no logic with the program.
+// Follows a driver one minute at a time, as README.md words the driving limits. It shares no logic
+// with the program.
 import ./duty { Activity }
 import ./entry { Entry }
 import ./limits { Excess }

@@ -131,10 +131,10 @@ pub fn Count.new(duty: Duty) -> Count {
   }
 
   proof finds_first_work(rests, duty, first_work)
-  pair_up(rests, first_work)
+  pair_rests(rests, first_work)
 }
 
-fn pair_up(take rests: List<Rest>, first_work: Minute) -> Count {
+fn pair_rests(take rests: List<Rest>, first_work: Minute) -> Count {
   proved require are_in_order(rests.map(rest => rest.span))
   proved require every rest in rests { first_work <= rest.span.end }
   claim result.rests == rests and result.starts[0] == first_work

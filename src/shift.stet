@@ -1,4 +1,4 @@
-// Pairs co-drivers: those whose entries name the same truck and the same shift, with no long break
+// Pairs co-drivers: those whose entries name the same truck and the same shift, with no long hole
 // between them.
 part proofs/shift
 
@@ -7,7 +7,7 @@ import ./fleet
 import ./span { Span }
 
 // A shift ends once this many minutes pass that no entry with its truck and name covers.
-const break_minutes = 8 * 60
+const long_hole_minutes = 8 * 60
 
 // `span` runs from the shift's first entry to its last, in any of its drivers' logs.
 pub data Shift { name: Text, span: Span, drivers: List<Text> }
@@ -22,13 +22,13 @@ spec fn misses(entry: Entry, from: Int) -> Bool {
   entry.span.end <= from or from + 8 * 60 <= entry.span.start
 }
 
-// Nor does any other of a truck's entries with this shift name.
-pub spec fn is_break(entries: [Entry], name: Text, from: Int) -> Bool {
+// None of a truck's entries with this shift name covers any of the 8 hours that begin at `from`.
+pub spec fn is_long_hole(entries: [Entry], name: Text, from: Int) -> Bool {
   every entry in entries { entry.shift != name or misses(entry, from) }
 }
 
 // The shift has the drivers of its entries, each once, and just spans those entries. There's a
-// break on either side of it, and none in it.
+// long hole on either side of it, and none in it.
 pub spec fn Shift.sums_up(self, entries: [Entry]) -> Bool {
   @drivers.all_distinct(driver => driver)
     and every entry in entries {
@@ -39,9 +39,9 @@ pub spec fn Shift.sums_up(self, entries: [Entry]) -> Bool {
     }
     and any entry in entries { @has(entry) and entry.span.start == @span.start }
     and any entry in entries { @has(entry) and entry.span.end == @span.end }
-    and is_break(entries, @name, @span.start - 8 * 60)
-    and is_break(entries, @name, @span.end)
-    and every from in @span.start..@span.end { not is_break(entries, @name, from) }
+    and is_long_hole(entries, @name, @span.start - 8 * 60)
+    and is_long_hole(entries, @name, @span.end)
+    and every from in @span.start..@span.end { not is_long_hole(entries, @name, from) }
 }
 
 // Shifts with the same name follow one another, so none is there twice.
@@ -87,7 +87,7 @@ pub fn find_all(entries: [Entry]) -> List<Shift> {
     }
 
     if latest.get(entry.shift) is some(at)
-        and entry.span.start - shifts[at].span.end < break_minutes {
+        and entry.span.start - shifts[at].span.end < long_hole_minutes {
       spec before = shifts
       shifts[at].span = shifts[at].span.joined(entry.span)
       if listed.add((at, entry.driver)) { shifts[at].drivers.push(entry.driver) }
@@ -138,12 +138,12 @@ pub fn by_driver(shifts: [Shift]) -> Map<Text, List<Span>> {
   spans
 }
 
-// They name the same truck and shift, and there's no break between them.
+// They name the same truck and shift, and there's no long hole between them.
 pub spec fn is_same_shift(a: Entry, b: Entry, entries: [Entry]) -> Bool {
   a.truck == b.truck
     and a.shift == b.shift
     and every from in min(a.span.start, b.span.start)..max(a.span.start, b.span.start) {
-      not is_break(fleet.on_truck(entries, b.truck), b.shift, from)
+      not is_long_hole(fleet.on_truck(entries, b.truck), b.shift, from)
     }
 }
 

@@ -7,7 +7,7 @@ import ./span { Minute, Span, make_up }
 // A stretch in which no entry starts or ends, with the entries that cover it. In a gap it has none.
 pub data Segment { span: Span, entries: List<Entry> }
 
-// The segments follow one another with no break, from the first entry's start to the latest end.
+// The segments run from the first entry's start to the latest end.
 pub type Timeline { pub readonly segments: List<Segment> }
   claim every i in 1..@segments.size { @segments[i - 1].span.end == @segments[i].span.start }
 

@@ -9,7 +9,7 @@ spec fn is_verdict_on(
   verdict.span == segment.span
     and every entry in segment.entries { verdict.entries.has(entry) }
     and every minute in segment.span.start..segment.span.end {
-      verdict.reasons.is_empty() == is_in_order(segment.entries, shifts, minute)
+      verdict.reasons.is_empty() == meets_the_rules(segment.entries, shifts, minute)
         and every entry in neighbors {
           if has_gap(entry.driver, segment.entries, shifts, minute) { verdict.entries.has(entry) }
         }
@@ -34,8 +34,8 @@ proof fn begun_are_enough(segment: Segment, shifts: [Shift], begun: Int) {
   require every shift in shifts[..begun] { shift.span.start <= segment.span.start }
   require every shift in shifts[begun..] { segment.span.start < shift.span.start }
   claim every minute in segment.span.start..segment.span.end {
-    is_in_order(segment.entries, unfinished(shifts[..begun], segment.span.start), minute)
-      == is_in_order(segment.entries, shifts, minute)
+    meets_the_rules(segment.entries, unfinished(shifts[..begun], segment.span.start), minute)
+      == meets_the_rules(segment.entries, shifts, minute)
   } by {
     prove unfinished(shifts[..begun], segment.span.start)
       == shifts.filter(shift => shift.span.has(minute))

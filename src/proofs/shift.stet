@@ -6,7 +6,7 @@ spec fn are_latest(latest: Map<Text, Size>, shifts: [Shift]) -> Bool {
     and every first in 0..shifts.size { latest.get(shifts[first].name) is some(at) and first <= at }
 }
 
-// An entry that comes after a break, or has a new name, begins a shift.
+// An entry that comes after a long hole, or has a new name, begins a shift.
 proof fn begins(shifts: [Shift], new: Shift, done: [Entry], entry: Entry) {
   require are_shifts_of(shifts, done)
   require every shift in shifts {
@@ -102,7 +102,7 @@ proof fn has_just_the_crew(shift: Shift, own: Entry, entries: [Entry]) {
   }
 }
 
-// Another entry is in the shift that has `own` just if there's no break between the two.
+// Another entry is in the shift that has `own` just if there's no long hole between the two.
 pub proof fn has_the_same_shift(shift: Shift, other: Entry, own: Entry, entries: [Entry]) {
   require entries.has(other)
   require shift.has(own) and shift.sums_up(fleet.on_truck(entries, own.truck))
