@@ -38,6 +38,9 @@ pub data Audit {
   only_truck: Text? = none,  // its name, if the rest of the fleet was left out
 }
 
+// Whether to check the driving limits. That takes the times of each driver's shifts.
+type LimitCheck = off | on(roster: Map<Text, List<Span>>)
+
 // At every minute, the timeline has just the truck's entries that cover it.
 spec fn Truck.has_right_timeline(self, entries: [Entry]) -> Bool {
   every minute: Int {
@@ -131,11 +134,16 @@ pub fn of(fleet: Fleet, checks_limits: Bool = false) -> Audit {
   claim result.drivers.size == fleet.drivers().size
   spec known_teams = find_teams(result.trucks, fleet.entries)
   spec known_logs = lay_out(fleet.drivers(), fleet.entries)
-  spec known_shifts = if checks_limits { roster(result.trucks, fleet.entries) } else { none }
+  spec known_check = if checks_limits {
+    LimitCheck.on(roster_of(result.trucks, fleet.entries))
+  } else {
+    :off
+  }
+
   claim every at, group in fleet.drivers() {
-    check_driver(group, known_teams, known_logs, known_shifts, fleet.entries) returns _
+    check_driver(group, known_teams, known_logs, known_check, fleet.entries) returns _
       and result.drivers[at]
-        == check_driver(group, known_teams, known_logs, known_shifts, fleet.entries)
+        == check_driver(group, known_teams, known_logs, known_check, fleet.entries)
   }
 
   // It's of the whole fleet, and has no truck that isn't in the entries.
@@ -146,11 +154,11 @@ pub fn of(fleet: Fleet, checks_limits: Bool = false) -> Audit {
   teams = find_teams(trucks, fleet.entries)
   drivers = fleet.drivers()
   logs = lay_out(drivers, fleet.entries)
-  shifts = if checks_limits { roster(trucks, fleet.entries) } else { none }
+  limit_check: LimitCheck = if checks_limits { :on(roster_of(trucks, fleet.entries)) } else { :off }
 
   Audit {
     trucks,
-    drivers: drivers.map(group => check_driver(group, teams, logs, shifts, fleet.entries)),
+    drivers: drivers.map(group => check_driver(group, teams, logs, limit_check, fleet.entries)),
   }
 }
 
@@ -247,7 +255,7 @@ spec fn is_within(entry: Entry, shifts: [Span]) -> Bool {
 spec fn all_shifts(trucks: [Truck]) -> [Shift] { trucks.flat_map(truck => truck.shifts) }
 
 // Returns the times of each driver's shifts, on all trucks.
-fn roster(trucks: [Truck], entries: ProofOnly<List<Entry>>) -> Map<Text, List<Span>> {
+fn roster_of(trucks: [Truck], entries: ProofOnly<List<Entry>>) -> Map<Text, List<Span>> {
   proved require every entry in entries {
     any truck in trucks { truck.name == entry.truck }
   }
@@ -277,28 +285,27 @@ fn roster(trucks: [Truck], entries: ProofOnly<List<Entry>>) -> Map<Text, List<Sp
 }
 
 // A driver is checked across all trucks, since one who changes trucks still has only one day.
-// The limits are checked just if there are `shifts`, which has every driver's.
 fn check_driver(
   group: Group,
   teams: Teams,
   logs: Map<Text, Timeline>,
-  shifts: Map<Text, List<Span>>?,
+  limit_check: LimitCheck,
   entries: ProofOnly<List<Entry>>,
 ) -> Driver {
   proved require teams.are_right_for(entries)
   proved require every entry in entries { logs.has(entry.driver) }
   proved require every name, log in logs { log.is_log_of(name, entries) }
-  proved require if shifts is some(by_name) {
-    every entry in entries { is_within(entry, by_name.get(entry.driver) else []) }
+  proved require if limit_check is :on(roster) {
+    every entry in entries { is_within(entry, roster.get(entry.driver) else []) }
   }
 
   claim result.name == group.name
   claim result.has_right_double_bookings(entries)
   claim berth.are_invalid_periods(result.invalid_berth, entries, group.name)
   claim result.hours.are_right(entries, group.name)
-  claim match shifts {
-    some(by_name) => result.has_right_limits(entries, by_name.get(group.name) else [])
-    none => result.limits is none
+  claim match limit_check {
+    :on(roster) => result.has_right_limits(entries, roster.get(group.name) else [])
+    :off => result.limits is none
   }
 
   log = logs.get(group.name) else panic("every driver has a log")
@@ -311,8 +318,8 @@ fn check_driver(
 
   stretches = berth.review(log, teams, logs)
   proof berth.review_is_right(stretches, teams, logs, entries, group.name)
-  checked = if shifts is some(by_name) {
-    own = by_name.get(group.name) else panic("every driver has a shift")
+  checked = if limit_check is :on(roster) {
+    own = roster.get(group.name) else panic("every driver has a shift")
     limits.check(duty.of(stretches, own, entries, proof_only(group.name)), log)
   } else {
     none
