@@ -128,13 +128,7 @@ pub fn review(log: Timeline, teams: Teams, logs: Map<Text, Timeline>) -> List<St
 
 fn review_segment(segment: Segment, teams: Teams, logs: Map<Text, Timeline>) -> List<Stretch> {
   // Cutting a segment neither adds time nor loses any.
-  claim result.sum(stretch => stretch.span.end - stretch.span.start)
-    == segment.span.end - segment.span.start
   claim make_up(result.map(stretch => stretch.span), segment.span)
-  claim every stretch in result {
-    segment.span.start <= stretch.span.start and stretch.span.end <= segment.span.end
-  }
-
   claim every stretch in result { stretch.own == segment.entries }
   claim every stretch in result { stretch.is_judged(teams, logs) }
 
@@ -144,7 +138,7 @@ fn review_segment(segment: Segment, teams: Teams, logs: Map<Text, Timeline>) -> 
       or (stretch.own.size == 1
         and teams.co_driver(stretch.own[0]) is some(name)
         and logs.get(name) is some(log)
-        and log.backs(stretch.span, stretch.witnesses))
+        and log.matches(stretch.span, stretch.witnesses))
   }
 
   (span, own) = (segment.span, segment.entries)

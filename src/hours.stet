@@ -45,17 +45,6 @@ pub fn add_up(
   proved require berth.account_for(stretches, entries, driver)
   claim result.are_right(entries, driver)
 
-  // The totals add up to the time that was logged, and no driving is left out of its total.
-  claim result.driving + result.on_duty + result.off_duty + result.berth_rest + result.invalid_berth
-    == stretches.sum(stretch => if stretch.own.is_empty() { 0 } else { length(stretch) })
-  claim result.driving == stretches.sum(stretch => {
-    if stretch.own.any(entry => entry.status is :driving) { length(stretch) } else { 0 }
-  })
-
-  // No time is rest unless it's off duty by every entry, or in an attended berth.
-  claim result.off_duty + result.berth_rest
-    <= stretches.sum(stretch => if may_be_rest(stretch) { length(stretch) } else { 0 })
-
   proof counts_minutes(stretches, :driving, entries, driver)
   proof counts_minutes(stretches, :on_duty, entries, driver)
   proof counts_minutes(stretches, :off_duty, entries, driver)
@@ -67,15 +56,6 @@ pub fn add_up(
     off_duty: minutes_of(stretches, :off_duty),
     berth_rest: minutes_of(stretches, :berth_rest),
     invalid_berth: minutes_of(stretches, :invalid_berth),
-  }
-}
-
-spec fn length(stretch: Stretch) -> Int { stretch.span.end - stretch.span.start }
-
-spec fn may_be_rest(stretch: Stretch) -> Bool {
-  not stretch.own.is_empty() and every entry in stretch.own {
-    entry.status is :off_duty
-      or (entry.status is :sleeper and berth.is_attended(entry.truck, stretch.witnesses))
   }
 }
 

@@ -24,6 +24,7 @@ Options is cli.Cli { folder as "FOLDER", truck as "--truck NAME" }
 
 fn complain(message: Str) { Log.line("crosscheck: {system.unquoted_line(message)}") }
 
+// An empty export is a finding too, so no day passes with one.
 spec fn exit_code_for(shown: Audit, listing: Listing) -> Int {
   if shown.is_clean() and every source in listing.sources { source.entry_count > 0 } {
     0
@@ -83,11 +84,6 @@ fn main() -> u8 {
     } else {
       every audit.of(_, _) returned whole { result == exit_code_for(whole, day.0) }
     }
-  }
-
-  // No day passes with an empty log.
-  claim every ingest.read_folder(_) returned day {
-    result != 0 or every source in day.0.sources { source.entry_count > 0 }
   }
 
   options = cli.read<Options>("crosscheck", reject_repeats: true) catch e { return cli.report(e) }

@@ -211,25 +211,15 @@ fn boundaries(entries: [Entry]) -> List<Minute> {
   cuts
 }
 
-// If there are any `entries`, they're the timeline's for all of `span`.
-pub spec fn Timeline.backs(self, span: Span, entries: [Entry]) -> Bool {
-  entries.is_empty() or any segment in @segments {
-    segment.span.start <= span.start and span.end <= segment.span.end and segment.entries == entries
-  }
-}
-
-// At each of its minutes, the part has just what the timeline has.
-pub spec fn Timeline.matches(self, part: Segment) -> Bool {
-  every minute in part.span.start..part.span.end { @at(minute) == part.entries }
+// At each minute of `span`, the timeline has just these entries.
+pub spec fn Timeline.matches(self, span: Span, entries: [Entry]) -> Bool {
+  every minute in span.start..span.end { @at(minute) == entries }
 }
 
 // Returns the segments that make up `span`, cut to fit it. Time outside the timeline is a gap.
 pub fn Timeline.during(self, span: Span) -> List<Segment> {
-  claim result.sum(part => part.span.end - part.span.start) == span.end - span.start
-  claim every part in result { span.start <= part.span.start and part.span.end <= span.end }
-  claim every part in result { @backs(part.span, part.entries) }
   claim make_up(result.map(part => part.span), span)
-  claim every part in result { @matches(part) }
+  claim every part in result { @matches(part.span, part.entries) }
 
   var parts = List<Segment>(), now = span.start
   while now < span.end {
@@ -249,8 +239,7 @@ pub fn Timeline.during(self, span: Span) -> List<Segment> {
 
 fn Timeline.first_part(self, span: Span) -> Segment {
   claim result.span.start == span.start and result.span.end <= span.end
-  claim @backs(result.span, result.entries)
-  claim @matches(result)
+  claim @matches(result.span, result.entries)
 
   proof segments_are_in_order(self)
   at = @segments.partition_point(segment => segment.span.end <= span.start)

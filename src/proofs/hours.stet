@@ -1,7 +1,11 @@
 part of hours
 
 spec fn total(stretches: [Stretch], kind: Kind) -> Int {
-  stretches.sum(stretch => if kind_of(stretch) == kind { length(stretch) } else { 0 })
+  stretches.sum(stretch => if kind_of(stretch) == kind {
+    stretch.span.end - stretch.span.start
+  } else {
+    0
+  })
 }
 
 // Adding up the stretches of one kind is the same as counting the minutes of that kind.
