@@ -1,12 +1,10 @@
 // Follows a driver through all of their shifts, with the time that they didn't log filled in.
+import ./activity { Activity }
 import ./berth { Stretch }
 import ./entry { Entry }
 import ./finding
-import ./hours
 import ./span { Span, chain_is_in_order, cover, make_up }
 import ./timeline { logged }
-
-pub type Activity = driving | on_duty | gap | off_duty | berth_rest | invalid_berth
 
 data Period { span: Span, activity: Activity }
 
@@ -39,16 +37,10 @@ pub proof fn has_one_activity(duty: Duty, minute: Int) {
   chain_is_in_order(duty.periods.map(period => period.span))
 }
 
-// A logged minute has the kind that the hours give it. Any other is a gap just if it's in a shift.
+// A minute that the driver didn't log is a gap if it's in a shift, and otherwise off duty.
 pub spec fn activity_at(entries: [Entry], driver: Text, shifts: [Span], minute: Int) -> Activity {
-  match hours.kind_at(entries, driver, minute) {
-    :driving => :driving
-    :on_duty => :on_duty
-    :off_duty => :off_duty
-    :berth_rest => :berth_rest
-    :invalid_berth => :invalid_berth
-    :unlogged => if cover(shifts, minute) { :gap } else { :off_duty }
-  }
+  unlogged = if cover(shifts, minute) { Activity.gap } else { Activity.off_duty }
+  activity.logged_at(entries, driver, minute) else unlogged
 }
 
 // The duty just spans the driver's shifts, and has what they did at each minute.
@@ -138,35 +130,21 @@ fn first_period(
   proved require berth.account_for(stretches, entries, driver)
   claim result.span.start == span.start and result.span.end <= span.end
   claim every minute in result.span.start..result.span.end {
-    result.activity == in_shift(hours.kind_at(entries, driver, minute))
+    result.activity == (activity.logged_at(entries, driver, minute) else :gap)
   }
 
   proof chain_is_in_order(stretches.map(stretch => stretch.span))
-  prove every stretch in stretches {
-    every minute in stretch.span.start..stretch.span.end {
-      hours.kind_at(entries, driver, minute) == hours.kind_of(stretch)
-    }
-  } by {
-    hours.has_same_kind(stretch, minute, entries, driver)
-  }
-
+  proof activity.is_as_logged(stretches, entries, driver)
   at = stretches.partition_point(stretch => stretch.span.end <= span.start)
   next = stretches.get(at) else return Period { span, activity: :gap }
   if span.start < next.span.start {
     Period { span: Span { ..span, end: min(span.end, next.span.start) }, activity: :gap }
   } else {
-    activity = in_shift(hours.kind_of(next))
-    Period { span: Span { ..span, end: min(span.end, next.span.end) }, activity }
+    Period {
+      span: Span { ..span, end: min(span.end, next.span.end) },
+      activity: activity.of(next) else :gap,
+    }
   }
-}
-
-table in_shift(kind: hours.Kind) -> Activity {
-  :driving       => :driving
-  :on_duty       => :on_duty
-  :off_duty      => :off_duty
-  :berth_rest    => :berth_rest
-  :invalid_berth => :invalid_berth
-  :unlogged      => :gap
 }
 
 // The spans are the whole runs of minutes that are spent in these activities, in order.

@@ -1,6 +1,7 @@
 // Checks a driver against the driving limits.
 part proofs/limits
 
+import ./activity { counted_in_a_rest, in_a_break }
 import ./duty { Duty, counts_runs, has_one_activity }
 import ./finding { Cause, Finding }
 import ./rest { Count }
@@ -201,8 +202,8 @@ fn Clocks.new(duty: Duty) -> Clocks {
   claim result.duty == duty
 
   count = Count.new(duty)
-  counted = duty.runs([:off_duty, :berth_rest])
-  pauses = duty.runs([:on_duty, :off_duty, :berth_rest, :invalid_berth])
+  counted = duty.runs(counted_in_a_rest)
+  pauses = duty.runs(in_a_break)
   paired = counted.filter(run => count.is_in_paired_rest(run.start))
   breaks = pauses.filter(pause => pause.minutes() >= break_minutes)
   proof finds_left_out(paired, counted, duty, count)

@@ -1,5 +1,5 @@
 import random
-import ./duty { Activity }
+import ./activity { Activity }
 import ./entry { Entry, Status }
 import ./model_limits
 import ./samples

@@ -1,6 +1,6 @@
 // Follows a driver one minute at a time, as README.md words the driving limits. It shares no logic
 // with the program.
-import ./duty { Activity }
+import ./activity { Activity }
 import ./entry { Entry }
 import ./limits { Excess }
 import ./model

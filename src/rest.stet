@@ -1,6 +1,7 @@
 // Finds a driver's rests, which of them pair up, and when the count of their hours starts.
 part proofs/rest
 
+import ./activity { counted_in_a_rest, in_a_rest }
 import ./duty { Duty, adds_up, counts_runs, has_one_activity }
 import ./span { Minute, Span, are_in_order }
 import ./tally
@@ -29,9 +30,9 @@ spec fn Rest.is_counted_right(self, duty: Duty) -> Bool {
 pub fn find_all(duty: Duty) -> List<Rest> {
   claim are_rests_of(result, duty)
 
-  counted = tally.of(duty.runs([:off_duty, :berth_rest]))
+  counted = tally.of(duty.runs(counted_in_a_rest))
   in_berth = tally.of(duty.runs([:berth_rest]))
-  spans = duty.runs([:off_duty, :berth_rest, :invalid_berth])
+  spans = duty.runs(in_a_rest)
   rests = spans.map(span => Rest {
     span,
     counted: counted.between(span.start, span.end),
@@ -40,7 +41,7 @@ pub fn find_all(duty: Duty) -> List<Rest> {
 
   prove rests.map(rest => rest.span) == spans
   prove every rest in rests { rest.is_counted_right(duty) } by {
-    counts_runs(duty, counted.spans, [:off_duty, :berth_rest], rest.span.start, rest.span.end)
+    counts_runs(duty, counted.spans, counted_in_a_rest, rest.span.start, rest.span.end)
     counts_runs(duty, in_berth.spans, [:berth_rest], rest.span.start, rest.span.end)
   }
 

@@ -1,7 +1,7 @@
 part of hours
 
-spec fn total(stretches: [Stretch], kind: Kind) -> Int {
-  stretches.sum(stretch => if kind_of(stretch) == kind {
+spec fn total(stretches: [Stretch], kind: Activity) -> Int {
+  stretches.sum(stretch => if activity.of(stretch) == kind {
     stretch.span.end - stretch.span.start
   } else {
     0
@@ -9,39 +9,26 @@ spec fn total(stretches: [Stretch], kind: Kind) -> Int {
 }
 
 // Adding up the stretches of one kind is the same as counting the minutes of that kind.
-proof fn counts_minutes(stretches: [Stretch], kind: Kind, entries: [Entry], driver: Text) {
-  require berth.account_for(stretches, entries, driver) and kind != :unlogged
+proof fn counts_minutes(stretches: [Stretch], kind: Activity, entries: [Entry], driver: Text) {
+  require berth.account_for(stretches, entries, driver)
   claim total(stretches, kind) == count_between(first_minute, last_minute, kind, entries, driver)
 
-  prove every stretch in stretches {
-    every minute in stretch.span.start..stretch.span.end {
-      kind_at(entries, driver, minute) == kind_of(stretch)
-    }
-  } by {
-    has_same_kind(stretch, minute, entries, driver)
-  }
-
+  activity.is_as_logged(stretches, entries, driver)
   if not stretches.is_empty() {
     (start, end) = (stretches[0].span.start, stretches[stretches.size - 1].span.end)
     prove every stretch in stretches { start <= stretch.span.start and stretch.span.end <= end }
     counts_chain(stretches, start, kind, entries, driver)
 
     // Nothing is logged before the first stretch, or after the last.
-    counts_alike(first_minute, first_minute, start, :unlogged, kind, entries, driver)
-    counts_alike(first_minute, end, last_minute, :unlogged, kind, entries, driver)
+    counts_alike(first_minute, first_minute, start, none, kind, entries, driver)
+    counts_alike(first_minute, end, last_minute, none, kind, entries, driver)
   }
-}
-
-pub proof fn has_same_kind(stretch: Stretch, minute: Int, entries: [Entry], driver: Text) {
-  require is_permutation(stretch.own, logged(entries, driver, minute))
-  require (stretch.objection is not none) == berth.is_invalid(entries, driver, minute)
-  claim kind_at(entries, driver, minute) == kind_of(stretch)
 }
 
 proof fn counts_chain(
   stretches: [Stretch],
   start: Int,
-  kind: Kind,
+  kind: Activity,
   entries: [Entry],
   driver: Text,
 ) {
@@ -49,7 +36,7 @@ proof fn counts_chain(
   require every i in 1..stretches.size { stretches[i - 1].span.end == stretches[i].span.start }
   require every stretch in stretches {
     every minute in stretch.span.start..stretch.span.end {
-      kind_at(entries, driver, minute) == kind_of(stretch)
+      activity.logged_at(entries, driver, minute) == activity.of(stretch)
     }
   }
 
@@ -62,21 +49,21 @@ proof fn counts_chain(
     counts_chain(stretches[..stretches.size - 1], start, kind, entries, driver)
   }
 
-  counts_alike(start, last.span.start, last.span.end, kind_of(last), kind, entries, driver)
+  counts_alike(start, last.span.start, last.span.end, activity.of(last), kind, entries, driver)
 }
 
-// The minutes from `middle` up to `to` are all of the kind `actual`.
+// The minutes from `middle` up to `to` are all of the kind `actual`, or all unlogged if it's none.
 proof fn counts_alike(
   from: Int,
   middle: Int,
   to: Int,
-  actual: Kind,
-  kind: Kind,
+  actual: Activity?,
+  kind: Activity,
   entries: [Entry],
   driver: Text,
 ) {
   require from <= middle <= to
-  require every minute in middle..to { kind_at(entries, driver, minute) == actual }
+  require every minute in middle..to { activity.logged_at(entries, driver, minute) == actual }
   decreases to - middle
   claim count_between(from, to, kind, entries, driver)
     == count_between(from, middle, kind, entries, driver)
