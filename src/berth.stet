@@ -96,7 +96,7 @@ pub fn review(log: Timeline, teams: Teams, logs: Map<Text, Timeline>) -> List<St
   claim every stretch in result { stretch.is_judged(teams, logs) }
 
   proof timeline.segments_agree(log)
-  proof timeline.segments_are_in_order(log)
+  proof span.chain_is_in_order(log.segments.map(segment => segment.span))
   var stretches = List<Stretch>()
   for at, segment in log.segments {
     invariant if at == 0 {

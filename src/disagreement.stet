@@ -5,7 +5,7 @@ import ./entry { Entry }
 import ./finding { Finding, Verdict }
 import ./shift { Shift }
 import ./span { Minute }
-import ./timeline { Segment, Timeline, is_in_or_beside, segments_agree, segments_are_in_order }
+import ./timeline { Segment, Timeline, is_in_or_beside, segments_agree }
 
 pub type Problem =
   | gap(driver: Text)

@@ -1,7 +1,7 @@
 // Gathers neighboring stretches of a timeline into findings, so that each is reported once, however
 // many rows the logs have for it.
 import ./entry { Entry }
-import ./span { Span }
+import ./span { Span, chain_is_in_order, is_chain }
 
 // A stretch of time with all that's wrong in it, which may be nothing.
 pub data Verdict<R> { span: Span, reasons: List<R>, entries: List<Entry> }
@@ -10,10 +10,6 @@ pub data Verdict<R> { span: Span, reasons: List<R>, entries: List<Entry> }
 pub data Cause<R> { span: Span, reason: R }
 
 pub data Finding<R> { span: Span, causes: List<Cause<R>>, entries: List<Entry> }
-
-pub spec fn is_unbroken<R>(verdicts: [Verdict<R>]) -> Bool {
-  every i in 1..verdicts.size { verdicts[i - 1].span.end == verdicts[i].span.start }
-}
 
 // The finding takes in all of `span`, and lists every one of `entries`.
 pub spec fn shows<R>(found: Finding<R>, span: Span, entries: [Entry]) -> Bool {
@@ -60,19 +56,9 @@ pub proof fn carries_on<R: Equal>(
   claim found.span.has(next)
 }
 
-proof fn in_order<R>(verdicts: [Verdict<R>]) {
-  claim if is_unbroken(verdicts) {
-    every later in 0..verdicts.size {
-      every first in 0..later { verdicts[first].span.end <= verdicts[later].span.start }
-    }
-  }
-
-  if not verdicts.is_empty() { in_order(verdicts[..verdicts.size - 1]) }
-}
-
 // Makes one finding of each unbroken run of verdicts that have a reason.
 pub fn gather<R: Key + Copy + Owned>(verdicts: [Verdict<R>]) -> List<Finding<R>> {
-  proved require is_unbroken(verdicts)
+  proved require is_chain(verdicts.map(verdict => verdict.span))
   claim are_apart(result)
   claim every verdict in verdicts {
     verdict.reasons.is_empty()
@@ -90,7 +76,7 @@ pub fn gather<R: Key + Copy + Owned>(verdicts: [Verdict<R>]) -> List<Finding<R>>
     }
   }
 
-  proof in_order(verdicts)
+  proof chain_is_in_order(verdicts.map(verdict => verdict.span))
   runs(verdicts, verdict => not verdict.reasons.is_empty())
     .map(run => merge(verdicts[run.from..run.to]))
 }
@@ -130,13 +116,13 @@ pub fn runs<T>(items: [T], is_member: fn(T) -> Bool) -> List<Run> {
 // Makes one finding of verdicts that each start where the last ends.
 pub fn merge<R: Key + Copy + Owned>(verdicts: [Verdict<R>]) -> Finding<R> {
   require not verdicts.is_empty()
-  claim if is_unbroken(verdicts) {
+  claim if is_chain(verdicts.map(verdict => verdict.span)) {
     result.span.start == verdicts[0].span.start
       and result.span.end == verdicts[verdicts.size - 1].span.end
       and every verdict in verdicts { shows(result, verdict.span, verdict.entries) }
   }
 
-  claim if is_unbroken(verdicts) {
+  claim if is_chain(verdicts.map(verdict => verdict.span)) {
     every minute in result.span.start..result.span.end {
       any verdict in verdicts { verdict.span.has(minute) }
     }
@@ -146,7 +132,7 @@ pub fn merge<R: Key + Copy + Owned>(verdicts: [Verdict<R>]) -> Finding<R> {
     has_cause(result.causes, minute) == has_reason(verdicts, minute)
   }
 
-  proof in_order(verdicts)
+  proof chain_is_in_order(verdicts.map(verdict => verdict.span))
 
   Finding {
     span: verdicts[0].span.joined(verdicts[verdicts.size - 1].span),

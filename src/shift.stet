@@ -4,7 +4,7 @@ part proofs/shift
 
 import ./entry { Entry }
 import ./fleet
-import ./span { Span }
+import ./span { Span, are_in_order }
 
 // A shift ends once this many minutes pass that no entry with its truck and name covers.
 const long_hole_minutes = 8 * 60
@@ -158,13 +158,7 @@ pub spec fn is_co_driver(name: Text, own: Entry, entries: [Entry]) -> Bool {
 
 // Who shares a truck with whom, across the fleet.
 pub type Teams { by_truck_and_name: Map<(Text, Text), List<Shift>> = Map() }
-  claim every _, shifts in @by_truck_and_name { are_in_order(shifts) }
-
-spec fn are_in_order(shifts: [Shift]) -> Bool {
-  every later in 0..shifts.size {
-    every first in 0..later { shifts[first].span.end <= shifts[later].span.start }
-  }
-}
+  claim every _, shifts in @by_truck_and_name { are_in_order(shifts.map(shift => shift.span)) }
 
 // `co_driver` gives each entry's co-driver if it has one, and otherwise none.
 pub spec fn Teams.are_right_for(self, entries: [Entry]) -> Bool {

@@ -49,10 +49,7 @@ pub spec fn make_up(spans: [Span], whole: Span) -> Bool {
 }
 
 pub proof fn chain_is_in_order(spans: [Span]) {
-  require is_chain(spans)
-  claim every later in 0..spans.size {
-    every first in 0..later { spans[first].end <= spans[later].start }
-  }
+  claim if is_chain(spans) { are_in_order(spans) }
 
   if not spans.is_empty() { chain_is_in_order(spans[..spans.size - 1]) }
 }

@@ -2,27 +2,19 @@
 // they last.
 import ./entry { Entry }
 import ./fleet
-import ./span { Minute, Span, make_up }
+import ./span { Minute, Span, chain_is_in_order, is_chain, make_up }
 
 // A stretch in which no entry starts or ends, with the entries that cover it. In a gap it has none.
 pub data Segment { span: Span, entries: List<Entry> }
 
 // The segments run from the first entry's start to the latest end.
 pub type Timeline { pub readonly segments: List<Segment> }
-  claim every i in 1..@segments.size { @segments[i - 1].span.end == @segments[i].span.start }
+  claim is_chain(@segments.map(segment => segment.span))
 
 // The entries that the timeline has for a minute. Outside the timeline there are none.
 pub spec fn Timeline.at(self, minute: Int) -> [Entry] {
   segment = @segments.first_where(segment => segment.span.has(minute)) else return []
   segment.entries
-}
-
-pub proof fn segments_are_in_order(timeline: Timeline) {
-  claim every later in 0..timeline.segments.size {
-    every first in 0..later {
-      timeline.segments[first].span.end <= timeline.segments[later].span.start
-    }
-  }
 }
 
 pub proof fn segments_agree(timeline: Timeline) {
@@ -162,6 +154,9 @@ proof fn has_segment(timeline: Timeline, minute: Int) {
   claim if timeline.reaches(minute) {
     any segment in timeline.segments { segment.span.has(minute) }
   }
+
+  place = span.place_in_chain(timeline.segments.map(segment => segment.span), minute)
+  prove if timeline.reaches(minute) { timeline.segments[place].span.has(minute) }
 }
 
 proof fn is_exact_at(timeline: Timeline, entries: [Entry], minute: Int) {
@@ -241,7 +236,7 @@ fn Timeline.first_part(self, span: Span) -> Segment {
   claim result.span.start == span.start and result.span.end <= span.end
   claim @matches(result.span, result.entries)
 
-  proof segments_are_in_order(self)
+  proof chain_is_in_order(@segments.map(segment => segment.span))
   at = @segments.partition_point(segment => segment.span.end <= span.start)
   next = @segments.get(at) else return Segment { span, entries: [] }
   if span.start < next.span.start {

@@ -74,6 +74,6 @@ proof fn edges_are_listed(
       }
     }
 
-    segments_are_in_order(timeline)
+    span.chain_is_in_order(timeline.segments.map(segment => segment.span))
   }
 }

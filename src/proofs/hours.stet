@@ -33,7 +33,7 @@ proof fn counts_chain(
   driver: Text,
 ) {
   require not stretches.is_empty() and stretches[0].span.start == start
-  require every i in 1..stretches.size { stretches[i - 1].span.end == stretches[i].span.start }
+  require span.is_chain(stretches.map(stretch => stretch.span))
   require every stretch in stretches {
     every minute in stretch.span.start..stretch.span.end {
       activity.logged_at(entries, driver, minute) == activity.of(stretch)
