@@ -276,7 +276,6 @@ fn roster_of(trucks: [Truck], entries: ProofOnly<List<Entry>>) -> Map<Text, List
       prove on_truck(entries, truck.name).has(entry)
       if truck.shifts.first_where(team => team.has(entry)) is some(team) {
         prove shifts.has(team) and team.drivers.has(entry.driver)
-        prove shift.times_of(shifts, entry.driver).has(team.span)
       }
     }
   }

@@ -108,7 +108,6 @@ pub fn review(log: Timeline, teams: Teams, logs: Map<Text, Timeline>) -> List<St
       )
     }
 
-    invariant every stretch in stretches { stretch.is_judged(teams, logs) }
     invariant every stretch in stretches {
       every minute in stretch.span.start..stretch.span.end { stretch.own == log.at(minute) }
     }

@@ -33,8 +33,6 @@ pub proof fn has_one_activity(duty: Duty, minute: Int) {
     duty.spends(minute, activities)
       == (duty.span.start <= minute < duty.span.end and activities.has(duty.at(minute)))
   }
-
-  chain_is_in_order(duty.periods.map(period => period.span))
 }
 
 // A minute that the driver didn't log is a gap if it's in a shift, and otherwise off duty.
@@ -133,7 +131,6 @@ fn first_period(
     result.activity == (activity.logged_at(entries, driver, minute) else :gap)
   }
 
-  proof chain_is_in_order(stretches.map(stretch => stretch.span))
   proof activity.is_as_logged(stretches, entries, driver)
   at = stretches.partition_point(stretch => stretch.span.end <= span.start)
   next = stretches.get(at) else return Period { span, activity: :gap }

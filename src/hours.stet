@@ -39,6 +39,7 @@ pub fn add_up(
   proved require berth.account_for(stretches, entries, driver)
   claim result.are_right(entries, driver)
 
+  // For each total, adding up its stretches is the same as counting its minutes.
   proof counts_minutes(stretches, :driving, entries, driver)
   proof counts_minutes(stretches, :on_duty, entries, driver)
   proof counts_minutes(stretches, :off_duty, entries, driver)

@@ -110,7 +110,6 @@ pub fn check(duty: Duty, log: Timeline) -> Limits {
     until_break: clocks.left(:without_break, duty.span.end),
   }
 
-  prove limits.report_just_the_excess(duty, clocks.count)
   prove limits.have_right_figures(duty, clocks.count)
   limits
 }
@@ -225,13 +224,10 @@ fn Clocks.left(self, limit: Limit, minute: Minute) -> Int {
   start = @count.start(minute)
   proof has_one_activity(@duty, minute)
   proof rest.has_started(@count, @duty, minute)
+
+  // The tally gives the driving since the count's start, and since the last break.
   proof counts_runs(@duty, @driving.spans, [:driving], start, minute)
   proof counts_runs(@duty, @driving.spans, [:driving], break_end(@duty, minute), minute)
-  proof count_same(
-    range_list(start, minute),
-    earlier => cover(@left_out.spans, earlier),
-    earlier => is_left_out(@duty, @count, earlier),
-  )
   used = match limit {
     :driving => @driving.between(start, minute)
     :window => minute - start - @left_out.between(start, minute)

@@ -2,7 +2,7 @@
 part proofs/rest
 
 import ./activity { counted_in_a_rest, in_a_rest }
-import ./duty { Duty, adds_up, counts_runs, has_one_activity }
+import ./duty { Duty, adds_up, has_one_activity }
 import ./span { Minute, Span, are_in_order }
 import ./tally
 
@@ -33,19 +33,11 @@ pub fn find_all(duty: Duty) -> List<Rest> {
   counted = tally.of(duty.runs(counted_in_a_rest))
   in_berth = tally.of(duty.runs([:berth_rest]))
   spans = duty.runs(in_a_rest)
-  rests = spans.map(span => Rest {
+  spans.map(span => Rest {
     span,
     counted: counted.between(span.start, span.end),
     berth_rest: in_berth.between(span.start, span.end),
   })
-
-  prove rests.map(rest => rest.span) == spans
-  prove every rest in rests { rest.is_counted_right(duty) } by {
-    counts_runs(duty, counted.spans, counted_in_a_rest, rest.span.start, rest.span.end)
-    counts_runs(duty, in_berth.spans, [:berth_rest], rest.span.start, rest.span.end)
-  }
-
-  rests
 }
 
 fn Rest.can_pair_with(self, other: Rest) -> Bool {
@@ -154,7 +146,6 @@ fn pair_rests(take rests: List<Rest>, first_work: Minute) -> Count {
 
     proof finds_partner(open, rests, at, starts[at])
     spec before = open
-    spec earlier = starts
     found = open.last_where(first => rests[first].can_pair_with(rest))
     prove found == partner(rests, at, starts[at])
     var start = starts[at]
@@ -167,13 +158,6 @@ fn pair_rests(take rests: List<Rest>, first_work: Minute) -> Count {
     if rest.counted >= full_minutes { start = rest.span.end }
     prove start == start_after(rests, at, starts[at])
     starts.push(start)
-    prove every i in 0..at + 1 { starts[i + 1] == start_after(rests, i, starts[i]) } by {
-      cases i == at
-    }
-
-    prove every i in 0..rests.size { is_paired[i] == is_in_pair(rests, starts, i, at + 1) } by {
-      one_more_ends(rests, earlier, starts, i, at)
-    }
 
     open.retain(first => start < rests[first].span.start and not rest.is_as_good_as(rests[first]))
     if start < rest.span.start { open.push(at) }

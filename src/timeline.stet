@@ -2,7 +2,7 @@
 // they last.
 import ./entry { Entry }
 import ./fleet
-import ./span { Minute, Span, chain_is_in_order, is_chain, make_up }
+import ./span { Minute, Span, is_chain, make_up }
 
 // A stretch in which no entry starts or ends, with the entries that cover it. In a gap it has none.
 pub data Segment { span: Span, entries: List<Entry> }
@@ -236,7 +236,6 @@ fn Timeline.first_part(self, span: Span) -> Segment {
   claim result.span.start == span.start and result.span.end <= span.end
   claim @matches(result.span, result.entries)
 
-  proof chain_is_in_order(@segments.map(segment => segment.span))
   at = @segments.partition_point(segment => segment.span.end <= span.start)
   next = @segments.get(at) else return Segment { span, entries: [] }
   if span.start < next.span.start {

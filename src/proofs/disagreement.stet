@@ -65,7 +65,6 @@ proof fn edges_are_listed(
 
   claim lists_gap_edges(findings, minute, timeline.at(minute), shifts, timeline.at(next))
 
-  segments_agree(timeline)
   if verdicts.find_where(verdict => verdict.span.has(minute)) is some(at) {
     is_in_or_beside(timeline, at, next)
     prove every entry in timeline.at(next) {

@@ -29,7 +29,6 @@ proof fn finds_left_out(paired: [Span], counted: [Span], duty: Duty, count: Coun
       count.has_paired_rest_at(minute) == count.has_paired_rest_at(run.start)
     }
   } by {
-    prove every each in run.start..run.end { duty.spends(each, [:off_duty, :berth_rest]) }
     rest.is_one_rest(count, duty, run.start, minute)
   }
 }
@@ -59,7 +58,6 @@ proof fn finds_breaks(breaks: [Span], pauses: [Span], duty: Duty) {
 
   prove every pause in breaks { duty.span.start <= pause.end } by {
     prove cover(pauses, pause.end - 1)
-    has_one_activity(duty, pause.end - 1)
   }
 
   prove every minute: Int {

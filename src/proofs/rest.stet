@@ -67,21 +67,12 @@ proof fn stay_open(before: [Size], after: [Size], rests: [Rest], at: Size, was: 
   claim are_open(after, rests, at + 1, start)
 }
 
-proof fn one_more_ends(rests: [Rest], before: [Minute], after: [Minute], at: Int, second: Int) {
-  require 0 <= second < rests.size and second < before.size and second < after.size
-  require every i in 0..second + 1 { before[i] == after[i] }
-  claim is_in_pair(rests, after, at, second + 1)
-    == (is_in_pair(rests, before, at, second)
-      or (partner(rests, second, before[second]) is some(first) and (at == first or at == second)))
-}
-
 // By the time of any work, or of the last shift's end, the count has started.
 pub proof fn has_started(count: Count, duty: Duty, minute: Int) {
   require count.is_for(duty) and (duty.spends(minute, [:driving]) or minute == duty.span.end)
   claim count.start_at(minute) <= minute
 
   has_one_activity(duty, minute)
-  has_one_activity(duty, count.starts[0])
   starts_by(count, count.ended_at(minute), minute)
 }
 

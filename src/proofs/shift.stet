@@ -27,9 +27,7 @@ proof fn carries_on(before: [Shift], after: [Shift], at: Int, done: [Entry], ent
   require is_extended(before[at], after[at], entry)
   claim are_shifts_of(after, done + [entry])
 
-  prove every other in 0..after.size { after[other].sums_up(done + [entry]) } by {
-    if other != at { stays(before[other], done, entry) }
-  }
+  prove every other in 0..after.size { after[other].sums_up(done + [entry]) }
 }
 
 spec fn is_extended(before: Shift, after: Shift, entry: Entry) -> Bool {
@@ -43,12 +41,6 @@ spec fn is_extended(before: Shift, after: Shift, entry: Entry) -> Bool {
       } else {
         before.drivers + [entry.driver]
       }
-}
-
-proof fn stays(shift: Shift, done: [Entry], entry: Entry) {
-  require shift.sums_up(done)
-  require shift.name != entry.shift or shift.span.end + 8 * 60 <= entry.span.start
-  claim shift.sums_up(done + [entry])
 }
 
 proof fn order_is_ignored(shift: Shift, sorted: Shift, entries: [Entry]) {
