@@ -1,19 +1,22 @@
 # Team Truck Cross-Check
 
-`crosscheck` reads a day's duty logs at once, pairs co-drivers by truck and shift, and checks that
-their logs tell the same story. Its report gives each disagreement, each sleeper-berth period that
-can't all count as rest, and each driver's hours.
+`crosscheck` is for a safety officer who has to check that two drivers who share a truck tell the
+same story in their duty logs. It reads a folder with a day's logs, pairs co-drivers by truck and
+shift, and prints a report for the audit file. The report gives each disagreement, each
+sleeper-berth period that can't all count as rest, and each driver's hours.
+
+## Checking a day
+Run these commands in the project's folder. They build the program, and check the two trucks' logs
+in [example](example).
 
     stet build -o tmp/crosscheck
-    tmp/crosscheck example               # add > audit.txt to keep the report
-    tmp/crosscheck --timeline example    # also prints each truck's timeline
-    tmp/crosscheck --limits example      # also checks each driver against the driving limits
-    tmp/crosscheck --truck T12 example   # reports on just that truck and its drivers
+    tmp/crosscheck example
 
-The first run prints:
+On truck T12, Ann and Bob both logged ten minutes of the same driving, and later Bob left the parked
+truck while Ann slept. So the report is:
 
     TEAM TRUCK CROSS-CHECK
-    Checked 1 truck: 2 findings.
+    Checked 2 trucks: 2 findings.
 
     TRUCK T12 (times are UTC-06:00)
       Shift day, 2027-01-06 06:00 to 16:00 (10:00): Ann and Bob
@@ -21,6 +24,9 @@ The first run prints:
         - more than one driver is driving
         Ann  T12  2027-01-06 06:00 to 10:10 (4:10)  driving, moving  ann.csv:2
         Bob  T12  2027-01-06 10:00 to 12:00 (2:00)  driving, moving  bob.csv:3
+
+    TRUCK T7 (times are UTC-06:00)
+      Shift day, 2027-01-06 06:00 to 18:00 (12:00): Cy and Di
 
     DRIVER Ann (times are UTC-06:00)
       INVALID BERTH PERIOD 2027-01-06 10:10 to 16:00 (5:50)
@@ -36,18 +42,30 @@ The first run prints:
       Driver  Driving  On duty  Off duty  Berth rest  Invalid berth  Total rest
       Ann        4:10     0:00      0:00        5:05           0:45        5:05
       Bob        5:15     0:00      0:45        4:00           0:00        4:45
+      Cy        11:30     0:30      0:00        0:00           0:00        0:00
+      Di         0:00     0:00      0:00       12:00           0:00       12:00
 
     EXPORTS READ
       ann.csv  4 entries
       bob.csv  4 entries
+      cy.csv   3 entries
+      di.csv   3 entries
 
-It exits with 0 if there are no findings, and 1 if there are some. If any export is unreadable or
-has an invalid row, it lists the mistakes, makes no report and exits with 2. It exits with 3 if the
-report couldn't be written, or with 141 if it was piped to a program that stopped reading.
+Add `> audit.txt` to keep the report. These options can be used alone or together:
+
+    tmp/crosscheck --timeline example    # also prints each truck's timeline
+    tmp/crosscheck --limits example      # also checks each driver against the driving limits
+    tmp/crosscheck --truck T12 example   # reports on just that truck and its drivers
+
+The command exits with 0 if there are no findings, and 1 if there are some. If any export is
+unreadable or has an invalid row, it lists the mistakes, makes no report and exits with 2. It exits
+with 3 if the report couldn't be written, or with 141 if it was piped to a program that stopped
+reading.
 
 ## The exports
-Each `.csv` file in the folder is UTF-8 and has a header with these columns, in any order. Others
-are ignored, and so are blank rows, even above the header. See [example/ann.csv](example/ann.csv).
+An export is a `.csv` file in the folder, such as [example/ann.csv](example/ann.csv), and each of
+its rows is an entry in a driver's log. It's UTF-8, and has a header with these columns, in any
+order. Other columns are ignored, and so are blank rows, even above the header.
 
 | Column | Holds |
 |-|-|
@@ -83,26 +101,28 @@ of any length that the co-driver's entries for that shift cover.
 - The folder mustn't change during a run, or the report may mix old exports with new ones.
 
 ## What it reports
-- **Disagreement:** an unbroken run of minutes in which the logs differ on the truck's motion, more
-  than one driver is driving, nobody is driving a moving truck, somebody is driving a stopped one, a
-  log has a gap or an overlap, or two shifts have the truck. It lists the entries for those
+- **A disagreement** is an unbroken run of minutes in which the logs differ on the truck's motion,
+  more than one driver is driving, nobody is driving a moving truck, somebody is driving a stopped
+  one, a log has a gap or an overlap, or two shifts have the truck. It lists the entries for those
   minutes. For each gap, it also lists that driver's entries on the truck that end just as the gap
   starts, or start just as it ends.
-- **Invalid berth period:** one with minutes in which the co-driver wasn't driving or on duty in the
+- **An invalid berth period** has minutes in which the co-driver wasn't driving or on duty in the
   truck. Those minutes aren't rest, and the period's others are.
-- **Not a team:** a shift with one driver, or more than two.
-- **Overlap:** a driver who is logged on two trucks at once.
-- **Empty export:** one with a header and no entries. It's marked `EMPTY EXPORT` under EXPORTS READ.
-- **Hours,** in hours and minutes. Total rest is off-duty time plus the berth time that counts.
-- **Not read:** whatever else is in the folder and isn't hidden, subfolders included. These aren't
-  findings, and the section is left out if there are none.
+- A shift is **not a team** if it has one driver, or more than two.
+- A driver has an **overlap** while they're logged on two trucks at once.
+- **An empty export** has a header and no entries. It's marked `EMPTY EXPORT` under EXPORTS READ.
+
+Each of those is a finding. HOURS gives each driver's totals in hours and minutes, where total rest
+is off-duty time plus the berth time that counts. NOT READ lists whatever else is in the folder and
+isn't hidden, subfolders included. Those aren't findings, and the section is left out if there are
+none.
 
 Boarding or leaving a moving truck isn't checked: `aboard` may change with no stop logged.
 [NOTES.md](NOTES.md) has the finer rules.
 
 ## The driving limits
 `--limits` follows each driver across all trucks, from their first shift's start to their last
-shift's end. It works with `--timeline`, and changes no other finding and nothing in HOURS.
+shift's end. It changes no other finding, and nothing in HOURS.
 
 A driving minute is over the limit if any of these has already been reached when it begins. So
 exactly 11:00 of driving is allowed, and other work is never over the limit.
@@ -123,19 +143,21 @@ The terms are these:
   berth rest. When the second ends, the count starts again from the first's end, or from its own if
   it counts at least 10:00. A rest may end one pair and begin another.
 
-Each unbroken run of minutes over the limit is one finding. Say that Ann drives from 06:00 to 18:00,
-with a stop from 14:00 to 14:30, while Bob sleeps. `crosscheck --limits day` then exits with 1, and
-adds these to the report:
+Each unbroken run of minutes over the limit is one finding. In the example, Cy drives T7 from 06:00
+to 18:00, with a stop from 14:00 to 14:30, while Di sleeps. So `tmp/crosscheck --limits example`
+has one more finding, and adds these to the report:
 
-    DRIVER Ann (times are UTC)
+    DRIVER Cy (times are UTC-06:00)
       OVER THE LIMIT 2027-01-06 17:30 to 18:00 (0:30)
         - past 11 hours of driving (from 2027-01-06 06:00)
-        Ann  T1  2027-01-06 14:30 to 18:00 (3:30)  driving, moving  ann.csv:4
+        Cy  T7  2027-01-06 14:30 to 18:00 (3:30)  driving, moving  cy.csv:4
 
     LIMITS
       Driver  Longest rest  Over limit  Driving left  Window left  Until break
-      Ann             0:00        0:30          0:00         2:00         4:30
-      Bob            12:00        0:00         11:00        14:00         8:00
+      Ann             5:05        0:00          6:50         4:00         8:00
+      Bob             4:00        0:00          5:45         8:00         4:45
+      Cy              0:00        0:30          0:00         2:00         4:30
+      Di             12:00        0:00         11:00        14:00         8:00
 
 "From" is the count's start, or for the third limit, the first driving since the last break.
 `Longest rest` is the most that one rest counts. The last three columns are what remains of the 11,
@@ -150,25 +172,25 @@ adds these to the report:
 - Weekly limits aren't checked.
 
 ## One truck
-`--truck NAME` reports on just that truck, and works with `--timeline` and `--limits`. Say that T12
-has findings and T7 has none. `crosscheck --truck t7 day` then exits with 0, and prints:
+`--truck NAME` reports on just that truck. In the example, T12 has findings and T7 has none, unless
+the limits are checked. So `tmp/crosscheck --truck t7 example` exits with 0, and prints:
 
     TEAM TRUCK CROSS-CHECK
     Checked truck T7 only: no findings.
 
-    TRUCK T7 (times are UTC)
-      Shift day, 2027-01-06 07:00 to 14:00 (7:00): Christopher and Di
+    TRUCK T7 (times are UTC-06:00)
+      Shift day, 2027-01-06 06:00 to 18:00 (12:00): Cy and Di
 
     HOURS
-      Driver       Driving  On duty  Off duty  Berth rest  Invalid berth  Total rest
-      Christopher     4:00     0:00      0:00        3:00           0:00        3:00
-      Di              3:00     0:00      0:00        4:00           0:00        4:00
+      Driver  Driving  On duty  Off duty  Berth rest  Invalid berth  Total rest
+      Cy        11:30     0:30      0:00        0:00           0:00        0:00
+      Di         0:00     0:00      0:00       12:00           0:00       12:00
 
     EXPORTS READ
-      ann.csv          3 entries
-      bob.csv          3 entries
-      christopher.csv  2 entries
-      di.csv           2 entries
+      ann.csv  4 entries
+      bob.csv  4 entries
+      cy.csv   3 entries
+      di.csv   3 entries
 
 Other trucks are left out, and so are drivers who have no entry on this one. The number of findings
 and the exit code go by just what's printed.
