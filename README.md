@@ -209,98 +209,51 @@ Giving `--truck` twice also makes no report and exits with 2.
 ## What's proved and what's tested
 The proofs begin with the entries once they've been read, and end before the findings and figures
 are put into words. They take the logs at their word, so one person under two names is two drivers.
+`stet prove` checks them, and `stet test --scripts` runs the tests.
 
-**Proved of the audit,** for any entries and at every minute ([src/audit.stet](src/audit.stet)):
-- Each entry is kept once under its truck and once under its driver. Each truck and each driver is
-  checked once.
-- Each entry is in one shift, which has just the drivers and the time of its entries. Entries with
-  the same truck and shift name are split into shifts just where they leave a hole of 8 hours or
-  more.
-- A truck's timeline has just the entries that cover each minute.
-- A truck's minute is in a disagreement if it has one of the faults listed above, and only then.
-  Each unbroken run of such minutes is one disagreement, which lists all of their entries.
-- The same goes for the minutes at which a driver is logged on two trucks.
-- A disagreement also lists the missing driver's entries at the edges of each gap.
-- A berth minute is rest just if the shift has exactly one co-driver, that co-driver is on duty or
-  driving in the same truck, and neither of the two has logged the minute twice.
-- A berth period is reported just if it has a minute that isn't rest. It's reported whole and once,
-  with just those minutes marked.
-- Each total of hours is the number of minutes of its kind, and no minute has two kinds. Total rest
-  is the off-duty time and the berth rest.
+**These are proved,** for any entries and at every minute:
+- Every truck and driver is checked once, and no entry is lost. The shifts and timelines are those
+  that the entries give ([src/audit.stet](src/audit.stet)).
+- A minute is in a disagreement or an overlap just if it has one of the faults above. Each unbroken
+  run is one finding, which lists its minutes' entries and those at the edges of its gaps.
+- A berth minute is rest just if the shift has exactly one co-driver, who is driving or on duty in
+  that truck, and neither has logged the minute twice. A berth period is reported, whole and once,
+  just if it has any other minute. Each total in HOURS is exact, and no minute is counted twice.
+- With `--limits`, the rests, the pairs, the minutes over the limit, the longest rest and what
+  remains of each limit are as described above ([src/limits.stet](src/limits.stet)). The rest of the
+  audit is unchanged.
+- Names that match get one spelling, and others stay apart. `--truck` finds a truck just if its name
+  matches, and keeps just that truck and its drivers, as they are in the whole fleet's audit.
+- If an export that it tries to read is unreadable or is found to have a mistake, or if the truck
+  isn't found, the command exits with 2 and makes no report. Once a report is written, it exits with
+  0 if there are no findings, and otherwise with 1.
+- Reading the folder records each name that isn't hidden, either as read or as not read.
 
-**Proved of the limits,** likewise ([src/duty.stet](src/duty.stet), [src/rest.stet](src/rest.stet),
-[src/limits.stet](src/limits.stet)):
-- They're checked for every driver with `--limits`, and for none without it.
-- Each rest is a whole run with no work, and counts just its off-duty time and berth rest, so no
-  invalid berth minute and no gap. Rests pair, and the count starts, just as described above.
-- A minute is in an `OVER THE LIMIT` finding if it's driving past a limit, and only then. Each
-  unbroken run of such minutes is one finding.
-- The longest rest, and what remains of each limit, are exact.
+In case a rule is wrongly worded, [src/harm.stet](src/harm.stet) proves some results in other terms.
+If the whole fleet has no findings, then no truck moved without a driver or had two, nobody drove a
+stopped truck, no log has a gap in its shift or an overlap, and nobody was in a berth without
+somebody else at work in the truck. With `--truck`, "no findings" says less, since its drivers may
+still have a gap or a disagreement on another truck. With `--limits`, anyone who drives on after 11
+hours at the wheel is reported, unless along the way they had 10 hours in all that were off duty, in
+an attended berth or outside their shifts.
 
-The reasons under a finding, their times, its entries and the `Over limit` total are only
-tested.
+The proofs are about runs that finish. It's only checked at run time that numbers and indexes stay
+in range, that a timeline's entries come in order of time, that each driver has a log and a shift,
+and that each name has a spelling. If one of those failed, there would be no report.
 
-**Proved in other terms,** in case a rule above is wrongly worded ([src/harm.stet](src/harm.stet)):
-- If the whole fleet has no findings, then no truck moved without a driver or had two, nobody drove
-  a stopped truck, no log has a gap in its shift or an overlap, nobody logged a minute that no
-  co-driver did, and nobody was in a berth without somebody else at work in the truck. With
-  `--truck`, "no findings" says less: its drivers may still have a gap or a disagreement on another
-  truck.
-- Whatever the findings, no logged driving is left out of the hours, and nobody has more total rest
-  than the minutes that they logged only as off duty or in an attended berth.
-- Each disagreement has an entry from each driver of each shift that it touches.
-- With `--limits`, a driver who drives on after 11 hours at the wheel is reported, unless along the
-  way they had 10 hours in all that were off duty, in an attended berth or outside their shifts.
-  Nobody is over the limit at a minute that they didn't log as driving.
-- Checking the limits changes nothing else in the audit. That the rest of the report's text stays
-  the same is only tested.
-
-**Proved of the names** ([src/names.stet](src/names.stet)): giving each name one spelling loses no
-entry and changes nothing else in it, and two names end up the same just if they match. Which names
-match (those that differ only in capitals, once they've been read), which spelling is printed, and
-that the audit is given the respelled entries are only tested.
-
-**Proved of `--truck`** ([src/one_truck.stet](src/one_truck.stet)):
-- A truck is found just if some entry's truck matches the name that was given.
-- What's kept is that truck alone, and just the drivers who have an entry on it. Their shifts,
-  findings, hours and limits are the same as in the whole fleet's audit.
-
-That the name is read like one in an export, that the option is refused twice, and the report's
-text, with its second line, are only tested.
-
-**Proved of the command:**
-- If an export that it tries to read is unreadable, or the parser finds a mistake in it, the command
-  exits with 2 and makes no report.
-- The report is made from the whole fleet's audit, or with `--truck`, from what's kept of it. If the
-  truck isn't found, the command exits with 2 and makes no report.
-- Once a report is written, the command exits with 0 if it has no findings, and with 1 if it has
-  any. A shift that isn't a team counts as one, and so does an empty export. Noticing that an export
-  is empty is only tested.
-- Reading the folder lists each name that isn't hidden, as read or as not read. That it's in the
-  right list is only tested.
-
-The proofs are about runs that finish. These are checked at run time, and would stop the command
-with no report: that numbers and indexes stay in range, that a timeline's entries come in order of
-time, and that each driver who is looked up has a log and a shift, and each name a spelling.
-
-**Only tested, against a minute-by-minute model.** Generated days go through the command as CSV
-files, and every line of the report is compared with the model's, apart from its padding. That
-covers what the proofs leave out: the reason that's given for a finding, that it lists no unrelated
-entries, the entries under a berth period, the number of findings, that they come in order of time,
-and all of the report's text. Each truck's own report is compared with the model's too, and its
-sections with the full report's. Other tests shuffle the entries or change the capitals in their
-names, and expect the same audit. Those days are too short for 11 hours of driving or a split rest,
-so runs of several days are compared with the model too, before they're put into words.
-
-**Only tested, by examples and generated rows:** which files are exports, which rows are invalid,
-which are skipped, that stray quotes in rows hide no row, how a name's spaces and control characters
-are tidied, which names are the same, dates and time zones, the order of a finding's entries, and
-the report's layout. Simulations reorder the readers, stall one and fail the disk, which tests that
-the exports are read at once, that the order of reading changes nothing and that every entry that's
-read reaches the fleet. Scripts run a day of 2,000 trucks (384,000 entries, which take about a
-second and 150 MB), days with thousands of drivers on one truck and a log of 200,000 shifts, with
-and without `--limits`, and a log of 200,000 rests that never pair. They run `--truck` on the 2,000
-trucks and on the crowded one.
+**These are only tested:**
+- Reading the folder is tested by examples, generated rows and simulated faults. That covers which
+  files are exports or are empty, which rows are invalid or skipped, stray quotes, dates and time
+  zones, that exports are read at once and in any order, and that every entry reaches the audit.
+- So is how names are read, which of them match, which spelling is printed and that the audit is
+  given it. The same goes for the name after `--truck`, and for refusing that option twice.
+- The report's text is compared on generated days with a model that goes minute by minute. That
+  covers a finding's reasons and their times, its other entries and that it has no unrelated ones,
+  the number and order of the findings, and the `Over limit` total. Those days are too short for 11
+  hours of driving or a split rest, so longer runs are compared before they're put into words. The
+  report's padding is tested only by examples.
+- Scripts run a day of 2,000 trucks (384,000 entries, which take about a second and 150 MB), days
+  with thousands of drivers on one truck, and logs of 200,000 shifts or rests.
 
 One kind of day is known to be slow. If a single name stands for the co-driver of a whole fleet, the
 time grows as the square of the fleet, and can be over a minute for 2,000 trucks.
